@@ -1,0 +1,34 @@
+// Reads requests and words replies. README.md lists them.
+import ./names { Name }
+import ./refusal { Refusal }
+import ./roster { Escort, Roster }
+import ./zones { Zones }
+
+pub type Request = set_clearances(escort: Name, clearances: Zones) | list_roster
+
+pub fn parse(line: [u8]) -> Request {
+  text = line.utf8() else fail Refusal.unknown_command
+  match text.words().list() {
+    ["CLEARANCES", escort, zones] => :set_clearances(parse_name(escort), parse_zones(zones))
+    ["ROSTER"] => :list_roster
+    ["CLEARANCES" | "ROSTER", ..] => fail Refusal.bad_arguments
+    else => fail Refusal.unknown_command
+  }
+}
+
+fn parse_name(word: Str) -> Name { Name.of(word) else fail Refusal.bad_arguments }
+
+fn parse_zones(word: Str) -> Zones { zones.parse(word) else fail Refusal.bad_arguments }
+
+pub fn roster_listing(roster: Roster) -> Text {
+  listing(roster.escorts.map((name, escort) => escort_row(name, escort)).sorted())
+}
+
+fn escort_row(name: Name, escort: Escort) -> Text { "{name} {escort.clearances.key()}" }
+
+fn listing(rows: [Text]) -> Text {
+  var text = "OK {rows.size}"
+  for row in rows { text.add("\n{row}") }
+
+  text
+}

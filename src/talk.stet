@@ -1,0 +1,55 @@
+// Handles one connection: it reads each line, carries out the request, and sends the reply.
+import error
+import net
+import server/listener
+import ./protocol { Request }
+import ./refusal { Refusal }
+import ./storage { Command }
+
+const max_line_size = 8_192  // The longest list of different zones takes under half of this.
+
+pub const options: listener.Options = listener.Options {
+  shutdown_timeout: 4s,
+  files_per_connection: 0,
+}
+
+pub fn handle_connection(edit connection: listener.Connection) {
+  loop {
+    connection.mark_idle()  // A shutdown doesn't wait for a connection that is between requests.
+    line = connection.read_line(max_line_size)
+    reply = respond(protocol.parse(line)) catch e {
+      match e {
+        // The client may be speaking another protocol, so its later lines mustn't run as commands.
+        Refusal(:unknown_command) => return connection.send("ERR unknown_command\n")
+        Refusal(refusal) => "ERR {refusal.name}"
+        error.Error(failure) => {
+          Log.line("can't reach the saved roster: {failure}")
+          if failure.had_no_effect() { "ERR unavailable" } else { "ERR outcome_unknown" }
+        }
+      }
+    }
+
+    connection.send("{reply}\n")
+  }
+}
+
+fn respond(request: Request) -> Text {
+  match request {
+    :set_clearances(escort, clearances) => confirm(:set_clearances(escort, clearances))
+    :list_roster => protocol.roster_listing(storage.saved_roster())
+  }
+}
+
+fn confirm(take command: Command) -> Text {
+  _ = storage.execute(command)
+  "OK"
+}
+
+// The listener calls this whenever a connection ends, unless handle_connection returned normally.
+pub fn send_goodbye(socket: net.Conn, reason: listener.EndReason) {
+  match reason {
+    :full => _ = Net.write(socket, "ERR server_full\n")
+    :too_long => _ = Net.write(socket, "ERR line_too_long\n")
+    :draining | :idle | :stopped(_) | :closed | :aborted => {}
+  }
+}
