@@ -9,7 +9,11 @@ pub type Zones { names: List<Name> }
 
 pub Zones is Bytes, Equal
 
+pub spec fn Zones.has(self, zone: Name) -> Bool { @names.has(zone) }
+
 pub fn Zones.of(names: [Name]) -> Zones {
+  claim every zone: Name { result.has(zone) == names.has(zone) }
+
   var sorted = names.sorted()
   sorted.dedup()
   Zones { names: sorted }
@@ -29,4 +33,31 @@ pub fn parse(text: Str) -> Zones? {
 // The canonical form, which names a queue and is what clients are shown.
 pub fn Zones.key(self) -> Text {
   if @names.is_empty() { "-" } else { @names.join(",") }
+}
+
+// Two lists of zones have the same key exactly when they have the same members, whatever their
+// order and repeats.
+pub proof fn key_is_canonical(first: [Name], second: [Name]) {
+  claim (Zones.of(first).key() == Zones.of(second).key())
+    == (first.all(zone => second.has(zone)) and second.all(zone => first.has(zone)))
+
+  (a, b) = (Zones.of(first).names, Zones.of(second).names)
+  splits_back(a)
+  splits_back(b)
+  if first.all(zone => second.has(zone)) and second.all(zone => first.has(zone)) {
+    same_members_sorted(a, b, (x, y) => x < y)
+  }
+}
+
+// No name has a comma, so a key can be taken apart in only one way.
+proof fn splits_back(names: [Name]) {
+  claim if names.size > 0 {
+    names.join(",").bytes.parts(',') == names.map(name => name.bytes)
+  }
+
+  if names.last() is some(last) {
+    rest = names[..names.size - 1]
+    splits_back(rest)
+    parts_join(rest.join(",").bytes, ',', last.bytes)
+  }
 }
