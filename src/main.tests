@@ -1,34 +1,67 @@
-// These tests run the real main on a simulated network, disk and clock.
+// The server as a whole: signing in, the roster, restarts and shutdowns.
 import server/scenarios {
-  checkpoint, kill, power_loss, send_sigterm, set_disk_fault, start, write_bytes,
+  checkpoint, kill, power_loss, send_sigterm, set_disk_fault, start, wait, write_bytes,
 }
+import ./clients { sign_in, with_server }
 
 with scenarios
 
-fn with_server(scene: fn()) {
-  scenarios.run(main, settings: ["--listen", "127.0.0.1:8090"], scene)
+test "a connection that doesn't begin with a valid token is closed" {
+  with_server(() => {
+    (greeting, expected) = each(
+      ("ROSTER", "ERR sign_in_first\n"),
+      ("AUTH", "ERR sign_in_first\n"),
+      ("AUTH security/sam", "ERR bad_token\n"),
+    )
+    reply = write_bytes("stranger", "{greeting}\nCLEARANCES ann labs\n", 1s)
+    expect reply.bytes() == expected and reply.is_closed()
+    expect sign_in("security/sam").send("ROSTER") == "OK 0"
+  })
 }
 
-// Sends a request on the named connection, which stays open, and returns what arrives within a
-// second.
-fn send(connection: Str, request: Str) -> Text {
-  write_bytes(connection, "{request}\n", 1s).bytes().utf8_lossy().trim_end()
+test "the server won't start with a token that has no role" {
+  scenarios.run(main, autostart: false, settings: ["TOKENS=ann:0123456789abcdef"], () => {
+    expect scenarios.run_command("--listen 127.0.0.1:8090").exit_code == 2
+  })
+}
+
+test "only security sees or changes the roster" {
+  with_server(() => {
+    client = sign_in(each("kiosk/north", "escort/ann"))
+    for request in ["CLEARANCES ann labs", "ROSTER"] {
+      expect client.send(request) == "ERR forbidden"
+    }
+
+    expect sign_in("security/sam").send("ROSTER") == "OK 0"
+  })
+}
+
+test "a silent client is only dropped if it hasn't signed in" {
+  with_server(() => {
+    sam = sign_in("security/sam")
+    expect not write_bytes("stranger", "", 1s).is_closed()
+    wait(1h)
+    expect write_bytes("stranger", "", 1s).is_closed()
+    expect sam.send("ROSTER") == "OK 0"
+  })
 }
 
 test "security sets clearances, which are listed in their canonical form" {
   with_server(() => {
-    expect send("sam", "ROSTER") == "OK 0"
-    expect send("sam", "CLEARANCES bob labs") == "OK"
-    expect send("sam", "CLEARANCES ann servers,labs,servers") == "OK"
-    expect send("sam", "CLEARANCES bob -") == "OK"
-    expect send("sam", "CLEARANCES bob Labs") == "ERR bad_arguments"
-    expect send("sam", "ROSTER") == "OK 2\nann labs,servers\nbob -"
+    sam = sign_in("security/sam")
+    expect sam.send("ROSTER") == "OK 0"
+    expect sam.send("CLEARANCES bob labs") == "OK"
+    expect sam.send("CLEARANCES ann servers,labs,servers") == "OK"
+    expect sam.send("CLEARANCES bob -") == "OK"
+    expect sam.send("CLEARANCES bob Labs") == "ERR bad_arguments"
+    expect sam.send("ROSTER") == "OK 2\nann labs,servers\nbob -"
   })
 }
 
 test "the roster survives a shutdown, a kill and a power failure" {
   with_server(() => {
-    expect send("before", "CLEARANCES ann labs") == "OK"
+    sam = sign_in("security/sam")
+    expect sam.send("CLEARANCES ann labs") == "OK"
     match each(0..3) {
       0 => send_sigterm()
       1 => kill()
@@ -36,16 +69,17 @@ test "the roster survives a shutdown, a kill and a power failure" {
     }
 
     start([])
-    expect send("after", "ROSTER") == "OK 1\nann labs"
+    expect sign_in("security/sam").send("ROSTER") == "OK 1\nann labs"
   })
 }
 
 test "whatever fails, a confirmed change of clearances is kept" {
   with_server(() => {
-    expect send("before", "CLEARANCES ann labs") == "OK"
-    reply = simulate(() => send("before", "CLEARANCES ann servers"))
+    sam = sign_in("security/sam")
+    expect sam.send("CLEARANCES ann labs") == "OK"
+    reply = simulate(() => sam.send("CLEARANCES ann servers"))
 
-    listing = send("after", "ROSTER")
+    listing = sign_in("security/sam").send("ROSTER")
     was_saved = listing == "OK 1\nann servers" and reply != "ERR unavailable"
     was_dropped = listing == "OK 1\nann labs" and reply != "OK"
     expect was_saved or was_dropped
@@ -54,26 +88,30 @@ test "whatever fails, a confirmed change of clearances is kept" {
 
 test "a change that can't be saved isn't shown" {
   with_server(() => {
+    sam = sign_in("security/sam")
     set_disk_fault(:full)
-    expect send("sam", "CLEARANCES ann labs") == "ERR unavailable"
-    expect send("sam", "ROSTER") == "OK 0"
+    expect sam.send("CLEARANCES ann labs") == "ERR unavailable"
+    expect sam.send("ROSTER") == "OK 0"
   })
 }
 
 test "a line that isn't a command, or is too long, closes the connection" {
   with_server(() => {
-    unknown = write_bytes("stranger", "HELLO\nCLEARANCES ann labs\n", 1s)
+    sam = sign_in("security/sam")
+    unknown = write_bytes(sign_in("security/sam").connection, "HELLO\nCLEARANCES ann labs\n", 1s)
     expect unknown.bytes() == "ERR unknown_command\n" and unknown.is_closed()
 
-    long = write_bytes("talker", "CLEARANCES ann {"a,".repeat(5_000)}a\n", 1s)
+    long =
+      write_bytes(sign_in("security/sam").connection, "CLEARANCES ann {"a,".repeat(5_000)}a\n", 1s)
     expect long.bytes() == "ERR line_too_long\n" and long.is_closed()
-    expect send("sam", "ROSTER") == "OK 0"
+    expect sam.send("ROSTER") == "OK 0"
   })
 }
 
 test "a shutdown doesn't wait for an idle client" {
   with_server(() => {
-    expect send("sam", "ROSTER") == "OK 0"
+    sam = sign_in("security/sam")
+    expect sam.send("ROSTER") == "OK 0"
     since = checkpoint()
     send_sigterm()
     expect since.exit_codes() == [0]

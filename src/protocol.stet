@@ -1,10 +1,24 @@
 // Reads requests and words replies. README.md lists them.
+import ./callers { Role }
 import ./names { Name }
 import ./refusal { Refusal }
 import ./roster { Escort, Roster }
 import ./zones { Zones }
 
 pub type Request = set_clearances(escort: Name, clearances: Zones) | list_roster
+
+pub table may_make(role: Role, request: Request) -> Bool {
+  :security | :set_clearances(_, _) => true
+  :security | :list_roster          => true
+  _         | _                     => false
+}
+
+// Returns the token in a connection's first line.
+pub fn parse_sign_in(line: [u8]) -> Text {
+  text = line.utf8() else fail Refusal.sign_in_first
+  ["AUTH", token] = text.words().list() else fail Refusal.sign_in_first
+  token
+}
 
 pub fn parse(line: [u8]) -> Request {
   text = line.utf8() else fail Refusal.unknown_command

@@ -1,2 +1,9 @@
 // Why a request was refused. The client gets "ERR" and the case's name, and nothing has changed.
-pub type Refusal = unknown_command | bad_arguments | roster_full
+pub type Refusal =
+  | sign_in_first    // The connection didn't begin with AUTH and a token.
+  | bad_token        // The token isn't in TOKENS.
+  | too_many_tries   // The client's address has sent too many bad tokens.
+  | unknown_command  // The line isn't a request.
+  | bad_arguments    // An argument is missing, extra or malformed.
+  | forbidden        // The caller's role may not make this request.
+  | roster_full      // There's no room for another escort.

@@ -1,7 +1,9 @@
 // Handles one connection: it reads each line, carries out the request, and sends the reply.
 import error
 import net
+import server/config
 import server/listener
+import ./callers { Caller }
 import ./protocol { Request }
 import ./refusal { Refusal }
 import ./storage { Command }
@@ -13,11 +15,25 @@ pub const options: listener.Options = listener.Options {
   files_per_connection: 0,
 }
 
-pub fn handle_connection(edit connection: listener.Connection) {
+pub fn handle_connection(edit connection: listener.Connection, tokens: config.Tokens) {
+  connection.mark_idle()
+  greeting = connection.read_line(max_line_size)
+  caller = callers.sign_in(connection.socket, protocol.parse_sign_in(greeting), tokens) catch e {
+    return connection.send("ERR {e.name}\n")
+  }
+
+  // Kiosks and handhelds stay connected through quiet hours. TCP keepalive drops a dead one.
+  connection.read_timeout = options.idle_timeout
+  connection.idle_timeout = forever
+  connection.send("OK {caller.role.name} {caller.name}\n")
+  serve_requests(edit connection, caller)
+}
+
+fn serve_requests(edit connection: listener.Connection, caller: Caller) {
   loop {
     connection.mark_idle()  // A shutdown doesn't wait for a connection that is between requests.
     line = connection.read_line(max_line_size)
-    reply = respond(protocol.parse(line)) catch e {
+    reply = respond(caller, protocol.parse(line)) catch e {
       match e {
         // The client may be speaking another protocol, so its later lines mustn't run as commands.
         Refusal(:unknown_command) => return connection.send("ERR unknown_command\n")
@@ -33,7 +49,9 @@ pub fn handle_connection(edit connection: listener.Connection) {
   }
 }
 
-fn respond(request: Request) -> Text {
+fn respond(caller: Caller, request: Request) -> Text {
+  if not protocol.may_make(caller.role, request) { fail Refusal.forbidden }
+
   match request {
     :set_clearances(escort, clearances) => confirm(:set_clearances(escort, clearances))
     :list_roster => protocol.roster_listing(storage.saved_roster())
