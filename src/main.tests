@@ -28,7 +28,7 @@ test "the server won't start with a token that has no role" {
 test "only security sees or changes the roster" {
   with_server(() => {
     client = sign_in(each("kiosk/north", "escort/ann"))
-    for request in ["CLEARANCES ann labs", "ROSTER"] {
+    for request in ["CLEARANCES ann labs", "OFFDUTY ann", "REMOVE ann", "ROSTER"] {
       expect client.send(request) == "ERR forbidden"
     }
 
@@ -54,7 +54,38 @@ test "security sets clearances, which are listed in their canonical form" {
     expect sam.send("CLEARANCES ann servers,labs,servers") == "OK"
     expect sam.send("CLEARANCES bob -") == "OK"
     expect sam.send("CLEARANCES bob Labs") == "ERR bad_arguments"
-    expect sam.send("ROSTER") == "OK 2\nann labs,servers\nbob -"
+    expect sam.send("ROSTER") == "OK 2\nann off labs,servers\nbob off -"
+  })
+}
+
+test "escorts check in and out, and security takes them off duty or off the roster" {
+  with_server(() => {
+    (sam, ann) = (sign_in("security/sam"), sign_in("escort/ann"))
+    expect ann.send("CHECKIN") == "ERR no_such_escort"
+    expect sam.send("CLEARANCES ann labs") == "OK"
+
+    for (client, request, row) in [
+      (ann, "CHECKIN", "ann on labs"),
+      (ann, "CHECKIN", "ann on labs"),
+      (sam, "CLEARANCES ann suite", "ann on suite"),
+      (ann, "CHECKOUT", "ann off suite"),
+      (ann, "CHECKIN", "ann on suite"),
+      (sam, "OFFDUTY ann", "ann off suite"),
+    ] {
+      expect client.send(request) == "OK"
+      expect sam.send("ROSTER") == "OK 1\n{row}"
+    }
+
+    expect sam.send("REMOVE ann") == "OK"
+    expect ann.send("CHECKIN") == "ERR no_such_escort"
+    expect sam.send("REMOVE ann") == "ERR no_such_escort"
+  })
+}
+
+test "a kiosk or a member of security can't check in as an escort" {
+  with_server(() => {
+    client = sign_in(each("kiosk/north", "security/sam"))
+    for request in ["CHECKIN", "CHECKOUT"] { expect client.send(request) == "ERR forbidden" }
   })
 }
 
@@ -62,6 +93,7 @@ test "the roster survives a shutdown, a kill and a power failure" {
   with_server(() => {
     sam = sign_in("security/sam")
     expect sam.send("CLEARANCES ann labs") == "OK"
+    expect sign_in("escort/ann").send("CHECKIN") == "OK"
     match each(0..3) {
       0 => send_sigterm()
       1 => kill()
@@ -69,7 +101,7 @@ test "the roster survives a shutdown, a kill and a power failure" {
     }
 
     start([])
-    expect sign_in("security/sam").send("ROSTER") == "OK 1\nann labs"
+    expect sign_in("security/sam").send("ROSTER") == "OK 1\nann on labs"
   })
 }
 
@@ -80,8 +112,8 @@ test "whatever fails, a confirmed change of clearances is kept" {
     reply = simulate(() => sam.send("CLEARANCES ann servers"))
 
     listing = sign_in("security/sam").send("ROSTER")
-    was_saved = listing == "OK 1\nann servers" and reply != "ERR unavailable"
-    was_dropped = listing == "OK 1\nann labs" and reply != "OK"
+    was_saved = listing == "OK 1\nann off servers" and reply != "ERR unavailable"
+    was_dropped = listing == "OK 1\nann off labs" and reply != "OK"
     expect was_saved or was_dropped
   })
 }

@@ -5,10 +5,20 @@ import ./refusal { Refusal }
 import ./roster { Escort, Roster }
 import ./zones { Zones }
 
-pub type Request = set_clearances(escort: Name, clearances: Zones) | list_roster
+pub type Request =
+  | check_in
+  | check_out
+  | set_clearances(escort: Name, clearances: Zones)
+  | take_off_duty(escort: Name)
+  | remove(escort: Name)
+  | list_roster
 
 pub table may_make(role: Role, request: Request) -> Bool {
+  :escort   | :check_in             => true
+  :escort   | :check_out            => true
   :security | :set_clearances(_, _) => true
+  :security | :take_off_duty(_)     => true
+  :security | :remove(_)            => true
   :security | :list_roster          => true
   _         | _                     => false
 }
@@ -23,11 +33,19 @@ pub fn parse_sign_in(line: [u8]) -> Text {
 pub fn parse(line: [u8]) -> Request {
   text = line.utf8() else fail Refusal.unknown_command
   match text.words().list() {
+    ["CHECKIN"] => :check_in
+    ["CHECKOUT"] => :check_out
     ["CLEARANCES", escort, zones] => :set_clearances(parse_name(escort), parse_zones(zones))
+    ["OFFDUTY", escort] => :take_off_duty(parse_name(escort))
+    ["REMOVE", escort] => :remove(parse_name(escort))
     ["ROSTER"] => :list_roster
-    ["CLEARANCES" | "ROSTER", ..] => fail Refusal.bad_arguments
+    [word, ..] if is_command(word) => fail Refusal.bad_arguments
     else => fail Refusal.unknown_command
   }
+}
+
+fn is_command(word: Str) -> Bool {
+  word is "CHECKIN" | "CHECKOUT" | "CLEARANCES" | "OFFDUTY" | "REMOVE" | "ROSTER"
 }
 
 fn parse_name(word: Str) -> Name { Name.of(word) else fail Refusal.bad_arguments }
@@ -38,7 +56,10 @@ pub fn roster_listing(roster: Roster) -> Text {
   listing(roster.escorts.map((name, escort) => escort_row(name, escort)).sorted())
 }
 
-fn escort_row(name: Name, escort: Escort) -> Text { "{name} {escort.clearances.key()}" }
+fn escort_row(name: Name, escort: Escort) -> Text {
+  duty = if escort.is_on_duty { "on" } else { "off" }
+  "{name} {duty} {escort.clearances.key()}"
+}
 
 fn listing(rows: [Text]) -> Text {
   var text = "OK {rows.size}"

@@ -6,4 +6,5 @@ pub type Refusal =
   | unknown_command  // The line isn't a request.
   | bad_arguments    // An argument is missing, extra or malformed.
   | forbidden        // The caller's role may not make this request.
+  | no_such_escort   // The escort isn't on the roster.
   | roster_full      // There's no room for another escort.

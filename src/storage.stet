@@ -8,7 +8,10 @@ import ./refusal { Refusal }
 import ./roster { Roster }
 import ./zones { Zones }
 
-pub type Command = set_clearances(escort: Name, clearances: Zones)
+pub type Command =
+  | set_clearances(escort: Name, clearances: Zones)
+  | set_duty(escort: Name, is_on_duty: Bool)
+  | remove(escort: Name)
 
 pub Command is Bytes
 
@@ -36,6 +39,8 @@ pub fn saved_roster() -> Roster { state_machine.look_up(Storage, :whole_roster) 
 fn apply(edit roster: Roster, command: Command) -> Answer {
   match command {
     :set_clearances(escort, clearances) => roster.set_clearances(escort, clearances)
+    :set_duty(escort, is_on_duty) => roster.set_duty(escort, is_on_duty)
+    :remove(escort) => roster.remove(escort)
   }
 
   :done

@@ -53,7 +53,11 @@ fn respond(caller: Caller, request: Request) -> Text {
   if not protocol.may_make(caller.role, request) { fail Refusal.forbidden }
 
   match request {
+    :check_in => confirm(:set_duty(caller.name, true))
+    :check_out => confirm(:set_duty(caller.name, false))
     :set_clearances(escort, clearances) => confirm(:set_clearances(escort, clearances))
+    :take_off_duty(escort) => confirm(:set_duty(escort, false))
+    :remove(escort) => confirm(:remove(escort))
     :list_roster => protocol.roster_listing(storage.saved_roster())
   }
 }
