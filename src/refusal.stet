@@ -7,4 +7,6 @@ pub type Refusal =
   | bad_arguments    // An argument is missing, extra or malformed.
   | forbidden        // The caller's role may not make this request.
   | no_such_escort   // The escort isn't on the roster.
+  | no_such_visit    // The visit has ended, or is someone else's.
+  | on_visit         // The escort's visit has to end first.
   | roster_full      // There's no room for another escort.

@@ -1,24 +1,57 @@
-// The escorts, their clearances and who is on duty. This is all that's saved, and nothing here
-// waits.
+// The escorts, their clearances and the visits that they're on. This is all that's saved, and
+// nothing here waits.
+//
+// A panic here would end the server.
+must only panic explicitly
+
 import bytes { Bytes }
-import ./names { Name }
+import ./callers { Caller }
+import ./names { Name, VisitorName }
 import ./refusal { Refusal }
 import ./zones { Zones }
 
 const max_escorts = 1_000
 
-pub type Escort { pub readonly clearances: Zones, pub readonly is_on_duty: Bool = false }
+pub type VisitId = distinct Int
 
-pub type Roster { pub readonly escorts: Map<Name, Escort> = Map() }
+pub data Visitor { name: VisitorName, zones: Zones, kiosk: Name }
+pub data Visit { id: VisitId, visitor: Visitor }
+
+// An escort who goes off duty during a visit still finishes it.
+pub type Escort {
+  pub readonly clearances: Zones,
+  pub readonly is_on_duty: Bool = false,
+  pub readonly visit: Visit? = none,
+}
+  // An escort is cleared for every zone that their visitor needs.
+  claim if @visit is some(visit) { @clearances.covers(visit.visitor.zones) }
+
+pub type Roster { pub readonly escorts: Map<Name, Escort> = Map(), last_visit_id: Int = 0 }
+  // Only `end_visit` takes an escort away from a visit, so nobody on one is given a second.
+  claim every method except [end_visit] {
+    every name, escort in old @escorts {
+      if escort.visit is some(visit) { @visit_of(name) == visit }
+    }
+  }
 
 pub Escort is Bytes
 pub Roster is Bytes
 
 pub fn Roster.new() -> Roster { Roster {} }
 
+pub fn Roster.visit_of(self, name: Name) -> read Visit? { (try @escorts.get(name)).visit }
+
+// ## Escorts
+
 // Replaces an escort's clearances, and adds the escort if they're new. A new escort is off duty.
 pub fn Roster.set_clearances(edit self, name: Name, clearances: Zones) {
+  claim if succeeds { @escorts.get(name)?.clearances == clearances }
+
   if edit @escorts.get(name) is some(escort) {
+    if escort.visit is some(visit) and not clearances.covers(visit.visitor.zones) {
+      fail Refusal.on_visit
+    }
+
     escort.clearances = clearances
   } else {
     if @escorts.size >= max_escorts { fail Refusal.roster_full }
@@ -32,6 +65,68 @@ pub fn Roster.set_duty(edit self, name: Name, is_on_duty: Bool) {
 }
 
 pub fn Roster.remove(edit self, name: Name) {
-  if not @escorts.has(name) { fail Refusal.no_such_escort }
+  escort = @escorts.get(name) else fail Refusal.no_such_escort
+  if escort.visit is not none { fail Refusal.on_visit }
   @escorts.swap_remove(name)
+}
+
+// ## Visits
+
+pub fn Escort.is_free(self) -> Bool { @is_on_duty and @visit is none }
+
+pub fn Escort.can_take(self, zones: Zones) -> Bool {
+  claim result == (@is_on_duty and @visit is none and @clearances.covers(zones))
+
+  @is_free() and @clearances.covers(zones)
+}
+
+// Returns none if the escort can't take this visitor now.
+pub fn Roster.begin_visit(edit self, name: Name, visitor: Visitor) -> VisitId? {
+  claim (result is not none)
+    == (old @escorts.get(name) is some(escort) and escort.can_take(visitor.zones))
+  claim if result is some(id) { @visit_of(name) == Visit { id, visitor } }
+
+  edit escort = @escorts.get(name) else return none
+  if not escort.can_take(visitor.zones) { return none }
+
+  @last_visit_id += 1
+  id = VisitId(@last_visit_id)
+  escort.visit = Visit { id, visitor }
+  id
+}
+
+// Whether the caller may see and end this visit, which `escort` is serving.
+pub fn Visit.concerns(self, escort: Name, caller: Caller) -> Bool {
+  match caller.role {
+    :kiosk => caller.name == @visitor.kiosk
+    :escort => caller.name == escort
+    :security => true
+  }
+}
+
+pub fn Roster.end_visit(edit self, id: VisitId, caller: Caller) {
+  // Only the visit with this id can end, and only for its kiosk, its escort or security.
+  claim every name, escort in old @escorts {
+    if escort.visit is some(visit) and @visit_of(name) != visit {
+      visit.id == id
+        and @visit_of(name) is none
+        and (caller.role is :security
+          or caller == Caller { role: :kiosk, name: visit.visitor.kiosk }
+          or caller == Caller { role: :escort, name })
+    }
+  }
+
+  name = @escort_to_release(id, caller) else fail Refusal.no_such_visit
+  edit escort = @escorts.get(name) else panic("the escort was just found")
+  escort.visit = none
+}
+
+fn Roster.escort_to_release(self, id: VisitId, caller: Caller) -> Name? {
+  for name, escort in @escorts {
+    if escort.visit is some(visit) and visit.id == id and visit.concerns(name, caller) {
+      return name
+    }
+  }
+
+  none
 }

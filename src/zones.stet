@@ -30,6 +30,29 @@ pub fn parse(text: Str) -> Zones? {
   if zones.names.size <= max_zones { zones } else { none }
 }
 
+// Whether these zones include every one of `needed`.
+pub fn Zones.covers(self, needed: Zones) -> Bool {
+  claim result == every zone in needed.names { @has(zone) }
+
+  // Both lists are sorted, so one pass over each is enough.
+  var at = 0
+  for index, zone in needed.names {
+    invariant if index < needed.names.size {
+      every i in 0..at { @names[i] < needed.names[index] }
+    }
+
+    while at < @names.size and @names[at] < zone {
+      invariant every i in 0..at { @names[i] < zone }
+
+      at += 1
+    }
+
+    if at == @names.size or @names[at] != zone { return false }
+  }
+
+  true
+}
+
 // The canonical form, which names a queue and is what clients are shown.
 pub fn Zones.key(self) -> Text {
   if @names.is_empty() { "-" } else { @names.join(",") }

@@ -27,3 +27,12 @@ test "two lists have one key exactly when they name the same zones" (
   expect (key_of(spell(second)) == key) == are_same
   expect key_of(key) == key
 }
+
+test "zones cover others exactly when they include each of them" (
+  held: List<Word>,
+  needed: List<Word>,
+) {
+  clearances = parse(spell(held)) else panic("the zones are valid")
+  zones = parse(spell(needed)) else panic("the zones are valid")
+  expect clearances.covers(zones) == needed.all(word => held.has(word))
+}
