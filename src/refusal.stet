@@ -9,4 +9,5 @@ pub type Refusal =
   | no_such_escort   // The escort isn't on the roster.
   | no_such_visit    // The visit has ended, or is someone else's.
   | on_visit         // The escort's visit has to end first.
+  | lobby_full       // There's no room for another waiting visitor.
   | roster_full      // There's no room for another escort.

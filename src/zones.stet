@@ -27,8 +27,10 @@ pub fn parse(text: Str) -> Zones? {
   for word in text.split(',') { names.push(try Name.of(word)) }
 
   zones = Zones.of(names)
-  if zones.names.size <= max_zones { zones } else { none }
+  if zones.size() <= max_zones { zones } else { none }
 }
+
+pub fn Zones.size(self) -> Size { @names.size }
 
 // Whether these zones include every one of `needed`.
 pub fn Zones.covers(self, needed: Zones) -> Bool {
