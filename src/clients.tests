@@ -27,7 +27,27 @@ pub fn sign_in(owner: Str) -> Client {
   client
 }
 
-// Sends a request, and returns what arrives within a second.
-pub fn Client.send(self, request: Str) -> Text {
-  write_bytes(@connection, "{request}\n", 1s).bytes().utf8_lossy().trim_end()
+// Sends a request, and returns what arrives within `timeout`.
+pub fn Client.send(self, request: Str, timeout: Duration = 500ms) -> Text {
+  write_bytes(@connection, "{request}\n", timeout).bytes().utf8_lossy().trim_end()
+}
+
+// The timeout is short because a waiter that isn't woken still looks again after a second.
+pub fn Client.receive(self) -> Text {
+  write_bytes(@connection, "", 200ms).bytes().utf8_lossy().trim_end()
+}
+
+// Puts an escort on the roster and on duty, and returns their handheld.
+pub fn check_in(name: Str, clearances: Str) -> Client {
+  expect sign_in("security/sam").send("CLEARANCES {name} {clearances}") == "OK"
+  handheld = sign_in("escort/{name}")
+  expect handheld.send("CHECKIN") == "OK"
+  handheld
+}
+
+// Returns a kiosk whose visitor has to wait.
+pub fn waiting_for(zones: Str, visitor: Str = "Vi") -> Client {
+  kiosk = sign_in("kiosk/north")
+  expect kiosk.send("REQUEST {zones} {visitor}", 10ms) == ""
+  kiosk
 }

@@ -1,4 +1,4 @@
-// TOKENS=ROLE/NAME:TOKEN,… dispatch --listen HOST:PORT [--data DIR]
+// TOKENS=ROLE/NAME:TOKEN,… dispatch --listen HOST:PORT [--data DIR] [--max-wait 15m]
 //
 // Finds each visitor in the lobby an escort who is cleared for their zones. README.md has the
 // protocol.
@@ -9,22 +9,25 @@ import server/config
 import server/listener
 import server/state_machine
 import ./callers
+import ./lobby { Lobby }
 import ./storage { Storage }
 import ./talk
 
 data Options is cli.Cli {
-  listen: net.Address,  // where clients connect
-  data: cli.File?,      // the folder that holds the roster (data by default)
+  listen: net.Address,       // where clients connect
+  data: cli.File?,           // the folder that holds the roster (data by default)
+  max_wait: Duration = 15m,  // how long a visitor waits for an escort before the kiosk gives up
 }
 
-fn serve(address: net.Address, tokens: config.Tokens) {
+fn serve(address: net.Address, tokens: config.Tokens, max_wait: Duration) {
   has_listened = listener.serve(
     address.host,
     address.port,
     talk.options,
     port => Console.line("listening on {address.line_with_port(port)}"),
-    connection => talk.handle_connection(edit connection, tokens),
+    connection => talk.handle_connection(edit connection, tokens, max_wait),
     talk.send_goodbye,
+    background: lobby.follow_roster,
   )
   if not has_listened { fail config.exit_error(1, "can't listen") }
 }
@@ -34,7 +37,17 @@ fn serve(address: net.Address, tokens: config.Tokens) {
 fn main() {
   system.private_file_modes()  // so that this machine's other users can't read what it saves
   options = cli.read<Options>("dispatch")
+  if options.max_wait <= 0s {
+    fail cli.invalid("dispatch", "--max-wait has to be more than 0s")
+  }
+
   tokens = callers.read_tokens()
   folder: Path = options.data?.path() else "data"
-  with Storage = state_machine.new() { storage.run(folder, () => serve(options.listen, tokens)) }
+  with Storage = state_machine.new() {
+    storage.run(folder, () => {
+      with Lobby = lobby.new(storage.saved_roster()) {
+        serve(options.listen, tokens, options.max_wait)
+      }
+    })
+  }
 }

@@ -1,11 +1,13 @@
 // Reads requests and words replies. README.md lists them.
 import ./callers { Role }
-import ./names { Name }
+import ./names { Name, VisitorName }
 import ./refusal { Refusal }
-import ./roster { Escort, Roster }
+import ./roster { Escort, Roster, VisitId }
 import ./zones { Zones }
 
 pub type Request =
+  | request_escort(zones: Zones, visitor: VisitorName)
+  | end_visit(id: VisitId)
   | check_in
   | check_out
   | set_clearances(escort: Name, clearances: Zones)
@@ -14,6 +16,8 @@ pub type Request =
   | list_roster
 
 pub table may_make(role: Role, request: Request) -> Bool {
+  :kiosk    | :request_escort(_, _) => true
+  _         | :end_visit(_)         => true  // The roster checks whose visit it is.
   :escort   | :check_in             => true
   :escort   | :check_out            => true
   :security | :set_clearances(_, _) => true
@@ -32,7 +36,10 @@ pub fn parse_sign_in(line: [u8]) -> Text {
 
 pub fn parse(line: [u8]) -> Request {
   text = line.utf8() else fail Refusal.unknown_command
-  match text.words().list() {
+  words = text.words().list()
+  match words {
+    ["REQUEST", zones, ..] => :request_escort(parse_zones(zones), parse_visitor_name(words[2..]))
+    ["END", id] => :end_visit(VisitId(id.parse_digits(10) else fail Refusal.bad_arguments))
     ["CHECKIN"] => :check_in
     ["CHECKOUT"] => :check_out
     ["CLEARANCES", escort, zones] => :set_clearances(parse_name(escort), parse_zones(zones))
@@ -45,10 +52,15 @@ pub fn parse(line: [u8]) -> Request {
 }
 
 fn is_command(word: Str) -> Bool {
-  word is "CHECKIN" | "CHECKOUT" | "CLEARANCES" | "OFFDUTY" | "REMOVE" | "ROSTER"
+  word is "REQUEST" | "END" | "CHECKIN" | "CHECKOUT" | "CLEARANCES" | "OFFDUTY" | "REMOVE"
+    | "ROSTER"
 }
 
 fn parse_name(word: Str) -> Name { Name.of(word) else fail Refusal.bad_arguments }
+
+fn parse_visitor_name(words: [Str]) -> VisitorName {
+  VisitorName.of(words.join(" ")) else fail Refusal.bad_arguments
+}
 
 fn parse_zones(word: Str) -> Zones { zones.parse(word) else fail Refusal.bad_arguments }
 

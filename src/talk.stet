@@ -4,8 +4,10 @@ import net
 import server/config
 import server/listener
 import ./callers { Caller }
+import ./lobby { Assignment }
 import ./protocol { Request }
 import ./refusal { Refusal }
+import ./roster { Visitor }
 import ./storage { Command }
 
 const max_line_size = 8_192  // The longest list of different zones takes under half of this.
@@ -15,7 +17,11 @@ pub const options: listener.Options = listener.Options {
   files_per_connection: 0,
 }
 
-pub fn handle_connection(edit connection: listener.Connection, tokens: config.Tokens) {
+pub fn handle_connection(
+  edit connection: listener.Connection,
+  tokens: config.Tokens,
+  max_wait: Duration,
+) {
   connection.mark_idle()
   greeting = connection.read_line(max_line_size)
   caller = callers.sign_in(connection.socket, protocol.parse_sign_in(greeting), tokens) catch e {
@@ -26,33 +32,43 @@ pub fn handle_connection(edit connection: listener.Connection, tokens: config.To
   connection.read_timeout = options.idle_timeout
   connection.idle_timeout = forever
   connection.send("OK {caller.role.name} {caller.name}\n")
-  serve_requests(edit connection, caller)
+  serve_requests(edit connection, caller, max_wait)
 }
 
-fn serve_requests(edit connection: listener.Connection, caller: Caller) {
+fn serve_requests(edit connection: listener.Connection, caller: Caller, max_wait: Duration) {
   loop {
     connection.mark_idle()  // A shutdown doesn't wait for a connection that is between requests.
     line = connection.read_line(max_line_size)
-    reply = respond(caller, protocol.parse(line)) catch e {
+    respond(edit connection, caller, protocol.parse(line), max_wait) catch e {
       match e {
         // The client may be speaking another protocol, so its later lines mustn't run as commands.
         Refusal(:unknown_command) => return connection.send("ERR unknown_command\n")
-        Refusal(refusal) => "ERR {refusal.name}"
+        Refusal(refusal) => connection.send("ERR {refusal.name}\n")
         error.Error(failure) => {
           Log.line("can't reach the saved roster: {failure}")
-          if failure.had_no_effect() { "ERR unavailable" } else { "ERR outcome_unknown" }
+          connection.send(
+            if failure.had_no_effect() { "ERR unavailable\n" } else { "ERR outcome_unknown\n" }
+          )
         }
+        listener.EndReason(reason) => fail reason
       }
     }
-
-    connection.send("{reply}\n")
   }
 }
 
-fn respond(caller: Caller, request: Request) -> Text {
+fn respond(
+  edit connection: listener.Connection,
+  caller: Caller,
+  request: Request,
+  max_wait: Duration,
+) {
   if not protocol.may_make(caller.role, request) { fail Refusal.forbidden }
 
-  match request {
+  reply = match request {
+    :request_escort(zones, name) => {
+      return request_escort(edit connection, Visitor { name, zones, kiosk: caller.name }, max_wait)
+    }
+    :end_visit(id) => confirm(:end_visit(id, caller))
     :check_in => confirm(:set_duty(caller.name, true))
     :check_out => confirm(:set_duty(caller.name, false))
     :set_clearances(escort, clearances) => confirm(:set_clearances(escort, clearances))
@@ -60,11 +76,18 @@ fn respond(caller: Caller, request: Request) -> Text {
     :remove(escort) => confirm(:remove(escort))
     :list_roster => protocol.roster_listing(storage.saved_roster())
   }
+
+  connection.send("{reply}\n")
 }
 
 fn confirm(take command: Command) -> Text {
   _ = storage.execute(command)
   "OK"
+}
+
+fn request_escort(edit connection: listener.Connection, visitor: Visitor, max_wait: Duration) {
+  Assignment { visit, escort } = lobby.wait_for_escort(edit connection, visitor, max_wait)
+  connection.send("OK {Int(visit)} {escort}\n")
 }
 
 // The listener calls this whenever a connection ends, unless handle_connection returned normally.

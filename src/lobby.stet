@@ -1,0 +1,95 @@
+// Makes a kiosk wait until it's its visitor's turn, and then saves the visit.
+//
+// The line only proposes an escort, from its copy of the roster. The saved roster decides, so a
+// copy that's out of date can't give anyone the wrong escort.
+import error
+import server/listener
+import server/waiters
+import ./line { Line, Ticket }
+import ./names { Name }
+import ./refusal { Refusal }
+import ./roster { Roster, VisitId, Visitor }
+import ./storage
+
+pub shared port Lobby = Desk { join, leave, update_roster, escort_for, answer_waiter }
+
+// `line` decides who is next. `queues` holds the sleeping connections, under their zones' key.
+pub type Desk { line: Line, queues: waiters.Waiters = waiters.Waiters.new() }
+
+pub fn new(take roster: Roster) -> Desk { Desk { line: Line.new(roster) } }
+
+fn Desk.join(edit self, visitor: Visitor, now: MonotonicTime) -> Ticket fails Refusal {
+  @line.join(visitor, now)
+}
+
+fn Desk.leave(edit self, ticket: Ticket) {
+  @line.leave(ticket)
+  @wake_next()
+}
+
+fn Desk.update_roster(edit self, take roster: Roster) {
+  @line.update_roster(roster)
+  @wake_next()
+}
+
+fn Desk.wake_next(edit self) {
+  if @line.next() is some(next) { @queues.wake(next.visitor.zones.key(), 1) }
+}
+
+fn Desk.escort_for(self, ticket: Ticket) -> Name? { @line.escort_for(ticket) }
+
+// A kiosk that doesn't have to wait skips its queue. If the saved roster then refuses its escort,
+// it joins the queue late, maybe behind kiosks that it's ahead of in the line. So the visitor whose
+// turn it is may go on from anywhere in the queue, and nobody else may.
+fn Desk.answer_waiter(edit self, ticket: Ticket, query: waiters.Query) -> waiters.Reply {
+  available: Size = if @line.next()?.ticket == ticket { @line.waiters.size } else { 0 }
+  @queues.answer(query, _ => available)
+}
+
+// However a wait ends, even in a panic, its visitor leaves the line.
+unique type Place { ticket: Ticket } cleanup Lobby.leave(ticket)
+
+pub data Assignment { visit: VisitId, escort: Name }
+
+// Fails with `:closed` if the kiosk closes its connection first.
+pub fn wait_for_escort(
+  edit connection: listener.Connection,
+  visitor: Visitor,
+  max_wait: Duration,
+) -> Assignment {
+  // A kiosk that's slow to read its earlier replies mustn't hold up the line.
+  connection.flush()
+
+  place = Place { ticket: Lobby.join(visitor, Clock.monotonic()) }
+  outcome = waiters.wait_in_queue(
+    edit connection,
+    [visitor.zones.key()],
+    max_wait,
+    waiters.WaitOptions {},
+    query => Lobby.answer_waiter(place.ticket, query),
+    _ => try_to_begin(place.ticket, visitor),
+  )
+
+  match outcome {
+    some(:assigned(assignment)) => assignment
+    some(:not_saved(failure)) => fail failure
+    none => fail if listener.is_stopping() { Refusal.shutting_down } else { Refusal.timed_out }
+  }
+}
+
+type Outcome = assigned(Assignment) | not_saved(error.Error)
+
+// Returns none if the visitor has to go on waiting.
+fn try_to_begin(ticket: Ticket, visitor: Visitor) -> Outcome? {
+  // A visit is only begun at its visitor's turn.
+  claim before storage.begin_visit(escort, _) {
+    last Lobby.escort_for(ticket) returned some(escort)
+  }
+
+  escort = try Lobby.escort_for(ticket)
+  visit = storage.begin_visit(escort, visitor) catch failure { return :not_saved(failure) }
+  :assigned(Assignment { visit: try visit, escort })
+}
+
+// Keeps the line's copy of the roster up to date, until it's canceled.
+pub fn follow_roster() { storage.follow(roster => Lobby.update_roster(roster)) }

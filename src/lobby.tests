@@ -1,0 +1,141 @@
+// Kiosks that wait for escorts, against the real main.
+import tasks
+import server/scenarios { close, power_loss, send_sigterm, set_disk_fault, start, wait }
+import ./clients { check_in, sign_in, waiting_for, with_server }
+
+with scenarios
+
+test "a visitor waits for an escort who is cleared for all of their zones" {
+  with_server(() => {
+    _ = check_in("ann", "labs")
+    _ = check_in("bob", "servers")
+    kiosk = waiting_for("servers,labs")
+    expect sign_in("kiosk/south").send("REQUEST labs Lee") == "OK 1 ann"
+    expect kiosk.receive() == ""
+
+    expect sign_in("security/sam").send("CLEARANCES bob labs,servers") == "OK"
+    expect kiosk.receive() == "OK 2 bob"
+  })
+}
+
+test "visitors with the same zones are served in order, however the zones are written" {
+  with_server(() => {
+    kiosks = ["labs,servers", "servers,labs,labs", "labs,servers"].map(zones => waiting_for(zones))
+    ann = check_in("ann", "labs,servers")
+    for index, kiosk in kiosks {
+      expect kiosk.receive() == "OK {index + 1} ann"
+      expect kiosks.all(other => other.receive() == "")
+      expect (if index == 0 { kiosk } else { ann }).send("END {index + 1}") == "OK"
+    }
+  })
+}
+
+test "a freed escort goes to the longest-waiting visitor whom they're cleared for" {
+  with_server(() => {
+    kiosks = ["suite", "servers", "labs", "servers"].map(zones => waiting_for(zones))
+    ann = check_in("ann", "labs,servers")
+    for visit in 1..=3 {
+      expect kiosks[visit].receive() == "OK {visit} ann"
+      expect ann.send("END {visit}") == "OK"
+    }
+
+    expect kiosks[0].receive() == ""
+  })
+}
+
+test "an escort who is taken off duty finishes their visit, and gets no other" {
+  with_server(() => {
+    ann = check_in("ann", "labs")
+    expect sign_in("kiosk/south").send("REQUEST labs Lee") == "OK 1 ann"
+    kiosk = waiting_for("labs")
+
+    sam = sign_in("security/sam")
+    expect sam.send("OFFDUTY ann") == "OK"
+    expect sam.send("CLEARANCES ann suite") == "ERR on_visit"
+    expect sign_in("kiosk/north").send("END 1") == "ERR no_such_visit"
+    expect ann.send("END 1") == "OK"
+    expect kiosk.receive() == ""
+
+    expect ann.send("CHECKIN") == "OK"
+    expect kiosk.receive() == "OK 2 ann"
+  })
+}
+
+test "closing the connection cancels a wait" {
+  with_server(() => {
+    (gone, next) = (waiting_for("labs"), waiting_for("labs"))
+    close(gone.connection)
+    _ = check_in("ann", "labs")
+    expect next.receive() == "OK 1 ann"
+  })
+}
+
+test "a wait times out after 15 minutes, and the kiosk can ask again" {
+  with_server(() => {
+    kiosk = waiting_for("labs")
+    wait(15m - 1s)
+    expect kiosk.receive() == ""
+    wait(1s)
+    expect kiosk.receive() == "ERR timed_out"
+
+    _ = check_in("ann", "labs")
+    expect kiosk.send("REQUEST labs Vi") == "OK 1 ann"
+  })
+}
+
+test "a shutdown tells the kiosks that are waiting" {
+  with_server(() => {
+    kiosk = waiting_for("labs")
+    send_sigterm()
+    expect kiosk.receive() == "ERR shutting_down"
+  })
+}
+
+test "an escort is still on their visit after a power failure" {
+  with_server(() => {
+    _ = check_in("ann", "labs")
+    expect sign_in("kiosk/south").send("REQUEST labs Lee") == "OK 1 ann"
+    power_loss()
+    start([])
+
+    kiosk = waiting_for("labs")
+    expect kiosk.receive() == ""
+    expect sign_in("kiosk/south").send("END 1") == "OK"
+    expect kiosk.receive() == "OK 2 ann"
+  })
+}
+
+test "a visitor keeps their place if their escort checks out just as they arrive" {
+  with_server(() => {
+    ann = check_in("ann", "labs")
+    set_disk_fault(:slow(2s))
+    expect ann.send("CHECKOUT", 10ms) == ""
+    (first, second) = (waiting_for("labs"), waiting_for("labs"))
+    wait(10s)
+    set_disk_fault(:ok)
+    expect ann.receive() == "OK"
+
+    expect ann.send("CHECKIN") == "OK"
+    wait(1s)
+    expect first.receive() == "OK 1 ann"
+    expect second.receive() == ""
+    expect ann.send("END 1") == "OK"
+    expect second.receive() == "OK 2 ann"
+  })
+}
+
+test "only a kiosk asks for an escort, and it has to give zones and a name" {
+  with_server(() => {
+    expect sign_in(each("escort/ann", "security/sam")).send("REQUEST labs Vi") == "ERR forbidden"
+    kiosk = sign_in("kiosk/north")
+    for request in [
+      "REQUEST",
+      "REQUEST labs",
+      "REQUEST labs, Vi",
+      "REQUEST labs V\u{1b}i",
+      "END x",
+    ] {
+      expect kiosk.send(request) == "ERR bad_arguments"
+    }
+  })
+}
