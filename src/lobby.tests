@@ -139,3 +139,18 @@ test "only a kiosk asks for an escort, and it has to give zones and a name" {
     }
   })
 }
+
+test "a kiosk that closes while its visit is being saved doesn't keep the escort" {
+  with_server(() => {
+    ann = check_in("ann", "labs")
+    was_queued = each(true, false)
+    if was_queued { expect ann.send("CHECKOUT") == "OK" }
+
+    set_disk_fault(:slow(2s))
+    (gone, next) = (waiting_for("labs"), waiting_for("labs"))
+    if was_queued { expect ann.send("CHECKIN", 10s) == "OK" }
+    close(gone.connection)
+    wait(30s)
+    expect next.receive() == "OK 2 ann"
+  })
+}

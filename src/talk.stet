@@ -1,13 +1,15 @@
 // Handles one connection: it reads each line, carries out the request, and sends the reply.
 import error
 import net
+import tasks
 import server/config
 import server/listener
 import ./callers { Caller }
 import ./lobby { Assignment }
+import ./names { Name }
 import ./protocol { Request }
 import ./refusal { Refusal }
-import ./roster { Visitor }
+import ./roster { VisitId, Visitor }
 import ./storage { Command }
 
 const max_line_size = 8_192  // The longest list of different zones takes under half of this.
@@ -85,9 +87,32 @@ fn confirm(take command: Command) -> Text {
   "OK"
 }
 
+// A visit that's saved, but that its kiosk hasn't been told of. If the connection ends first, the
+// visitor has left, so their escort is freed.
+unique type UnannouncedVisit { id: VisitId, kiosk: Name } cleanup abandon(id, kiosk)
+
+fn abandon(id: VisitId, kiosk: Name) {
+  _ = storage.execute(:end_visit(id, Caller { role: :kiosk, name: kiosk })) catch e {
+    match e {
+      Refusal(_) => {}  // The escort or security has ended it already.
+      error.Error(failure) =>
+        Log.line("can't end visit {Int(id)}, whose visitor has left: {failure}")
+    }
+  }
+}
+
 fn request_escort(edit connection: listener.Connection, visitor: Visitor, max_wait: Duration) {
   Assignment { visit, escort } = lobby.wait_for_escort(edit connection, visitor, max_wait)
+  unannounced = UnannouncedVisit { id: visit, kiosk: visitor.kiosk }
+
+  // Nothing watched the connection during the save, and a write to a closed one can succeed.
+  if connection.wait_for(tasks.Notify.new(), 0s, () => false) is :peer_closed {
+    fail listener.EndReason.closed
+  }
+
   connection.send("OK {Int(visit)} {escort}\n")
+  connection.flush()
+  unannounced.cancel_cleanup()
 }
 
 // The listener calls this whenever a connection ends, unless handle_connection returned normally.
