@@ -5,13 +5,13 @@
 import error
 import server/listener
 import server/waiters
-import ./line { Line, Ticket }
+import ./line { Line, Ticket, Waiter }
 import ./names { Name }
 import ./refusal { Refusal }
 import ./roster { Roster, VisitId, Visitor }
 import ./storage
 
-pub shared port Lobby = Desk { join, leave, update_roster, escort_for, answer_waiter }
+pub shared port Lobby = Desk { join, leave, update_roster, escort_for, answer_waiter, waiting }
 
 // `line` decides who is next. `queues` holds the sleeping connections, under their zones' key.
 pub type Desk { line: Line, queues: waiters.Waiters = waiters.Waiters.new() }
@@ -37,6 +37,8 @@ fn Desk.wake_next(edit self) {
 }
 
 fn Desk.escort_for(self, ticket: Ticket) -> Name? { @line.escort_for(ticket) }
+
+fn Desk.waiting(self) -> List<Waiter> { @line.waiters }
 
 // A kiosk that doesn't have to wait skips its queue. If the saved roster then refuses its escort,
 // it joins the queue late, maybe behind kiosks that it's ahead of in the line. So the visitor whose

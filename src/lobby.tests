@@ -154,3 +154,35 @@ test "a kiosk that closes while its visit is being saved doesn't keep the escort
     expect next.receive() == "OK 2 ann"
   })
 }
+
+test "security sees who is waiting, for which zones and for how long" {
+  with_server(() => {
+    zoe = waiting_for("servers,labs,servers", "Zoë  O'Neil")
+    wait(1m)
+    _ = waiting_for("suite", "Lee")
+    wait(5s)
+
+    sam = sign_in("security/sam")
+    expect sam.send("WAITING") == "OK 2\n65 north labs,servers Zoë O'Neil\n5 north suite Lee"
+    close(zoe.connection)
+    _ = check_in("ann", "suite")
+    expect sam.send("WAITING") == "OK 0"
+    expect sign_in(each("kiosk/north", "escort/ann")).send("WAITING") == "ERR forbidden"
+  })
+}
+
+test "a kiosk or an escort sees their own visits, and security sees them all" {
+  with_server(() => {
+    (ann, bob) = (check_in("ann", "labs"), check_in("bob", "suite"))
+    (north, south) = (sign_in("kiosk/north"), sign_in("kiosk/south"))
+    expect north.send("REQUEST suite Lee Park") == "OK 1 bob"
+    expect ann.send("VISITS") == "OK 0"
+    expect south.send("REQUEST - Vi") == "OK 2 ann"
+
+    (first, second) = ("1 bob north suite Lee Park", "2 ann south - Vi")
+    expect north.send("VISITS") == "OK 1\n{first}"
+    expect bob.send("VISITS") == "OK 1\n{first}"
+    expect south.send("VISITS") == "OK 1\n{second}"
+    expect sign_in("security/sam").send("VISITS") == "OK 2\n{first}\n{second}"
+  })
+}

@@ -1,8 +1,9 @@
 // Reads requests and words replies. README.md lists them.
-import ./callers { Role }
+import ./callers { Caller, Role }
+import ./line { Waiter }
 import ./names { Name, VisitorName }
 import ./refusal { Refusal }
-import ./roster { Escort, Roster, VisitId }
+import ./roster { Escort, Roster, VisitId, Visitor }
 import ./zones { Zones }
 
 pub type Request =
@@ -14,6 +15,8 @@ pub type Request =
   | take_off_duty(escort: Name)
   | remove(escort: Name)
   | list_roster
+  | list_waiting
+  | list_visits
 
 pub table may_make(role: Role, request: Request) -> Bool {
   :kiosk    | :request_escort(_, _) => true
@@ -23,6 +26,8 @@ pub table may_make(role: Role, request: Request) -> Bool {
   :security | :set_clearances(_, _) => true
   :security | :take_off_duty(_)     => true
   :security | :remove(_)            => true
+  _         | :list_visits          => true  // Each caller sees only their own.
+  :security | :list_waiting         => true
   :security | :list_roster          => true
   _         | _                     => false
 }
@@ -46,6 +51,8 @@ pub fn parse(line: [u8]) -> Request {
     ["OFFDUTY", escort] => :take_off_duty(parse_name(escort))
     ["REMOVE", escort] => :remove(parse_name(escort))
     ["ROSTER"] => :list_roster
+    ["WAITING"] => :list_waiting
+    ["VISITS"] => :list_visits
     [word, ..] if is_command(word) => fail Refusal.bad_arguments
     else => fail Refusal.unknown_command
   }
@@ -53,7 +60,7 @@ pub fn parse(line: [u8]) -> Request {
 
 fn is_command(word: Str) -> Bool {
   word is "REQUEST" | "END" | "CHECKIN" | "CHECKOUT" | "CLEARANCES" | "OFFDUTY" | "REMOVE"
-    | "ROSTER"
+    | "ROSTER" | "WAITING" | "VISITS"
 }
 
 fn parse_name(word: Str) -> Name { Name.of(word) else fail Refusal.bad_arguments }
@@ -72,6 +79,25 @@ fn escort_row(name: Name, escort: Escort) -> Text {
   duty = if escort.is_on_duty { "on" } else { "off" }
   "{name} {duty} {escort.clearances.key()}"
 }
+
+// The longest wait comes first.
+pub fn waiting_listing(waiters: [Waiter], now: MonotonicTime) -> Text {
+  listing(waiters.map(waiter => "{(now - waiter.since).seconds()} {visitor_text(waiter.visitor)}"))
+}
+
+// The oldest visit comes first.
+pub fn visits_listing(roster: Roster, caller: Caller) -> Text {
+  rows = roster.escorts.filter_map((name, escort) => {
+    visit = try escort.visit
+    if not visit.concerns(name, caller) { return none }
+    (Int(visit.id), "{Int(visit.id)} {name} {visitor_text(visit.visitor)}")
+  })
+
+  listing(rows.sorted().map(((_, row)) => row))
+}
+
+// The name comes last, because it may have spaces in it.
+fn visitor_text(visitor: Visitor) -> Text { "{visitor.kiosk} {visitor.zones.key()} {visitor.name}" }
 
 fn listing(rows: [Text]) -> Text {
   var text = "OK {rows.size}"

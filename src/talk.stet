@@ -5,7 +5,7 @@ import tasks
 import server/config
 import server/listener
 import ./callers { Caller }
-import ./lobby { Assignment }
+import ./lobby { Assignment, Lobby }
 import ./names { Name }
 import ./protocol { Request }
 import ./refusal { Refusal }
@@ -77,6 +77,8 @@ fn respond(
     :take_off_duty(escort) => confirm(:set_duty(escort, false))
     :remove(escort) => confirm(:remove(escort))
     :list_roster => protocol.roster_listing(storage.saved_roster())
+    :list_waiting => protocol.waiting_listing(Lobby.waiting(), Clock.monotonic())
+    :list_visits => protocol.visits_listing(storage.saved_roster(), caller)
   }
 
   connection.send("{reply}\n")
