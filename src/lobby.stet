@@ -3,15 +3,28 @@
 // The line only proposes an escort, from its copy of the roster. The saved roster decides, so a
 // copy that's out of date can't give anyone the wrong escort.
 import error
+import tasks
 import server/listener
 import server/waiters
 import ./line { Line, Ticket, Waiter }
 import ./names { Name }
 import ./refusal { Refusal }
-import ./roster { Roster, VisitId, Visitor }
+import ./roster { Roster, Status, VisitId, Visitor }
 import ./storage
 
-pub shared port Lobby = Desk { join, leave, update_roster, escort_for, answer_waiter, waiting }
+const status_changed = tasks.Notify.new()
+
+pub fn on_status_change(escort: Name) -> tasks.Notify { status_changed.derive_from_text(escort) }
+
+pub shared port Lobby = Desk {
+  join,
+  leave,
+  update_roster,
+  escort_for,
+  answer_waiter,
+  waiting,
+  status_of,
+}
 
 // `line` decides who is next. `queues` holds the sleeping connections, under their zones' key.
 pub type Desk { line: Line, queues: waiters.Waiters = waiters.Waiters.new() }
@@ -28,6 +41,10 @@ fn Desk.leave(edit self, ticket: Ticket) {
 }
 
 fn Desk.update_roster(edit self, take roster: Roster) {
+  for name in Set.of(@line.roster.escorts.keys() + roster.escorts.keys()) {
+    if roster.status_of(name) != @status_of(name) { on_status_change(name).wake_all() }
+  }
+
   @line.update_roster(roster)
   @wake_next()
 }
@@ -37,6 +54,8 @@ fn Desk.wake_next(edit self) {
 }
 
 fn Desk.escort_for(self, ticket: Ticket) -> Name? { @line.escort_for(ticket) }
+
+fn Desk.status_of(self, escort: Name) -> Status { @line.roster.status_of(escort) }
 
 fn Desk.waiting(self) -> List<Waiter> { @line.waiters }
 

@@ -186,3 +186,20 @@ test "a kiosk or an escort sees their own visits, and security sees them all" {
     expect sign_in("security/sam").send("VISITS") == "OK 2\n{first}\n{second}"
   })
 }
+
+test "a handheld that's watching is told each time its escort's status changes" {
+  with_server(() => {
+    ann = check_in("ann", "labs")
+    (kiosk, sam) = (sign_in("kiosk/north"), sign_in("security/sam"))
+    expect ann.send("WATCH") == "OK\nSTATUS free"
+    expect kiosk.send("REQUEST labs Lee Park") == "OK 1 ann"
+    expect ann.receive() == "STATUS visit 1 north labs Lee Park"
+
+    _ = check_in("bob", "suite")
+    expect ann.receive() == ""
+    expect sign_in("escort/ann").send("WATCH") == "OK\nSTATUS visit 1 north labs Lee Park"
+    expect ann.send("END 1") == "OK\nSTATUS free"
+    expect sam.send(each("OFFDUTY ann", "REMOVE ann")) == "OK"
+    expect ann.receive() == "STATUS off"
+  })
+}

@@ -85,7 +85,9 @@ test "escorts check in and out, and security takes them off duty or off the rost
 test "a kiosk or a member of security can't check in as an escort" {
   with_server(() => {
     client = sign_in(each("kiosk/north", "security/sam"))
-    for request in ["CHECKIN", "CHECKOUT"] { expect client.send(request) == "ERR forbidden" }
+    for request in ["CHECKIN", "CHECKOUT", "WATCH"] {
+      expect client.send(request) == "ERR forbidden"
+    }
   })
 }
 

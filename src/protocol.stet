@@ -3,7 +3,7 @@ import ./callers { Caller, Role }
 import ./line { Waiter }
 import ./names { Name, VisitorName }
 import ./refusal { Refusal }
-import ./roster { Escort, Roster, VisitId, Visitor }
+import ./roster { Escort, Roster, Status, VisitId, Visitor }
 import ./zones { Zones }
 
 pub type Request =
@@ -11,6 +11,7 @@ pub type Request =
   | end_visit(id: VisitId)
   | check_in
   | check_out
+  | watch
   | set_clearances(escort: Name, clearances: Zones)
   | take_off_duty(escort: Name)
   | remove(escort: Name)
@@ -23,6 +24,7 @@ pub table may_make(role: Role, request: Request) -> Bool {
   _         | :end_visit(_)         => true  // The roster checks whose visit it is.
   :escort   | :check_in             => true
   :escort   | :check_out            => true
+  :escort   | :watch                => true
   :security | :set_clearances(_, _) => true
   :security | :take_off_duty(_)     => true
   :security | :remove(_)            => true
@@ -47,6 +49,7 @@ pub fn parse(line: [u8]) -> Request {
     ["END", id] => :end_visit(VisitId(id.parse_digits(10) else fail Refusal.bad_arguments))
     ["CHECKIN"] => :check_in
     ["CHECKOUT"] => :check_out
+    ["WATCH"] => :watch
     ["CLEARANCES", escort, zones] => :set_clearances(parse_name(escort), parse_zones(zones))
     ["OFFDUTY", escort] => :take_off_duty(parse_name(escort))
     ["REMOVE", escort] => :remove(parse_name(escort))
@@ -59,7 +62,7 @@ pub fn parse(line: [u8]) -> Request {
 }
 
 fn is_command(word: Str) -> Bool {
-  word is "REQUEST" | "END" | "CHECKIN" | "CHECKOUT" | "CLEARANCES" | "OFFDUTY" | "REMOVE"
+  word is "REQUEST" | "END" | "CHECKIN" | "CHECKOUT" | "WATCH" | "CLEARANCES" | "OFFDUTY" | "REMOVE"
     | "ROSTER" | "WAITING" | "VISITS"
 }
 
@@ -70,6 +73,14 @@ fn parse_visitor_name(words: [Str]) -> VisitorName {
 }
 
 fn parse_zones(word: Str) -> Zones { zones.parse(word) else fail Refusal.bad_arguments }
+
+pub fn status_notice(status: Status) -> Text {
+  match status {
+    :off_duty => "STATUS off"
+    :free => "STATUS free"
+    :on_visit(visit) => "STATUS visit {Int(visit.id)} {visitor_text(visit.visitor)}"
+  }
+}
 
 pub fn roster_listing(roster: Roster) -> Text {
   listing(roster.escorts.map((name, escort) => escort_row(name, escort)).sorted())

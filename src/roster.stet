@@ -17,6 +17,9 @@ pub type VisitId = distinct Int
 pub data Visitor { name: VisitorName, zones: Zones, kiosk: Name }
 pub data Visit { id: VisitId, visitor: Visitor }
 
+// What an escort's handheld shows.
+pub type Status = off_duty | free | on_visit(Visit)
+
 // An escort who goes off duty during a visit still finishes it.
 pub type Escort {
   pub readonly clearances: Zones,
@@ -40,6 +43,12 @@ pub Roster is Bytes
 pub fn Roster.new() -> Roster { Roster {} }
 
 pub fn Roster.visit_of(self, name: Name) -> read Visit? { (try @escorts.get(name)).visit }
+
+pub fn Roster.status_of(self, name: Name) -> Status {
+  escort = @escorts.get(name) else return :off_duty
+  if escort.visit is some(visit) { return :on_visit(visit) }
+  if escort.is_on_duty { :free } else { :off_duty }
+}
 
 // ## Escorts
 

@@ -9,7 +9,7 @@ import ./lobby { Assignment, Lobby }
 import ./names { Name }
 import ./protocol { Request }
 import ./refusal { Refusal }
-import ./roster { VisitId, Visitor }
+import ./roster { Status, VisitId, Visitor }
 import ./storage { Command }
 
 const max_line_size = 8_192  // The longest list of different zones takes under half of this.
@@ -17,6 +17,13 @@ const max_line_size = 8_192  // The longest list of different zones takes under 
 pub const options: listener.Options = listener.Options {
   shutdown_timeout: 4s,
   files_per_connection: 0,
+}
+
+type Session {
+  caller: Caller,
+  max_wait: Duration,
+  is_watching: Bool = false,
+  shown_status: Status? = none,
 }
 
 pub fn handle_connection(
@@ -34,14 +41,15 @@ pub fn handle_connection(
   connection.read_timeout = options.idle_timeout
   connection.idle_timeout = forever
   connection.send("OK {caller.role.name} {caller.name}\n")
-  serve_requests(edit connection, caller, max_wait)
+
+  var session = Session { caller, max_wait }
+  session.serve(edit connection)
 }
 
-fn serve_requests(edit connection: listener.Connection, caller: Caller, max_wait: Duration) {
+fn Session.serve(edit self, edit connection: listener.Connection) {
   loop {
-    connection.mark_idle()  // A shutdown doesn't wait for a connection that is between requests.
-    line = connection.read_line(max_line_size)
-    respond(edit connection, caller, protocol.parse(line), max_wait) catch e {
+    line = @next_line(edit connection)
+    @respond(edit connection, protocol.parse(line)) catch e {
       match e {
         // The client may be speaking another protocol, so its later lines mustn't run as commands.
         Refusal(:unknown_command) => return connection.send("ERR unknown_command\n")
@@ -58,27 +66,48 @@ fn serve_requests(edit connection: listener.Connection, caller: Caller, max_wait
   }
 }
 
-fn respond(
-  edit connection: listener.Connection,
-  caller: Caller,
-  request: Request,
-  max_wait: Duration,
-) {
-  if not protocol.may_make(caller.role, request) { fail Refusal.forbidden }
+// Reads the next request. Until it comes, a handheld that's watching is told of each new status.
+fn Session.next_line(edit self, edit connection: listener.Connection) -> List<u8> {
+  escort = @caller.name
+  while @is_watching {
+    status = Lobby.status_of(escort)
+    if @shown_status != status { connection.send("{protocol.status_notice(status)}\n") }
+    @shown_status = status
+
+    connection.mark_idle()
+    return connection.read_line_or(
+      max_line_size,
+      lobby.on_status_change(escort),
+      () => Lobby.status_of(escort) != status,
+    ) else continue
+  }
+
+  connection.mark_idle()  // A shutdown doesn't wait for a connection that is between requests.
+  connection.read_line(max_line_size)
+}
+
+fn Session.respond(edit self, edit connection: listener.Connection, request: Request) {
+  if not protocol.may_make(@caller.role, request) { fail Refusal.forbidden }
 
   reply = match request {
     :request_escort(zones, name) => {
-      return request_escort(edit connection, Visitor { name, zones, kiosk: caller.name }, max_wait)
+      visitor = Visitor { name, zones, kiosk: @caller.name }
+      return request_escort(edit connection, visitor, @max_wait)
     }
-    :end_visit(id) => confirm(:end_visit(id, caller))
-    :check_in => confirm(:set_duty(caller.name, true))
-    :check_out => confirm(:set_duty(caller.name, false))
+    :end_visit(id) => confirm(:end_visit(id, @caller))
+    :check_in => confirm(:set_duty(@caller.name, true))
+    :check_out => confirm(:set_duty(@caller.name, false))
+    :watch => {
+      @is_watching = true
+      @shown_status = none
+      "OK"
+    }
     :set_clearances(escort, clearances) => confirm(:set_clearances(escort, clearances))
     :take_off_duty(escort) => confirm(:set_duty(escort, false))
     :remove(escort) => confirm(:remove(escort))
     :list_roster => protocol.roster_listing(storage.saved_roster())
     :list_waiting => protocol.waiting_listing(Lobby.waiting(), Clock.monotonic())
-    :list_visits => protocol.visits_listing(storage.saved_roster(), caller)
+    :list_visits => protocol.visits_listing(storage.saved_roster(), @caller)
   }
 
   connection.send("{reply}\n")
