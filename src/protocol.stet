@@ -1,9 +1,9 @@
 // Reads requests and words replies. README.md lists them.
-import ./callers { Caller, Role }
+import ./callers { Role }
 import ./line { Waiter }
 import ./names { Name, VisitorName }
 import ./refusal { Refusal }
-import ./roster { Escort, Roster, Status, VisitId, Visitor }
+import ./roster { Escort, Roster, Status, Visit, VisitId, Visitor }
 import ./zones { Zones }
 
 pub type Request =
@@ -96,15 +96,8 @@ pub fn waiting_listing(waiters: [Waiter], now: MonotonicTime) -> Text {
   listing(waiters.map(waiter => "{(now - waiter.since).seconds()} {visitor_text(waiter.visitor)}"))
 }
 
-// The oldest visit comes first.
-pub fn visits_listing(roster: Roster, caller: Caller) -> Text {
-  rows = roster.escorts.filter_map((name, escort) => {
-    visit = try escort.visit
-    if not visit.concerns(name, caller) { return none }
-    (Int(visit.id), "{Int(visit.id)} {name} {visitor_text(visit.visitor)}")
-  })
-
-  listing(rows.sorted().map(((_, row)) => row))
+pub fn visits_listing(visits: [(Name, Visit)]) -> Text {
+  listing(visits.map(((escort, visit)) => "{Int(visit.id)} {escort} {visitor_text(visit.visitor)}"))
 }
 
 // The name comes last, because it may have spaces in it.

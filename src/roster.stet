@@ -105,12 +105,23 @@ pub fn Roster.begin_visit(edit self, name: Name, visitor: Visitor) -> VisitId? {
 }
 
 // Whether the caller may see and end this visit, which `escort` is serving.
-pub fn Visit.concerns(self, escort: Name, caller: Caller) -> Bool {
+fn Visit.concerns(self, escort: Name, caller: Caller) -> Bool {
   match caller.role {
     :kiosk => caller.name == @visitor.kiosk
     :escort => caller.name == escort
     :security => true
   }
+}
+
+// Returns the visits that the caller may see, each with its escort, oldest first.
+pub fn Roster.visits_for(self, caller: Caller) -> List<(Name, Visit)> {
+  var visits = List<(Name, Visit)>()
+  for name, escort in @escorts {
+    if escort.visit is some(visit) and visit.concerns(name, caller) { visits.push((name, visit)) }
+  }
+
+  visits.sort_by(((_, visit)) => Int(visit.id))
+  visits
 }
 
 pub fn Roster.end_visit(edit self, id: VisitId, caller: Caller) {

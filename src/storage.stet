@@ -7,7 +7,7 @@ import server/state_machine
 import ./callers { Caller }
 import ./names { Name }
 import ./refusal { Refusal }
-import ./roster { Roster, VisitId, Visitor }
+import ./roster { Roster, Visit, VisitId, Visitor }
 import ./zones { Zones }
 
 const retry_delay = 100ms
@@ -22,20 +22,14 @@ pub type Command =
 pub Command is Bytes
 
 pub type Answer = done | begun(VisitId?)
-pub type Query = whole_roster
+pub type Query = whole_roster | visits_for(Caller)
+pub type Found = roster(Roster) | visits(List<(Name, Visit)>)
 
-pub shared port Storage = state_machine.Machine<Roster, Command, Query, Answer, Refusal, Roster>
+pub shared port Storage = state_machine.Machine<Roster, Command, Query, Answer, Refusal, Found>
 
 // Loads the roster from `folder`, and keeps it there for as long as `serve` runs.
 pub fn run(folder: Path, serve: concurrent fn() fails error.Error) {
-  state_machine.run(
-    Storage,
-    folder,
-    Roster.new,
-    execute: apply,
-    look_up: (roster, _) => roster,
-    serve: serve,
-  )
+  state_machine.run(Storage, folder, Roster.new, execute: apply, look_up: look_up, serve: serve)
 }
 
 pub fn execute(take command: Command) -> Answer { state_machine.execute(Storage, command) }
@@ -50,7 +44,16 @@ pub fn begin_visit(escort: Name, visitor: Visitor) -> VisitId? {
   id
 }
 
-pub fn saved_roster() -> Roster { state_machine.look_up(Storage, :whole_roster) }
+pub fn saved_roster() -> Roster {
+  :roster(roster) = state_machine.look_up(Storage, :whole_roster) else panic("asked for the roster")
+  roster
+}
+
+pub fn saved_visits(caller: Caller) -> List<(Name, Visit)> {
+  :visits(visits) =
+    state_machine.look_up(Storage, :visits_for(caller)) else panic("asked for visits")
+  visits
+}
 
 // Passes the saved roster to `receive`, now and after each change, until this task is canceled.
 pub fn follow(receive: fn(take Roster)) {
@@ -74,4 +77,11 @@ fn apply(edit roster: Roster, command: Command) -> Answer {
   }
 
   :done
+}
+
+fn look_up(roster: Roster, query: Query) -> Found {
+  match query {
+    :whole_roster => :roster(roster)
+    :visits_for(caller) => :visits(roster.visits_for(caller))
+  }
 }

@@ -107,7 +107,7 @@ fn Session.respond(edit self, edit connection: listener.Connection, request: Req
     :remove(escort) => confirm(:remove(escort))
     :list_roster => protocol.roster_listing(storage.saved_roster())
     :list_waiting => protocol.waiting_listing(Lobby.waiting(), Clock.monotonic())
-    :list_visits => protocol.visits_listing(storage.saved_roster(), @caller)
+    :list_visits => protocol.visits_listing(storage.saved_visits(@caller))
   }
 
   connection.send("{reply}\n")

@@ -4,7 +4,8 @@ import ./names { Name }
 
 const max_zones = 100
 
-pub type Zones { names: List<Name> }
+// The roster is copied after every change, so its copies share their lists of names.
+pub type Zones { names: Frozen<List<Name>> }
   claim every i in 1..@names.size { @names[i - 1] < @names[i] }
 
 pub Zones is Bytes, Equal
@@ -16,7 +17,7 @@ pub fn Zones.of(names: [Name]) -> Zones {
 
   var sorted = names.sorted()
   sorted.dedup()
-  Zones { names: sorted }
+  Zones { names: Frozen.of(sorted) }
 }
 
 // Reads names with commas between them, or "-" for no zones. Repeats don't count toward the limit.
