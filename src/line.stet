@@ -107,6 +107,9 @@ pub fn Line.next(self) -> read Waiter? {
 // goes first, which keeps the others free for visitors who need them.
 pub fn Line.escort_for(self, ticket: Ticket) -> Name? {
   claim (result is not none) == (@next() is some(next) and next.ticket == ticket)
+  claim if result is some(name) and @next() is some(next) {
+    @roster.escorts.get(name) is some(escort) and escort.can_take(next.visitor.zones)
+  }
 
   next = try @next()
   if next.ticket != ticket { return none }

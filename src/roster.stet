@@ -30,6 +30,10 @@ pub type Escort {
   claim if @visit is some(visit) { @clearances.covers(visit.visitor.zones) }
 
 pub type Roster { pub readonly escorts: Map<Name, Escort> = Map(), last_visit_id: Int = 0 }
+  claim every _, escort in @escorts {
+    if escort.visit is some(visit) { Int(visit.id) <= @last_visit_id }
+  }
+
   // Only `end_visit` takes an escort away from a visit, so nobody on one is given a second.
   claim every method except [end_visit] {
     every name, escort in old @escorts {
@@ -95,6 +99,11 @@ pub fn Roster.begin_visit(edit self, name: Name, visitor: Visitor) -> VisitId? {
     == (old @escorts.get(name) is some(escort) and escort.can_take(visitor.zones))
   claim if result is some(id) { @visit_of(name) == Visit { id, visitor } }
 
+  // No visit that's under way has the same id.
+  claim every _, escort in old @escorts {
+    if escort.visit is some(visit) { result != visit.id }
+  }
+
   edit escort = @escorts.get(name) else return none
   if not escort.can_take(visitor.zones) { return none }
 
@@ -125,6 +134,15 @@ pub fn Roster.visits_for(self, caller: Caller) -> List<(Name, Visit)> {
 }
 
 pub fn Roster.end_visit(edit self, id: VisitId, caller: Caller) {
+  // Those whom a visit concerns can always end it, and that takes its escort off it.
+  claim succeeds == any name, escort in old @escorts {
+    escort.visit is some(visit) and visit.id == id and visit.concerns(name, caller)
+  }
+
+  claim if succeeds {
+    any name, escort in old @escorts { escort.visit?.id == id and @visit_of(name) is none }
+  }
+
   // Only the visit with this id can end, and only for its kiosk, its escort or security.
   claim every name, escort in old @escorts {
     if escort.visit is some(visit) and @visit_of(name) != visit {
