@@ -13,9 +13,11 @@ const owners: List<Text> = [
 
 fn token_of(owner: Str) -> Text { "secret-token-of-{owner}" }
 
-pub fn with_server(scene: fn()) {
+pub fn with_server(flags: [Str] = [], scene: fn()) {
   tokens = owners.map(owner => "{owner}:{token_of(owner)}").join(",")
-  scenarios.run(main.main, settings: ["TOKENS={tokens}", "--listen", "127.0.0.1:8090"], scene)
+  tokens_setting = "TOKENS={tokens}"
+  settings: List<Str> = [tokens_setting, "--listen", "127.0.0.1:8090"]
+  scenarios.run(main.main, settings: settings + flags, scene)
 }
 
 pub data Client { connection: Text }

@@ -83,6 +83,32 @@ test "a wait times out after 15 minutes, and the kiosk can ask again" {
   })
 }
 
+test "--max-wait sets the timeout, and the next visitor moves up" {
+  with_server(flags: ["--max-wait", "30s"], () => {
+    first = waiting_for("labs")
+    wait(20s)
+    second = waiting_for("labs")
+    wait(11s)
+    expect first.receive() == "ERR timed_out"
+
+    _ = check_in("ann", "labs")
+    expect second.receive() == "OK 1 ann"
+  })
+}
+
+test "a visit that can't be saved is refused, and its escort stays free" {
+  with_server(() => {
+    _ = check_in("ann", "labs")
+    kiosk = sign_in("kiosk/north")
+    set_disk_fault(:full)
+    expect kiosk.send("REQUEST labs Vi", 10s) == "ERR unavailable"
+
+    set_disk_fault(:ok)
+    wait(10s)
+    expect kiosk.send("REQUEST labs Vi") == "OK 1 ann"
+  })
+}
+
 test "a shutdown tells the kiosks that are waiting" {
   with_server(() => {
     kiosk = waiting_for("labs")
