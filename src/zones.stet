@@ -44,11 +44,7 @@ pub fn Zones.covers(self, needed: Zones) -> Bool {
       every i in 0..at { @names[i] < needed.names[index] }
     }
 
-    while at < @names.size and @names[at] < zone {
-      invariant every i in 0..at { @names[i] < zone }
-
-      at += 1
-    }
+    while at < @names.size and @names[at] < zone { at += 1 }
 
     if at == @names.size or @names[at] != zone { return false }
   }
@@ -84,6 +80,5 @@ proof fn splits_back(names: [Name]) {
   if names.last() is some(last) {
     rest = names[..names.size - 1]
     splits_back(rest)
-    parts_join(rest.join(",").bytes, ',', last.bytes)
   }
 }
