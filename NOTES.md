@@ -16,3 +16,15 @@
 7. Only security changes clearances, and only my kiosk, my escort or security ends my visit.
 
 ## Other rules
+- Among the free escorts who could take a visitor, the one with the fewest clearances goes, and then the first by name.
+- An escort who checks out or is taken off duty during a visit finishes it, and gets no other. They can't be removed until it ends.
+- Closing a connection doesn't check an escort out, or end a visit that its kiosk was told of. Visits never time out.
+- A kiosk that closes only its sending side has canceled too.
+- A visitor whom no escort is cleared for still waits, since security may change that.
+- Waits don't survive a restart, since their connections don't. Kiosks ask again, and are served in their new order.
+- If the server crashes or its disk fails just as a visit begins, or the reply is lost, the visit may be under way without its kiosk knowing. It stays until it's ended, so a kiosk that got no clear answer should check `VISITS` before it asks again.
+- If a visit can't be saved, its request fails, and the visitor loses their place.
+- Someone else's visit gets `ERR no_such_visit`, as an ended one does. A visit's id is never used again.
+- A handheld that's watching gets the latest status, and may skip one that lasted only a moment.
+- A run of spaces in a visitor's name becomes one space.
+- A client has 60 s to sign in, and after that may stay silent for as long as it likes.
