@@ -41,6 +41,11 @@ pub type Roster { pub readonly escorts: Map<Name, Escort> = Map(), last_visit_id
     }
   }
 
+  // A refusal changes nothing. The log keeps whatever a refused command did, so it would last.
+  claim every method {
+    if fails { identical(self, old self) }
+  }
+
 pub Escort is Bytes
 pub Roster is Bytes
 
@@ -54,11 +59,26 @@ pub fn Roster.status_of(self, name: Name) -> Status {
   if escort.is_on_duty { :free } else { :off_duty }
 }
 
+// Whether everyone but this escort is just as they were.
+spec fn Roster.differs_only_in(self, name: Name, before: Roster) -> Bool {
+  every other: Name {
+    other == name or @escorts.get(other) == before.escorts.get(other)
+  }
+}
+
 // ## Escorts
 
 // Replaces an escort's clearances, and adds the escort if they're new. A new escort is off duty.
 pub fn Roster.set_clearances(edit self, name: Name, clearances: Zones) {
-  claim if succeeds { @escorts.get(name)?.clearances == clearances }
+  claim match old @escorts.get(name) {
+    some(was) if was.visit is some(visit) and not clearances.covers(visit.visitor.zones) =>
+      fails :on_visit
+    some(was) => succeeds and @escorts.get(name) == Escort { ..was, clearances }
+    none if old @escorts.size >= max_escorts => fails :roster_full
+    none => succeeds and @escorts.get(name) == Escort { clearances, is_on_duty: false, visit: none }
+  }
+
+  claim @differs_only_in(name, old self)
 
   if edit @escorts.get(name) is some(escort) {
     if escort.visit is some(visit) and not clearances.covers(visit.visitor.zones) {
@@ -73,11 +93,26 @@ pub fn Roster.set_clearances(edit self, name: Name, clearances: Zones) {
 }
 
 pub fn Roster.set_duty(edit self, name: Name, is_on_duty: Bool) {
+  claim match old @escorts.get(name) {
+    some(was) => succeeds and @escorts.get(name) == Escort { ..was, is_on_duty }
+    none => fails :no_such_escort
+  }
+
+  claim @differs_only_in(name, old self)
+
   edit escort = @escorts.get(name) else fail Refusal.no_such_escort
   escort.is_on_duty = is_on_duty
 }
 
 pub fn Roster.remove(edit self, name: Name) {
+  claim match old @escorts.get(name) {
+    some(was) if was.visit is not none => fails :on_visit
+    some(_) => succeeds and not @escorts.has(name)
+    none => fails :no_such_escort
+  }
+
+  claim @differs_only_in(name, old self)
+
   escort = @escorts.get(name) else fail Refusal.no_such_escort
   if escort.visit is not none { fail Refusal.on_visit }
   @escorts.swap_remove(name)
@@ -98,6 +133,8 @@ pub fn Roster.begin_visit(edit self, name: Name, visitor: Visitor) -> VisitId? {
   claim (result is not none)
     == (old @escorts.get(name) is some(escort) and escort.can_take(visitor.zones))
   claim if result is some(id) { @visit_of(name) == Visit { id, visitor } }
+  claim if result is none { identical(self, old self) }
+  claim @differs_only_in(name, old self)
 
   // No visit that's under way has the same id.
   claim every _, escort in old @escorts {

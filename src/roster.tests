@@ -36,6 +36,25 @@ test "an escort on a visit keeps the zones that it needs, and stays on the roste
   expect roster.visit_of("ann")?.id == VisitId(1)
 }
 
+test "a change of clearances leaves an escort's duty as it was, even during a visit" {
+  var roster = roster_with_ann("labs")
+  if each(true, false) { _ = roster.begin_visit("ann", visitor_for("labs")) }
+
+  is_on_duty = each(true, false)
+  roster.set_duty("ann", is_on_duty)
+  roster.set_clearances("ann", zones_of("labs,suite"))
+  expect roster.escorts["ann"].is_on_duty == is_on_duty
+}
+
+test "an escort who checks out and in again during a visit is free after it" {
+  var roster = roster_with_ann("labs")
+  _ = roster.begin_visit("ann", visitor_for("labs"))
+  roster.set_duty("ann", false)
+  roster.set_duty("ann", true)
+  roster.end_visit(VisitId(1), Caller { role: :escort, name: "ann" })
+  expect roster.status_of("ann") is :free
+}
+
 test "a visit is ended by its kiosk, its escort or security, and only once" {
   var roster = roster_with_ann("labs")
   _ = roster.begin_visit("ann", visitor_for("labs"))
