@@ -29,9 +29,20 @@ pub type Escort {
   // An escort is cleared for every zone that their visitor needs.
   claim if @visit is some(visit) { @clearances.covers(visit.visitor.zones) }
 
-pub type Roster { pub readonly escorts: Map<Name, Escort> = Map(), last_visit_id: Int = 0 }
+pub type Roster {
+  pub readonly escorts: Map<Name, Escort> = Map(),
+  pub readonly last_visit_id: Int = 0,
+}
   claim every _, escort in @escorts {
     if escort.visit is some(visit) { Int(visit.id) <= @last_visit_id }
+  }
+
+  // An id names one visit, so a report of its end can't free anyone else.
+  // allow(slow-guard): it's only tested at a start, on at most 1,000 escorts.
+  claim every name, escort in @escorts {
+    every other_name, other in @escorts {
+      if escort.visit is some(visit) and other.visit?.id == visit.id { other_name == name }
+    }
   }
 
   // Only `end_visit` takes an escort away from a visit, so nobody on one is given a second.
@@ -132,9 +143,15 @@ pub fn Escort.can_take(self, zones: Zones) -> Bool {
 pub fn Roster.begin_visit(edit self, name: Name, visitor: Visitor) -> VisitId? {
   claim (result is not none)
     == (old @escorts.get(name) is some(escort) and escort.can_take(visitor.zones))
-  claim if result is some(id) { @visit_of(name) == Visit { id, visitor } }
+  claim if result is some(id) and old @escorts.get(name) is some(was) {
+    @escorts.get(name) == Escort { ..was, visit: Visit { id, visitor } }
+  }
+
   claim if result is none { identical(self, old self) }
   claim @differs_only_in(name, old self)
+
+  // The id is a new one. `storage.apply` proves that no command turns the counter back.
+  claim if result is some(id) { old @last_visit_id < Int(id) <= @last_visit_id }
 
   // No visit that's under way has the same id.
   claim every _, escort in old @escorts {
@@ -178,6 +195,15 @@ pub fn Roster.end_visit(edit self, id: VisitId, caller: Caller) {
 
   claim if succeeds {
     any name, escort in old @escorts { escort.visit?.id == id and @visit_of(name) is none }
+  }
+
+  // Nothing else about any escort changes.
+  claim every name: Name {
+    match old @escorts.get(name) {
+      some(was) if succeeds and was.visit?.id == id => @escorts.get(name)
+        == Escort { ..was, visit: none }
+      else => @escorts.get(name) == old @escorts.get(name)
+    }
   }
 
   // Only the visit with this id can end, and only for its kiosk, its escort or security.

@@ -74,6 +74,17 @@ test "a visit is ended by its kiosk, its escort or security, and only once" {
   expect roster.end_visit(VisitId(1), caller) fails :no_such_visit
 }
 
+test "a visit's id isn't used again, even after the roster has been empty" {
+  var roster = roster_with_ann("labs")
+  expect roster.begin_visit("ann", visitor_for("labs")) == VisitId(1)
+  roster.end_visit(VisitId(1), Caller { role: :escort, name: "ann" })
+  roster.remove("ann")
+
+  roster.set_clearances("bob", zones_of("labs"))
+  roster.set_duty("bob", true)
+  expect roster.begin_visit("bob", visitor_for("labs")) == VisitId(2)
+}
+
 test "a full roster refuses a new escort, and can still be changed" {
   var roster = Roster.new()
   for i in 0..1_000 { roster.set_clearances("e{i}", zones_of("-")) }

@@ -67,7 +67,64 @@ pub fn follow(receive: fn(take Roster)) {
   }
 }
 
+// Every change to the saved roster is made here, so these claims cover commands added later too.
 fn apply(edit roster: Roster, command: Command) -> Answer {
+  claim if fails { identical(roster, old roster) }
+
+  // No visit's id is ever used again.
+  claim roster.last_visit_id >= old roster.last_visit_id
+  claim if succeeds and result is :begun(some(id)) {
+    old roster.last_visit_id < Int(id) <= roster.last_visit_id
+  }
+
+  // An escort only gets a visit when they're on duty and have no other, and it's the one asked for.
+  claim every name, escort in roster.escorts {
+    if escort.visit is some(visit) and (old roster).visit_of(name) != visit {
+      old roster.escorts.get(name) is some(was)
+        and was.is_on_duty
+        and was.visit is none
+        and command == :begin_visit(name, visit.visitor)
+        and succeeds
+        and result == :begun(visit.id)
+    }
+  }
+
+  // A visit lasts until its kiosk, its escort or security ends it.
+  claim every name, was in old roster.escorts {
+    if was.visit is some(visit) and roster.visit_of(name) != visit {
+      command is :end_visit(id, caller)
+        and id == visit.id
+        and (caller.role is :security
+          or caller == Caller { role: :kiosk, name: visit.visitor.kiosk }
+          or caller == Caller { role: :escort, name })
+    }
+  }
+
+  // An escort's clearances, duty and place on the roster only change by a command that says so.
+  claim every name, escort in roster.escorts {
+    old roster.escorts.get(name)?.clearances == escort.clearances
+      or command == :set_clearances(name, escort.clearances)
+  }
+
+  claim every name, escort in roster.escorts {
+    (old roster.escorts.get(name)?.is_on_duty else false) == escort.is_on_duty
+      or command == :set_duty(name, escort.is_on_duty)
+  }
+
+  claim every name, _ in old roster.escorts { roster.escorts.has(name) or command == :remove(name) }
+
+  // A command that's accepted has been carried out.
+  claim if succeeds {
+    match command {
+      :set_clearances(name, clearances) => roster.escorts.get(name)?.clearances == clearances
+      :set_duty(name, is_on_duty) => roster.escorts.get(name)?.is_on_duty == is_on_duty
+      :remove(name) => not roster.escorts.has(name)
+      :begin_visit(name, visitor) => result is :begun(begun)
+        and (if begun is some(id) { roster.visit_of(name) == Visit { id, visitor } })
+      :end_visit(id, _) => every _, escort in roster.escorts { escort.visit?.id != id }
+    }
+  }
+
   match command {
     :set_clearances(escort, clearances) => roster.set_clearances(escort, clearances)
     :set_duty(escort, is_on_duty) => roster.set_duty(escort, is_on_duty)
