@@ -78,6 +78,11 @@ pub fn wait_for_escort(
   visitor: Visitor,
   max_wait: Duration,
 ) -> Assignment {
+  // The visitor takes their own turn, and not someone else's.
+  claim before try_to_begin(ticket, served) {
+    served == visitor and last Lobby.join(visitor) returned ticket
+  }
+
   // A kiosk that's slow to read its earlier replies mustn't hold up the line.
   connection.flush()
 
@@ -103,8 +108,13 @@ type Outcome = assigned(Assignment) | not_saved(error.Error)
 // Returns none if the visitor has to go on waiting.
 fn try_to_begin(ticket: Ticket, visitor: Visitor) -> Outcome? {
   // A visit is only begun at its visitor's turn.
-  claim before storage.begin_visit(escort, _) {
-    last Lobby.escort_for(ticket) returned some(escort)
+  claim before storage.begin_visit(escort, served) {
+    served == visitor and last Lobby.escort_for(ticket) returned some(escort)
+  }
+
+  // The kiosk is given the visit and the escort that were saved.
+  claim if result is some(:assigned(assignment)) {
+    last storage.begin_visit(assignment.escort) returned some(assignment.visit)
   }
 
   escort = try Lobby.escort_for(ticket)

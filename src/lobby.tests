@@ -61,6 +61,23 @@ test "an escort who is taken off duty finishes their visit, and gets no other" {
   })
 }
 
+test "only a visit's own kiosk, its own escort or security ends it" {
+  with_server(() => {
+    _ = check_in("ann", "labs")
+    expect sign_in("kiosk/north").send("REQUEST labs Lee") == "OK 1 ann"
+    _ = check_in("bob", "suite")
+
+    sam = sign_in("security/sam")
+    for stranger in ["escort/bob", "escort/cy", "kiosk/south"] {
+      expect sign_in(stranger).send("END 1") == "ERR no_such_visit"
+      expect sam.send("VISITS") == "OK 1\n1 ann north labs Lee"
+    }
+
+    expect sign_in(each("kiosk/north", "escort/ann", "security/sam")).send("END 1") == "OK"
+    expect sam.send("VISITS") == "OK 0"
+  })
+}
+
 test "closing the connection cancels a wait" {
   with_server(() => {
     (gone, next) = (waiting_for("labs"), waiting_for("labs"))

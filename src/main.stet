@@ -19,6 +19,16 @@ data Options is cli.Cli {
   max_wait: Duration = 15m,  // how long a visitor waits for an escort before the kiosk gives up
 }
 
+// The roster only changes for a connection, by the routes that talk.stet and lobby.stet have claims
+// about.
+claim never uses state_machine.call_all except [storage.execute, state_machine.look_up]
+claim never uses storage.execute except [talk.confirm, talk.abandon, storage.begin_visit]
+claim never uses storage.begin_visit except [lobby.try_to_begin]
+claim never uses lobby.try_to_begin except [lobby.wait_for_escort]
+claim never uses lobby.wait_for_escort except [talk.handle_connection]
+claim never uses talk.confirm except [talk.handle_connection]
+claim never uses talk.abandon except [talk.request_escort]
+
 fn serve(address: net.Address, tokens: config.Tokens, max_wait: Duration) {
   has_listened = listener.serve(
     address.host,

@@ -36,6 +36,9 @@ pub fn execute(take command: Command) -> Answer { state_machine.execute(Storage,
 
 // Returns none if the escort can't take this visitor now.
 pub fn begin_visit(escort: Name, visitor: Visitor) -> VisitId? {
+  claim before execute(command) { command == :begin_visit(escort, visitor) }
+  claim if succeeds { last execute returned :begun(result) }
+
   answer = execute(:begin_visit(escort, visitor)) catch Refusal(_) {
     panic("begin_visit has no refusals")
   }

@@ -26,11 +26,31 @@ type Session {
   shown_status: Status? = none,
 }
 
+// This is written apart from `protocol.may_make`, so that one slip can't change both.
+spec fn may_confirm(caller: Caller, command: Command) -> Bool {
+  match command {
+    :set_clearances(_, _) | :remove(_) => caller.role is :security
+    :set_duty(escort, is_on_duty) => caller == Caller { role: :escort, name: escort }
+      or (caller.role is :security and not is_on_duty)
+    :end_visit(_, reporter) => reporter == caller
+    :begin_visit(_, _) => false  // A visitor has to wait for their turn.
+  }
+}
+
 pub fn handle_connection(
   edit connection: listener.Connection,
   tokens: config.Tokens,
   max_wait: Duration,
 ) {
+  // Each change is made in the name of whoever signed in, and is one that they may make.
+  claim before confirm(command) {
+    last callers.sign_in returned caller and may_confirm(caller, command)
+  }
+
+  claim before lobby.wait_for_escort(_, visitor, _) {
+    last callers.sign_in returned Caller { role: :kiosk, name: visitor.kiosk }
+  }
+
   connection.mark_idle()
   greeting = connection.read_line(max_line_size)
   caller = callers.sign_in(connection.socket, protocol.parse_sign_in(greeting), tokens) catch e {
@@ -114,6 +134,10 @@ fn Session.respond(edit self, edit connection: listener.Connection, request: Req
 }
 
 fn confirm(take command: Command) -> Text {
+  // "OK" is only said once this command, and no other, has been saved.
+  claim before storage.execute(saved) { saved == command }
+  claim if succeeds { storage.execute returned _ }
+
   _ = storage.execute(command)
   "OK"
 }
@@ -123,6 +147,10 @@ fn confirm(take command: Command) -> Text {
 unique type UnannouncedVisit { id: VisitId, kiosk: Name } cleanup abandon(id, kiosk)
 
 fn abandon(id: VisitId, kiosk: Name) {
+  claim before storage.execute(command) {
+    command == :end_visit(id, Caller { role: :kiosk, name: kiosk })
+  }
+
   _ = storage.execute(:end_visit(id, Caller { role: :kiosk, name: kiosk })) catch e {
     match e {
       Refusal(_) => {}  // The escort or security has ended it already.
