@@ -32,6 +32,9 @@ pub type Line {
   claim every i in 0..@skipped { not has_escort_for(@roster, @waiters[i].visitor.zones) }
   claim if @skipped < @waiters.size { has_escort_for(@roster, @waiters[@skipped].visitor.zones) }
 
+  // A ticket is never given out twice, so a wait that has ended can't take a later one with it.
+  claim every method { @last_ticket >= old @last_ticket }
+
 pub fn Line.new(take roster: Roster) -> Line { Line { roster } }
 
 fn has_escort_for(roster: Roster, zones: Zones) -> Bool {
@@ -60,6 +63,10 @@ pub fn Line.join(edit self, visitor: Visitor, now: MonotonicTime) -> Ticket {
     @waiters == old @waiters + [Waiter { ticket: result, visitor, since: now }]
   }
 
+  claim if succeeds { old @last_ticket < result <= @last_ticket }
+  claim if fails { identical(self, old self) }
+  claim identical(@roster, old @roster)
+
   if @waiters.size >= max_waiting { fail Refusal.lobby_full }
   @last_ticket += 1
   @waiters.push(Waiter { ticket: @last_ticket, visitor, since: now })
@@ -71,6 +78,8 @@ pub fn Line.join(edit self, visitor: Visitor, now: MonotonicTime) -> Ticket {
 pub fn Line.leave(edit self, ticket: Ticket) {
   claim every waiter in @waiters { waiter.ticket != ticket }
   claim every waiter in old @waiters { waiter.ticket == ticket or @waiters.has(waiter) }
+  claim every waiter in @waiters { (old @waiters).has(waiter) }
+  claim identical(@roster, old @roster)
 
   at = @waiters.find_where(waiter => waiter.ticket == ticket) else return
   _ = @waiters.remove(at)
@@ -79,6 +88,7 @@ pub fn Line.leave(edit self, ticket: Ticket) {
 
 pub fn Line.update_roster(edit self, take roster: Roster) {
   claim @waiters == old @waiters
+  claim identical(@roster, old roster)
 
   @roster = roster
   @skipped = skip_from(0, @waiters, @roster)
@@ -89,6 +99,10 @@ pub fn Line.next(self) -> read Waiter? {
   // It's somebody's turn whenever a free escort could take anybody.
   claim (result is not none)
     == any waiter in @waiters { has_escort_for(@roster, waiter.visitor.zones) }
+
+  claim if result is some(next) {
+    @waiters.has(next) and has_escort_for(@roster, next.visitor.zones)
+  }
 
   // Nobody is passed over whom a free escort could take, and so nobody who needs the same zones.
   claim if result is some(next) {
@@ -109,6 +123,14 @@ pub fn Line.escort_for(self, ticket: Ticket) -> Name? {
   claim (result is not none) == (@next() is some(next) and next.ticket == ticket)
   claim if result is some(name) and @next() is some(next) {
     @roster.escorts.get(name) is some(escort) and escort.can_take(next.visitor.zones)
+  }
+
+  claim if result is some(name) and @next() is some(next) {
+    every other_name, other in @roster.escorts {
+      if other.can_take(next.visitor.zones) {
+        (@roster.escorts[name].clearances.size(), name) <= (other.clearances.size(), other_name)
+      }
+    }
   }
 
   next = try @next()

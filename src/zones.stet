@@ -22,6 +22,11 @@ pub fn Zones.of(names: [Name]) -> Zones {
 
 // Reads names with commas between them, or "-" for no zones. Repeats don't count toward the limit.
 pub fn parse(text: Str) -> Zones? {
+  // No zone that was written is dropped, and none is added.
+  claim if result is some(zones) {
+    every zone: Name { zones.has(zone) == text.bytes.parts(',').has(zone.bytes) }
+  }
+
   if text == "-" { return Zones.of([]) }
 
   var names = List<Name>()
