@@ -27,16 +27,23 @@ pub shared port Lobby = Desk {
 }
 
 // `line` decides who is next. `queues` holds the sleeping connections, under their zones' key.
-pub type Desk { line: Line, queues: waiters.Waiters = waiters.Waiters.new() }
+pub type Desk {
+  line: Line,
+  queues: waiters.Waiters = waiters.Waiters.new(),
+  sessions: Map<Ticket, tasks.UnitId> = Map(),  // how `queues` knows each visitor's connection
+}
 
 pub fn new(take roster: Roster) -> Desk { Desk { line: Line.new(roster) } }
 
 fn Desk.join(edit self, visitor: Visitor, now: MonotonicTime) -> Ticket fails Refusal {
-  @line.join(visitor, now)
+  ticket = @line.join(visitor, now)
+  @sessions[ticket] = tasks.current_unit()
+  ticket
 }
 
 fn Desk.leave(edit self, ticket: Ticket) {
   @line.leave(ticket)
+  @sessions.swap_remove(ticket)
   @wake_next()
 }
 
@@ -50,7 +57,12 @@ fn Desk.update_roster(edit self, take roster: Roster) {
 }
 
 fn Desk.wake_next(edit self) {
-  if @line.next() is some(next) { @queues.wake(next.visitor.zones.key(), 1) }
+  next = @line.next() else return
+  key = next.visitor.zones.key()
+
+  // A queue is woken from its front, and this visitor may have joined it late: see `answer_waiter`.
+  is_first = @queues.first(key) == @sessions.get(next.ticket)
+  @queues.wake(key, if is_first { 1 } else { @line.waiters.size })
 }
 
 fn Desk.escort_for(self, ticket: Ticket) -> Name? { @line.escort_for(ticket) }
