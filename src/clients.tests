@@ -35,8 +35,8 @@ pub fn Client.send(self, request: Str, timeout: Duration = 500ms) -> Text {
 }
 
 // The timeout is short because a waiter that isn't woken still looks again after a second.
-pub fn Client.receive(self) -> Text {
-  write_bytes(@connection, "", 200ms).bytes().utf8_lossy().trim_end()
+pub fn Client.receive(self, timeout: Duration = 200ms) -> Text {
+  write_bytes(@connection, "", timeout).bytes().utf8_lossy().trim_end()
 }
 
 // Puts an escort on the roster and on duty, and returns their handheld.

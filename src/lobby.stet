@@ -41,13 +41,28 @@ fn Desk.join(edit self, visitor: Visitor, now: MonotonicTime) -> Ticket fails Re
   ticket
 }
 
+// Whether the last thing woken was the queue of the visitor whose turn it is, if there is one.
+spec fn has_woken_next(line: Line) -> Bool {
+  if line.next() is some(next) {
+    last waiters.Waiters.wake(_, key, count) returned _
+      and key == next.visitor.zones.key().bytes
+      and count > 0
+  }
+}
+
 fn Desk.leave(edit self, ticket: Ticket) {
+  claim every waiter in @line.waiters { waiter.ticket != ticket }
+  claim has_woken_next(@line)
+
   @line.leave(ticket)
   @sessions.swap_remove(ticket)
   @wake_next()
 }
 
 fn Desk.update_roster(edit self, take roster: Roster) {
+  claim identical(@line.roster, old roster)
+  claim has_woken_next(@line)
+
   for name in Set.of(@line.roster.escorts.keys() + roster.escorts.keys()) {
     if roster.status_of(name) != @status_of(name) { on_status_change(name).wake_all() }
   }

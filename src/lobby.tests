@@ -1,4 +1,5 @@
 // Kiosks that wait for escorts, against the real main.
+import sim
 import tasks
 import server/scenarios { close, power_loss, send_sigterm, set_disk_fault, start, wait }
 import ./clients { check_in, sign_in, waiting_for, with_server }
@@ -166,6 +167,45 @@ test "a visitor keeps their place if their escort checks out just as they arrive
     expect second.receive() == ""
     expect ann.send("END 1") == "OK"
     expect second.receive() == "OK 2 ann"
+  })
+}
+
+// Either escort could take the first visitor, so it's their turn until they leave the line. In some
+// orders the roster's change comes before that, and then only their leaving can wake the second.
+test "the turn passes at once to a visitor with other zones, when the one who had it is served" {
+  with_server(() => {
+    for name in ["ann", "bob"] { _ = check_in(name, "labs,suite") }
+    simulate(only: [], () => {
+      sim.set_max_delay(0s)
+      set_disk_fault(:slow(2_500ms))
+      (first, second) = (waiting_for("labs"), waiting_for("suite"))
+      set_disk_fault(:ok)
+      expect first.receive(timeout: 5s) == "OK 1 ann"
+      expect second.receive() == "OK 2 bob"
+    })
+  })
+}
+
+test "the turn passes at once to a visitor with other zones, when the one who has it cancels" {
+  with_server(() => {
+    ann = check_in("ann", "labs,suite")
+    expect ann.send("CHECKOUT") == "OK"
+    (gone, next) = (waiting_for("labs"), waiting_for("suite"))
+    simulate(only: [], () => {
+      // The look at a kiosk's connection after its save takes no time, so a simulated delay makes
+      // it miss a close, just as if the close had come after the reply.
+      sim.set_max_delay(0s)
+
+      // The close comes just as the check-in is saved, and before any visit can have been.
+      set_disk_fault(:slow(300ms))
+      expect ann.send("CHECKIN", 295ms) == ""
+      wait(1ms * Sim.below(25))
+      close(gone.connection)
+      set_disk_fault(:ok)
+
+      // Visit 1 may have been begun for the first visitor, and then ended.
+      expect next.receive(timeout: 500ms) is "OK 1 ann" | "OK 2 ann"
+    })
   })
 }
 
