@@ -3,7 +3,7 @@
 import concurrency_check { Call, Timing }
 import sim
 import tasks
-import server/scenarios { write_bytes_until }
+import server/scenarios { close, write_bytes_until }
 import ./clients { Client, check_in, sign_in, with_server }
 
 // Sends text, and returns the words of the reply as soon as that has come. There are none if the
@@ -22,17 +22,37 @@ type Step =
   | leave_line(visitor: Int)
   | end(visit: Text)
   | set_clearances(escort: Text, zones: Text)
+  | set_duty(escort: Text, is_on_duty: Bool)
+  | remove(escort: Text)
+  | give_up(visitor: Int)  // by a close or a timeout
+  | begin_closing(visitor: Int, zones: Text)
+  | finish_closing(visitor: Int)
 
 data Model {
   clearances: Map<Text, Set<Text>>,
   line: List<(Int, Set<Text>)> = [],
   visits: Map<Text, (Text, Set<Text>)> = Map(),  // each visit's escort and zones, by its id
+  off_duty: Set<Text> = Set(),
+  used_ids: Set<Text> = Set(),
+  closing: Map<Int, Set<Text>> = Map(),  // the zones of each visitor whose kiosk is closing
 }
 
 fn set_of(zones: Str) -> Set<Text> { Set.of(zones.split(',').map(zone => Text(zone))) }
 
 fn Model.can_take(self, escort: Str, zones: Set<Text>) -> Bool {
-  @clearances[escort].has_all(zones) and not @visits.any((_, visit) => visit.0 == escort)
+  @is_cleared(escort, zones) and not @off_duty.has(escort) and not @is_on_visit(escort)
+}
+
+fn Model.is_cleared(self, escort: Str, zones: Set<Text>) -> Bool {
+  @clearances.get(escort)?.has_all(zones) else false
+}
+
+fn Model.is_on_visit(self, escort: Str) -> Bool { @visits.any((_, visit) => visit.0 == escort) }
+
+// A visit may be begun for a kiosk that's closing. It's ended at once, but security may run into
+// it.
+fn Model.may_be_on_abandoned_visit(self, escort: Str) -> Bool {
+  @closing.any((_, zones) => @is_cleared(escort, zones))
 }
 
 fn Model.fits(edit self, call: Call<Step, List<Text>>) -> Bool {
@@ -47,7 +67,7 @@ fn Model.fits(edit self, call: Call<Step, List<Text>>) -> Bool {
       (_, zones) = @line.remove(at)
       ["OK", id, escort] = reply else return false
       is_first = not @line[..at].any(waiter => waiter.1 == zones)
-      is_allowed = is_first and @can_take(escort, zones) and not @visits.has(id)
+      is_allowed = is_first and @can_take(escort, zones) and @used_ids.add(id)
       @visits[id] = (escort, zones)
       is_allowed
     }
@@ -58,9 +78,32 @@ fn Model.fits(edit self, call: Call<Step, List<Text>>) -> Bool {
         return reply == ["ERR", "on_visit"]
       }
 
+      if reply == ["ERR", "on_visit"] { return @may_be_on_abandoned_visit(escort) }
+      if not @clearances.has(escort) { @off_duty.add(escort) }
       @clearances[escort] = set_of(zones)
       reply == ["OK"]
     }
+    :set_duty(escort, is_on_duty) => {
+      if not @clearances.has(escort) { return reply == ["ERR", "no_such_escort"] }
+      if is_on_duty { @off_duty.swap_remove(escort) } else { @off_duty.add(escort) }
+      reply == ["OK"]
+    }
+    :remove(escort) => {
+      if not @clearances.has(escort) { return reply == ["ERR", "no_such_escort"] }
+      if @is_on_visit(escort) { return reply == ["ERR", "on_visit"] }
+      if reply == ["ERR", "on_visit"] { return @may_be_on_abandoned_visit(escort) }
+      @clearances.swap_remove(escort)
+      reply == ["OK"]
+    }
+    :give_up(visitor) => {
+      _ = @line.remove(@line.find_where(waiter => waiter.0 == visitor) else return false)
+      reply == ["ERR", "timed_out"] or (reply == [] and @closing.has(visitor))
+    }
+    :begin_closing(visitor, zones) => {
+      @closing[visitor] = set_of(zones)
+      true
+    }
+    :finish_closing(visitor) => @closing.swap_remove(visitor) is not none
   }
 }
 
@@ -123,11 +166,114 @@ test "concurrent waits, returns and changes of clearances fit some sequential or
       }))
     })
 
-    model = Model {
-      clearances: Map.of_pairs([("ann", set_of("labs,servers")), ("bob", set_of("labs"))]),
-    }
+    expect find_violation(calls) is none
+  })
+}
 
-    expect concurrency_check.find_violation(model, calls, (state, call) => state.fits(call)) is none
+// At first Ann is cleared for labs and servers, Bob for labs, and both are on duty.
+fn find_violation(calls: [Call<Step, List<Text>>]) -> Call<Step, List<Text>>? {
+  model = Model {
+    clearances: Map.of_pairs([("ann", set_of("labs,servers")), ("bob", set_of("labs"))]),
+  }
+
+  concurrency_check.find_violation(model, calls, (state, call) => state.fits(call))
+}
+
+// ## The same, while visitors give up and escorts come and go
+
+const max_wait = 2s
+
+// Closes a waiting kiosk. The reply may have been on its way, so as NOTES.md says, this then looks
+// for the visit. It returns the reply that was lost, if there was one.
+fn cancel(kiosk: Client, visitor: Int) -> List<Text> {
+  close(kiosk.connection)
+  scenarios.wait(1s)
+  for row in sign_in("kiosk/north").send("VISITS").lines() {
+    if row.words().list() is [id, escort, _, _, name] and name == "V{visitor}" {
+      return ["OK", id, escort]
+    }
+  }
+
+  []
+}
+
+// Waits for `patience`, and then closes the connection, or else stays for the server's timeout.
+// Giving up is a short call of its own, or it could explain why the visitor was passed over.
+fn wait_or_give_up(kiosk: Client, visitor: Int, zones: Str) -> List<Call<Step, List<Text>>> {
+  will_close = sim.one_of([true, false])
+  patience = if will_close { sim.one_of([1ms, 100ms, 800ms]) } else { max_wait - 400ms }
+  (leave_line, give_up) = (Step.leave_line(visitor), Step.give_up(visitor))
+  wait = concurrency_check.call(leave_line, Timing {}, _ => exchange(kiosk, "", patience))
+  if wait.result is some([_, ..]) { return [wait] }
+
+  ending = concurrency_check.call(give_up, Timing {}, _ => {
+    if will_close { cancel(kiosk, visitor) } else { exchange(kiosk, "") }
+  })
+
+  if ending.result is some(["OK", ..]) { return ending.split([leave_line]) }
+  if not will_close { return [ending] }
+  ending.split([:begin_closing(visitor, zones), give_up, :finish_closing(visitor)])
+}
+
+fn run_impatient_kiosk(visitor: Int) -> List<Call<Step, List<Text>>> {
+  kiosk = sign_in("kiosk/north")
+  zones = sim.one_of(["labs", "labs", "labs,servers"])
+  arrival = concurrency_check.call(Step.arrive(visitor, zones), pace, _ => {
+    exchange(kiosk, "REQUEST {zones} V{visitor}\n", 200ms)
+  })
+
+  var calls = if arrival.result is some([_, ..]) {
+    arrival.split([:arrive(visitor, zones), :leave_line(visitor)])
+  } else {
+    [arrival] + wait_or_give_up(kiosk, visitor, zones)
+  }
+
+  if calls.last()?.result is some(["OK", id, escort]) {
+    scenarios.wait(sim.one_of([0s, 700ms, 2s]))
+    calls.push(make_call(sign_in("escort/{escort}"), :end(id), "END {id}"))
+  }
+
+  calls
+}
+
+fn run_handhelds() -> List<Call<Step, List<Text>>> {
+  (ann, bob) = (sign_in("escort/ann"), sign_in("escort/bob"))
+  [
+    make_call(bob, :set_duty("bob", false), "CHECKOUT"),
+    make_call(ann, :set_duty("ann", true), "CHECKIN"),
+    make_call(bob, :set_duty("bob", true), "CHECKIN"),
+  ]
+}
+
+fn run_dismissals() -> List<Call<Step, List<Text>>> {
+  sam = sign_in("security/sam")
+  name = sim.one_of(["ann", "bob"])
+  [
+    make_call(sam, :set_duty(name, false), "OFFDUTY {name}"),
+    make_call(sam, :remove(name), "REMOVE {name}"),
+    make_call(sam, :set_clearances(name, "labs,servers"), "CLEARANCES {name} labs,servers"),
+  ]
+}
+
+test "concurrent cancels, timeouts, changes of duty and removals fit some sequential order"
+    with scenarios {
+  with_server(flags: ["--max-wait", "{max_wait}"], () => {
+    _ = check_in("ann", "labs,servers")
+    _ = check_in("bob", "labs")
+    calls = simulate(only: [], () => {
+      // A close has to be dealt with before `cancel` looks, and a saved visit has to reach its
+      // kiosk within the 100 ms that every call lingers for.
+      sim.set_max_delay(10ms)
+      concurrency_check.merge(tasks.map_index(6, i => match i {
+        0 => run_handhelds()
+        1 => run_dismissals()
+        else => run_impatient_kiosk(i)
+      }))
+    })
+
+    expect find_violation(calls) is none
+    sam = sign_in("security/sam")
+    expect sam.send("WAITING") == "OK 0" and sam.send("VISITS") == "OK 0"
   })
 }
 
