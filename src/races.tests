@@ -4,7 +4,7 @@ import concurrency_check { Call, Timing }
 import sim
 import tasks
 import server/scenarios { close, write_bytes_until }
-import ./clients { Client, check_in, sign_in, with_server }
+import ./clients { Client, check_in, sign_in, waiting_for, with_server }
 
 // Sends text, and returns the words of the reply as soon as that has come. There are none if the
 // time runs out or the connection ends first.
@@ -335,5 +335,83 @@ test "whatever fails, an escort that a kiosk was given isn't given to another"
         for _ in 0..2 { _ = take_escort(sign_in("kiosk/south")) }
       },
     )
+  })
+}
+
+// ## Nobody is left waiting beside a free escort
+
+table Event         | sender: Str    | request: Str {
+  ann_returns       | "escort/ann"   | "END 1"
+  bob_returns       | "escort/bob"   | "END 2"
+  cy_checks_in      | "escort/cy"    | "CHECKIN"
+  ann_checks_out    | "escort/ann"   | "CHECKOUT"
+  bob_goes_off_duty | "security/sam" | "OFFDUTY bob"
+  cy_is_removed     | "security/sam" | "REMOVE cy"
+  bob_is_cleared    | "security/sam" | "CLEARANCES bob labs,suite"
+  another_arrives   | "kiosk/south"  | "REQUEST suite Fifth"
+  first_cancels     | "kiosk/north"  | ""
+  second_cancels    | "kiosk/north"  | ""
+}
+
+type Delay = Int where 0 <= it <= 40  // in ms, of which a save takes about ten
+type Burst = List<(Event, Delay)> where it.size <= 8
+
+// Returns the words of each row.
+fn list(client: Client, request: Str) -> List<List<Text>> {
+  client.send(request).lines()[1..].map(row => row.words().list().map(word => Text(word)))
+}
+
+test "after a burst of events, nobody waits beside a free escort, and nobody gone is in line" (
+  burst: Burst,
+) with scenarios {
+  with_server(() => {
+    for name in ["ann", "bob"] {
+      _ = check_in(name, if name == "ann" { "labs,suite" } else { "labs" })
+      expect ask(sign_in("kiosk/south"), "REQUEST labs Vi").last() == name
+    }
+
+    sam = sign_in("security/sam")
+    expect sam.send("CLEARANCES cy suite") == "OK"
+    kiosks = [
+      ("labs", "First"),
+      ("suite", "Second"),
+      ("labs,suite", "Third"),
+      ("labs", "Fourth"),
+    ].map(((zones, name)) => waiting_for(zones, name))
+
+    // Each event happens at most once, on a connection of its own.
+    events = Map.of_pairs(burst).entry_list()
+    clients = events.map(event => sign_in(event.key.sender))
+    simulate(only: [], () => {
+      sim.set_max_delay(0s)
+      _ = tasks.map_index(events.size, i => {
+        scenarios.wait(1ms * events[i].value)
+        match events[i].key {
+          :first_cancels => close(kiosks[0].connection)
+          :second_cancels => close(kiosks[1].connection)
+          else => _ = clients[i].send(events[i].key.request, 200ms)
+        }
+      })
+    })
+
+    (waiting, visits) = (list(sam, "WAITING"), list(sam, "VISITS"))
+    for escort in list(sam, "ROSTER") {
+      if escort[1] == "on" and not visits.any(visit => visit[1] == escort[0]) {
+        expect not waiting.any(visitor => set_of(escort[2]).has_all(set_of(visitor[2])))
+      }
+    }
+
+    for (event, name) in [(Event.first_cancels, "First"), (:second_cancels, "Second")] {
+      if events.any(each => each.key == event) {
+        expect not waiting.any(visitor => visitor[3] == name)
+      }
+    }
+
+    // Nobody else has been dropped: they're either still waiting, or have been told of their visit.
+    for (kiosk, name) in [(kiosks[2], "Third"), (kiosks[3], "Fourth")] {
+      told = visits.filter(visit => visit[4] == name).map(visit => "OK {visit[0]} {visit[1]}")
+      expect kiosk.receive() == told.join("\n")
+      expect waiting.count(visitor => visitor[3] == name) + told.size == 1
+    }
   })
 }
