@@ -2,7 +2,7 @@
 import server/scenarios {
   checkpoint, kill, power_loss, send_sigterm, set_disk_fault, start, wait, write_bytes,
 }
-import ./clients { sign_in, with_server }
+import ./clients { check_in, sign_in, with_server }
 
 with scenarios
 
@@ -117,6 +117,48 @@ test "whatever fails, a confirmed change of clearances is kept" {
     was_saved = listing == "OK 1\nann off servers" and reply != "ERR unavailable"
     was_dropped = listing == "OK 1\nann off labs" and reply != "OK"
     expect was_saved or was_dropped
+  })
+}
+
+test "whatever fails, a confirmed change of duty, removal or end of a visit is kept" {
+  with_server(() => {
+    _ = check_in("ann", "labs")
+    expect sign_in("kiosk/north").send("REQUEST labs Lee") == "OK 1 ann"
+    _ = check_in("bob", "suite")
+
+    (roster, visits) = ("OK 2\nann on labs\nbob on suite", "OK 1\n1 ann north labs Lee")
+    (owner, request, changed) = each(
+      ("escort/bob", "CHECKOUT", ("OK 2\nann on labs\nbob off suite", visits)),
+      ("security/sam", "OFFDUTY ann", ("OK 2\nann off labs\nbob on suite", visits)),
+      ("security/sam", "REMOVE bob", ("OK 1\nann on labs", visits)),
+      ("kiosk/north", "END 1", (roster, "OK 0")),
+    )
+    client = sign_in(owner)
+    reply = simulate(() => client.send(request))
+    power_loss()
+    start([])
+
+    sam = sign_in("security/sam")
+    found = (sam.send("ROSTER"), sam.send("VISITS"))
+    was_saved = found == changed and reply != "ERR unavailable"
+    was_dropped = found == (roster, visits) and reply != "OK"
+    expect was_saved or was_dropped
+  })
+}
+
+test "whatever fails, the line catches up with the roster, and no visit's id is given twice" {
+  with_server(() => {
+    ann = check_in("ann", "labs")
+    kiosk = sign_in("kiosk/north")
+    first = simulate(() => {
+      reply = kiosk.send("REQUEST labs Lee")
+      _ = ann.send("END 1")
+      reply
+    })
+
+    expect sign_in("security/sam").send("END 1") is "OK" | "ERR no_such_visit"
+    second = sign_in("kiosk/south").send("REQUEST labs Vi")
+    expect second == "OK 2 ann" or (second == "OK 1 ann" and first != "OK 1 ann")
   })
 }
 
