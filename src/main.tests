@@ -1,6 +1,7 @@
 // The server as a whole: signing in, the roster, restarts and shutdowns.
 import server/scenarios {
-  checkpoint, kill, power_loss, send_sigterm, set_disk_fault, start, wait, write_bytes,
+  checkpoint, count_writes_containing, kill, power_loss, send_sigterm, set_disk_fault, start, wait,
+  write_bytes,
 }
 import ./clients { check_in, sign_in, with_server }
 
@@ -16,6 +17,22 @@ test "a connection that doesn't begin with a valid token is closed" {
     reply = write_bytes("stranger", "{greeting}\nCLEARANCES ann labs\n", 1s)
     expect reply.bytes() == expected and reply.is_closed()
     expect sign_in("security/sam").send("ROSTER") == "OK 0"
+  })
+}
+
+test "no token, right or wrong, is logged, saved or sent back" {
+  with_server(() => {
+    since = checkpoint()
+    _ = check_in("ann", "labs")
+    expect sign_in("kiosk/north").send("REQUEST labs Lee Park") == "OK 1 ann"
+    expect write_bytes("stranger", "AUTH secret-token-with-a-typo\n", 1s).bytes()
+      == "ERR bad_token\n"
+    expect sign_in("kiosk/south").send("AUTH secret-token-of-kiosk/south") == "ERR unknown_command"
+    send_sigterm()
+
+    expect since.places_reached("secret-token") == []
+    expect count_writes_containing("secret-token") == 0
+    expect count_writes_containing("Lee Park") > 0  // So that search does find what's saved.
   })
 }
 

@@ -65,6 +65,12 @@ pub fn Roster.new() -> Roster { Roster {} }
 pub fn Roster.visit_of(self, name: Name) -> read Visit? { (try @escorts.get(name)).visit }
 
 pub fn Roster.status_of(self, name: Name) -> Status {
+  claim match result {
+    :on_visit(visit) => @visit_of(name) == visit
+    :free => @escorts.get(name)?.is_on_duty == true and @visit_of(name) is none
+    :off_duty => @escorts.get(name)?.is_on_duty != true and @visit_of(name) is none
+  }
+
   escort = @escorts.get(name) else return :off_duty
   if escort.visit is some(visit) { return :on_visit(visit) }
   if escort.is_on_duty { :free } else { :off_duty }
@@ -169,6 +175,11 @@ pub fn Roster.begin_visit(edit self, name: Name, visitor: Visitor) -> VisitId? {
 
 // Whether the caller may see and end this visit, which `escort` is serving.
 fn Visit.concerns(self, escort: Name, caller: Caller) -> Bool {
+  claim result
+    == (caller.role is :security
+      or caller == Caller { role: :kiosk, name: @visitor.kiosk }
+      or caller == Caller { role: :escort, name: escort })
+
   match caller.role {
     :kiosk => caller.name == @visitor.kiosk
     :escort => caller.name == escort
@@ -178,6 +189,13 @@ fn Visit.concerns(self, escort: Name, caller: Caller) -> Bool {
 
 // Returns the visits that the caller may see, each with its escort, oldest first.
 pub fn Roster.visits_for(self, caller: Caller) -> List<(Name, Visit)> {
+  claim every (name, visit) in result { @visit_of(name) == visit and visit.concerns(name, caller) }
+  claim every name, escort in @escorts {
+    if escort.visit is some(visit) and visit.concerns(name, caller) { result.has((name, visit)) }
+  }
+
+  claim every i in 1..result.size { Int(result[i - 1].1.id) <= Int(result[i].1.id) }
+
   var visits = List<(Name, Visit)>()
   for name, escort in @escorts {
     if escort.visit is some(visit) and visit.concerns(name, caller) { visits.push((name, visit)) }
@@ -192,6 +210,9 @@ pub fn Roster.end_visit(edit self, id: VisitId, caller: Caller) {
   claim succeeds == any name, escort in old @escorts {
     escort.visit is some(visit) and visit.id == id and visit.concerns(name, caller)
   }
+
+  // Someone else's visit gets the same refusal as one that doesn't exist.
+  claim if fails { fails :no_such_visit }
 
   claim if succeeds {
     any name, escort in old @escorts { escort.visit?.id == id and @visit_of(name) is none }

@@ -140,6 +140,10 @@ fn apply(edit roster: Roster, command: Command) -> Answer {
 }
 
 fn look_up(roster: Roster, query: Query) -> Found {
+  claim if query is :visits_for(caller) {
+    result is :visits(visits) and visits == roster.visits_for(caller)
+  }
+
   match query {
     :whole_roster => :roster(roster)
     :visits_for(caller) => :visits(roster.visits_for(caller))

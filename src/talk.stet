@@ -25,6 +25,7 @@ type Session {
   is_watching: Bool = false,
   shown_status: Status? = none,
 }
+  claim if @is_watching { @caller.role is :escort }
 
 // This is written apart from `protocol.may_make`, so that one slip can't change both.
 spec fn may_confirm(caller: Caller, command: Command) -> Bool {
@@ -35,6 +36,10 @@ spec fn may_confirm(caller: Caller, command: Command) -> Bool {
     :end_visit(_, reporter) => reporter == caller
     :begin_visit(_, _) => false  // A visitor has to wait for their turn.
   }
+}
+
+spec fn is_security_signed_in() -> Bool {
+  last callers.sign_in returned caller and caller.role is :security
 }
 
 pub fn handle_connection(
@@ -49,6 +54,14 @@ pub fn handle_connection(
 
   claim before lobby.wait_for_escort(_, visitor, _) {
     last callers.sign_in returned Caller { role: :kiosk, name: visitor.kiosk }
+  }
+
+  // Only security sees the roster and the line. Anyone else only sees their own visits and status.
+  claim before storage.saved_roster() { is_security_signed_in() }
+  claim before Lobby.waiting() { is_security_signed_in() }
+  claim before storage.saved_visits(caller) { last callers.sign_in returned caller }
+  claim before Lobby.status_of(name) {
+    last callers.sign_in returned Caller { role: :escort, name }
   }
 
   connection.mark_idle()
