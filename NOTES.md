@@ -24,7 +24,7 @@
 - Waits don't survive a restart, since their connections don't. Kiosks ask again, and are served in their new order.
 - If the server crashes or its disk fails just as a visit begins, or the reply is lost, the visit may be under way without its kiosk knowing. It stays until it's ended, so a kiosk that got no clear answer should check `VISITS` before it asks again.
 - If a visit can't be saved, its request fails, and the visitor loses their place.
-- Someone else's visit gets `ERR no_such_visit`, as an ended one does. A visit's id is never used again.
+- Someone else's visit gets `ERR no_such_visit`, as an ended one does. A visit's id is never used again. Ids count up across all kiosks, so they show how many visits there have been.
 - A handheld that's watching gets the latest status, and may skip one that lasted only a moment.
 - A run of spaces in a visitor's name becomes one space.
 - A client has 60 s to sign in, and after that may stay silent for as long as it likes.

@@ -50,16 +50,41 @@ A request is one line of words, and the first has to be `AUTH token`. Each gets 
 src/refusal.stet explains most reasons. The others are `line_too_long`, `server_full`, and two for a failing disk: after `unavailable` nothing was done, and after `outcome_unknown` it may have been. The server closes the connection after a failed sign-in, `unknown_command`, `line_too_long` and `server_full`.
 
 ## What's proved
-- An escort on a visit is cleared for every one of its zones, whatever is done to the roster.
-- A visit only begins with an escort who is on duty and has no other. They keep it until its kiosk, they or security end it by its id.
-- Among the visitors in line, the turn never goes to one while an earlier one needs the same zones, or could be taken by a free escort. It's somebody's turn whenever a free escort could take anybody. This goes by the line's copy of the roster.
-- Two lists of zones have the same key exactly when they have the same members.
+**The roster,** for every command that's saved:
+- An escort on a visit is cleared for every one of its zones.
+- A visit only begins with an escort who is on duty and has no other. They keep it until its kiosk, they or security end it by its id, and any of those can.
+- An escort's clearances, duty and place on the roster only change by a command that says so. A command that's accepted has been carried out, and one that's refused has changed nothing.
+- Each visit's id is higher than all before it.
+
+These stop at the roster in memory. Getting a command to it and bringing it back after a restart are only tested.
+
+**Who may do what,** for whoever signed in on a connection:
+- Only security changes clearances, removes an escort, or lists the roster or the line. Only an escort checks themselves in, and only they or security take them off duty.
+- A request for an escort comes from a kiosk, and is made in that kiosk's name. An `END` is made in its sender's name.
+- A kiosk's or an escort's list of visits has all of their own and no others, and only an escort watches their own status. Ending someone else's visit gets the same refusal as ending one that doesn't exist.
+- The only other change ends a visit in a kiosk's name. That it's the visit of a kiosk that closed before its reply is only tested.
+
+These don't cover which caller a token belongs to, reading a request's words or wording its reply. Nor do they say that a request which is allowed gets through.
+
+**The line,** going by its copy of the roster:
+- The turn never goes to a visitor while an earlier one needs the same zones, or could be taken by a free escort. It's somebody's turn whenever a free escort could take anybody.
+- A visit is only asked for when the line has said that it's that visitor's turn, and with the escort that it named. That's the one with the fewest clearances who can take them, and then the first by name.
+- Whenever a visitor leaves or the copy changes, the queue of the visitor whose turn it is gets woken. That the wake reaches that kiosk is only tested.
+
+**Zones:**
+- A list that's accepted has exactly the zones that were written.
+- Two lists have the same key exactly when they have the same members.
+
+## What's checked at run time
+A saved roster is checked as it's loaded: its names are valid, each escort on a visit is cleared for it, and no id names two visits or is ahead of the counter.
 
 ## What's only tested
 The rest is tested, mostly by running the whole server on a simulated network, disk and clock:
-- Reading requests and writing replies, signing in, and which role may make which request.
-- That kiosks are woken and served in those turns, that the line's copy of the roster keeps up, and that a wait ends on a close, a timeout or a shutdown.
-- That confirmed changes survive a kill, a power failure and a bad disk.
-- That kiosks, escorts and security acting at once get replies that some sequential order explains, and that no two kiosks are ever holding the same escort.
+- Reading requests, writing replies and signing in, and that no token is logged or saved.
+- That each client is told just what a plain model of this page and NOTES.md says, through generated changes, cancels, timeouts and restarts.
+- That kiosks are served in those turns without delay, that the line's copy of the roster keeps up, and that a wait ends on a close, a timeout or a shutdown.
+- That a kiosk which closes while its visit is being saved doesn't keep the escort.
+- That confirmed changes survive a kill, a power failure and a bad disk, and that a visit's id isn't given again after one.
+- That kiosks, escorts and security acting at once get replies that some sequential order explains, with cancels, timeouts, changes of duty and removals among them. No two kiosks are ever holding the same escort, and a burst of such events leaves nobody waiting beside a free one.
 
 test/run.stet runs the built server with a full roster and a full lobby, which takes a few seconds. Finding whose turn it is compares waiting visitors with free escorts. In the worst case that the limits allow, when 1,000 of each differ only in the last of 100 zones, that takes 0.6 s for each change to the roster.
