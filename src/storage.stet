@@ -92,14 +92,15 @@ fn apply(edit roster: Roster, command: Command) -> Answer {
     }
   }
 
-  // A visit lasts until its kiosk, its escort or security ends it.
+  // A visit lasts until its kiosk, its escort or security ends it, and any of them can.
   claim every name, was in old roster.escorts {
-    if was.visit is some(visit) and roster.visit_of(name) != visit {
-      command is :end_visit(id, caller)
-        and id == visit.id
-        and (caller.role is :security
-          or caller == Caller { role: :kiosk, name: visit.visitor.kiosk }
-          or caller == Caller { role: :escort, name })
+    if was.visit is some(visit) {
+      (roster.visit_of(name) != visit)
+        == (command is :end_visit(id, caller)
+          and id == visit.id
+          and (caller.role is :security
+            or caller == Caller { role: :kiosk, name: visit.visitor.kiosk }
+            or caller == Caller { role: :escort, name }))
     }
   }
 
