@@ -240,6 +240,20 @@ test "a kiosk that closes while its visit is being saved doesn't keep the escort
   })
 }
 
+test "a close during a save is noticed, however late the server's tasks then run" {
+  with_server(() => {
+    _ = check_in("ann", "labs")
+    set_disk_fault(:slow(5s))
+    close(waiting_for("labs").connection)
+    set_disk_fault(:ok)
+    wait(4_900ms)
+    simulate(only: [], () => wait(200ms))  // The save ends in here.
+
+    wait(10s)
+    expect sign_in("security/sam").send("VISITS") == "OK 0"
+  })
+}
+
 test "security sees who is waiting, for which zones and for how long" {
   with_server(() => {
     zoe = waiting_for("servers,labs,servers", "Zoë  O'Neil")
