@@ -1,7 +1,9 @@
 // Kiosks that wait for escorts, against the real main.
 import sim
 import tasks
-import server/scenarios { close, power_loss, send_sigterm, set_disk_fault, start, wait }
+import server/scenarios {
+  close, power_loss, send_sigterm, set_disk_fault, start, wait, write_bytes,
+}
 import ./clients { check_in, sign_in, waiting_for, with_server }
 
 with scenarios
@@ -192,10 +194,6 @@ test "the turn passes at once to a visitor with other zones, when the one who ha
     expect ann.send("CHECKOUT") == "OK"
     (gone, next) = (waiting_for("labs"), waiting_for("suite"))
     simulate(only: [], () => {
-      // The look at a kiosk's connection after its save takes no time, so a simulated delay makes
-      // it miss a close, just as if the close had come after the reply.
-      sim.set_max_delay(0s)
-
       // The close comes just as the check-in is saved, and before any visit can have been.
       set_disk_fault(:slow(300ms))
       expect ann.send("CHECKIN", 295ms) == ""
@@ -251,6 +249,46 @@ test "a close during a save is noticed, however late the server's tasks then run
 
     wait(10s)
     expect sign_in("security/sam").send("VISITS") == "OK 0"
+  })
+}
+
+// How a visitor leaves before they've been told of an escort.
+data Departure {
+  was_queued: Bool,
+  after_ms: SaveTime,   // from when an escort was free for them
+  requests_behind: u8,  // how many more their kiosk sent just before it closed
+}
+
+type SaveTime = Int where 0 <= it <= 800
+
+// Returns about 100 ms before the visit of a kiosk that has closed would be saved.
+fn leave_during_save(departure: Departure) {
+  ann = check_in("ann", "labs")
+  kiosk = sign_in("kiosk/north")
+  if departure.was_queued {
+    expect ann.send("CHECKOUT") == "OK"
+    expect kiosk.send("REQUEST labs Gone", 10ms) == ""
+    set_disk_fault(:slow(1s))
+    expect ann.send("CHECKIN", 999ms) == ""
+  } else {
+    set_disk_fault(:slow(1s))
+    expect kiosk.send("REQUEST labs Gone", 1ms) == ""
+  }
+
+  wait(1ms * departure.after_ms)
+  _ = write_bytes(kiosk.connection, "VISITS\n".repeat(Int(departure.requests_behind)), 1ms)
+  close(kiosk.connection)
+  wait(1ms * (900 - departure.after_ms))
+}
+
+test "no escort is kept for a visitor who has left, in any order of tasks" (departure: Departure) {
+  with_server(() => {
+    leave_during_save(departure)
+    set_disk_fault(:ok)
+    simulate(only: [], () => wait(200ms))
+
+    wait(5s)
+    expect sign_in("kiosk/south").send("REQUEST labs Lee") is "OK 1 ann" | "OK 2 ann"
   })
 }
 
