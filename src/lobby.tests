@@ -252,6 +252,20 @@ test "a close during a save is noticed, however late the server's tasks then run
   })
 }
 
+test "the escort of a visitor who has left is freed once a full disk has room again" {
+  with_server(() => {
+    _ = check_in("ann", "labs")
+    set_disk_fault(:slow(2s))
+    close(waiting_for("labs").connection)
+    set_disk_fault(:full)  // The visit has been written, but its end can't be.
+    wait(5s)
+    set_disk_fault(:ok)
+
+    wait(10s)
+    expect sign_in("kiosk/south").send("REQUEST labs Lee") == "OK 2 ann"
+  })
+}
+
 // How a visitor leaves before they've been told of an escort.
 data Departure {
   was_queued: Bool,
