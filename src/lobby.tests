@@ -306,6 +306,23 @@ test "no escort is kept for a visitor who has left, in any order of tasks" (depa
   })
 }
 
+type Seconds = Int where 0 <= it <= 20
+
+test "no escort is kept for a visitor who has left, whenever the disk is full" (
+  departure: Departure,
+  full_for: Seconds,
+) {
+  with_server(() => {
+    leave_during_save(departure)
+    set_disk_fault(:full)
+    wait(1s * full_for)
+    set_disk_fault(:ok)
+
+    wait(10s)
+    expect sign_in("kiosk/south").send("REQUEST labs Lee") is "OK 1 ann" | "OK 2 ann"
+  })
+}
+
 test "security sees who is waiting, for which zones and for how long" {
   with_server(() => {
     zoe = waiting_for("servers,labs,servers", "Zoë  O'Neil")

@@ -165,6 +165,9 @@ fn abandon(id: VisitId, kiosk: Name) {
     command == :end_visit(id, Caller { role: :kiosk, name: kiosk })
   }
 
+  // The visit has ended, by this command or an earlier one, unless there's no time left to try.
+  claim storage.execute returned _ or storage.execute failed Refusal or has_to_stop returned true
+
   _ = storage.execute(:end_visit(id, Caller { role: :kiosk, name: kiosk })) catch e {
     match e {
       Refusal(_) => {}  // The escort or security has ended it already.
@@ -173,6 +176,8 @@ fn abandon(id: VisitId, kiosk: Name) {
     }
   }
 }
+
+fn has_to_stop() -> Bool { listener.is_stopping() or tasks.is_canceled() }
 
 fn request_escort(edit connection: listener.Connection, visitor: Visitor, max_wait: Duration) {
   Assignment { visit, escort } = lobby.wait_for_escort(edit connection, visitor, max_wait)
