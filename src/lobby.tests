@@ -2,7 +2,7 @@
 import sim
 import tasks
 import server/scenarios {
-  close, power_loss, send_sigterm, set_disk_fault, start, wait, write_bytes,
+  checkpoint, close, power_loss, send_sigterm, set_disk_fault, start, wait, write_bytes,
 }
 import ./clients { check_in, sign_in, waiting_for, with_server }
 
@@ -263,6 +263,21 @@ test "the escort of a visitor who has left is freed once a full disk has room ag
 
     wait(10s)
     expect sign_in("kiosk/south").send("REQUEST labs Lee") == "OK 2 ann"
+  })
+}
+
+test "a shutdown doesn't wait for a full disk to free an escort" {
+  with_server(() => {
+    _ = check_in("ann", "labs")
+    set_disk_fault(:slow(2s))
+    close(waiting_for("labs").connection)
+    set_disk_fault(:full)
+    wait(5s)
+
+    since = checkpoint()
+    send_sigterm()
+    expect since.exit_codes() == [0]
+    expect checkpoint().at - since.at < 4_000
   })
 }
 

@@ -14,6 +14,7 @@ import ./storage { Command }
 
 const max_line_size = 8_192      // The longest list of different zones takes under half of this.
 const max_read_ahead = 64 << 10  // as much as a wait in the line reads
+const abandon_retry_delay = 1s
 
 pub const options: listener.Options = listener.Options {
   shutdown_timeout: 4s,
@@ -168,13 +169,22 @@ fn abandon(id: VisitId, kiosk: Name) {
   // The visit has ended, by this command or an earlier one, unless there's no time left to try.
   claim storage.execute returned _ or storage.execute failed Refusal or has_to_stop returned true
 
+  while not try_to_abandon(id, kiosk) and not has_to_stop() { _ = tasks.sleep(abandon_retry_delay) }
+}
+
+// Returns whether the visit has ended. It's safe to repeat, since no other visit gets its id.
+fn try_to_abandon(id: VisitId, kiosk: Name) -> Bool {
   _ = storage.execute(:end_visit(id, Caller { role: :kiosk, name: kiosk })) catch e {
     match e {
-      Refusal(_) => {}  // The escort or security has ended it already.
-      error.Error(failure) =>
+      Refusal(_) => return true  // The escort, security or an earlier try has ended it.
+      error.Error(failure) => {
         Log.line("can't end visit {Int(id)}, whose visitor has left: {failure}")
+        return false
+      }
     }
   }
+
+  true
 }
 
 fn has_to_stop() -> Bool { listener.is_stopping() or tasks.is_canceled() }
