@@ -58,6 +58,35 @@ fn Client.list(edit self, request: Str) -> List<Text> {
   List.filled_by(count, _ => @receive())
 }
 
+// Far more than a request and its saves take, and far less than comparing every waiting visitor
+// with every free escort does.
+const max_time_per_request = 150ms
+
+// The server may do its work after it has replied, so this times several in a row.
+fn expect_quick(what: Str, request: fn() fails listener.EndReason) {
+  rounds = 10
+  started = Clock.monotonic()
+  for _ in 0..rounds { request() }
+
+  each_took = (Clock.monotonic() - started) / rounds
+  if each_took > max_time_per_request {
+    Log.line("{what} took {each_took}")
+    panic("a request is slow in a crowded lobby")
+  }
+}
+
+// Every escort is free, and is cleared for `zones`. The visitors differ from them in the last zone.
+fn check_speed_in_crowded_lobby(port: net.Port, zones: Str) {
+  rare_zones = "{zones.cut_last(',').0},rare"
+  var sam = sign_in(port, "security/sam")
+  var crowd = List.filled_by(limit - 1, _ => sign_in(port, "kiosk/north"))
+  for edit kiosk in crowd { kiosk.send("REQUEST {rare_zones} Vi") }
+  while sam.list("WAITING").size < crowd.size {}
+
+  var kiosk = sign_in(port, "kiosk/north")
+  expect_quick("a refused END", () => kiosk.expect_reply("END 0", "ERR no_such_visit"))
+}
+
 fn main() {
   port = settings.port("PORT") else panic("PORT isn't set")
   zones = List.filled_by(100, i => i.zero_pad(32)).join(",")
@@ -101,5 +130,7 @@ fn main() {
 
   for id in 1..=limit { sam.expect_reply("END {id}", "OK") }
   sam.expect_reply("VISITS", "OK 0")
+
+  check_speed_in_crowded_lobby(port, zones)
   if exec.stop(restarted, :term, 10s) is not :exited(0) { panic("the server didn't stop cleanly") }
 }
