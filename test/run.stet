@@ -52,24 +52,31 @@ fn Client.expect_reply(edit self, request: Str, expected: Str) {
   if reply != expected { panic("expected {expected}, but got {reply}") }
 }
 
+// Waits for this kiosk's escort, and then ends the visit.
+fn Client.end_visit(edit self) {
+  reply = @receive()
+  ["OK", id, _] = reply.words().list() else panic("a kiosk got {reply}")
+  @expect_reply("END {id}", "OK")
+}
+
 fn Client.list(edit self, request: Str) -> List<Text> {
   @send(request)
   count = Size.of(@receive().trim_prefix("OK ").to_int() else -1) else panic("no listing")
   List.filled_by(count, _ => @receive())
 }
 
-// Far more than a request and its saves take, and far less than comparing every waiting visitor
-// with every free escort does.
-const max_time_per_request = 150ms
+// Far more than a few requests and their saves take, and far less than comparing every waiting
+// visitor with every free escort does.
+const max_time_per_round = 250ms
+const rounds = 10
 
 // The server may do its work after it has replied, so this times several in a row.
 fn expect_quick(what: Str, request: fn() fails listener.EndReason) {
-  rounds = 10
   started = Clock.monotonic()
   for _ in 0..rounds { request() }
 
   each_took = (Clock.monotonic() - started) / rounds
-  if each_took > max_time_per_request {
+  if each_took > max_time_per_round {
     Log.line("{what} took {each_took}")
     panic("a request is slow in a crowded lobby")
   }
@@ -80,11 +87,48 @@ fn check_speed_in_crowded_lobby(port: net.Port, zones: Str) {
   rare_zones = "{zones.cut_last(',').0},rare"
   var sam = sign_in(port, "security/sam")
   var crowd = List.filled_by(limit - 1, _ => sign_in(port, "kiosk/north"))
-  for edit kiosk in crowd { kiosk.send("REQUEST {rare_zones} Vi") }
+
+  // Those who are served or cancel below have to be at the front, in this order.
+  for at, edit kiosk in crowd {
+    kiosk.send("REQUEST {rare_zones} Vi")
+    while at < 2 * rounds and sam.list("WAITING").size <= at {}
+  }
+
   while sam.list("WAITING").size < crowd.size {}
 
   var kiosk = sign_in(port, "kiosk/north")
+  name = escort_name(0)
+  var handheld = sign_in(port, "escort/{name}")
+
+  expect_quick("a visit that any escort can take", () => {
+    kiosk.send("REQUEST {zones} Lee")
+    kiosk.end_visit()
+  })
+
+  expect_quick("a check-out and a check-in", () => {
+    for request in ["CHECKOUT", "CHECKIN"] { handheld.expect_reply(request, "OK") }
+  })
+
+  expect_quick("each of security's changes", () => {
+    for request in ["OFFDUTY {name}", "REMOVE {name}", "CLEARANCES {name} {zones}"] {
+      sam.expect_reply(request, "OK")
+    }
+  })
+
   expect_quick("a refused END", () => kiosk.expect_reply("END 0", "ERR no_such_visit"))
+
+  expect_quick("a cancel", () => {
+    _ = crowd.remove(0)
+    kiosk.expect_reply("VISITS", "OK 0")
+  })
+
+  // One escort can now take the whole crowd, and the rest still can't take any of them.
+  sam.expect_reply("CLEARANCES {name} {rare_zones}", "OK")
+  handheld.expect_reply("CHECKIN", "OK")
+  expect_quick("a visit that one escort can take", () => {
+    var served = crowd.remove(0)
+    served.end_visit()
+  })
 }
 
 fn main() {
