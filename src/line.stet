@@ -1,14 +1,16 @@
 // The visitors who are waiting, and whose turn it is. Nothing here waits.
 //
 // One line holds them all in order of arrival, so that a free escort goes to whoever has waited
-// longest, whichever zones they need.
+// longest, whichever zones they need. Comparing every visitor with every escort can take a second,
+// so the line remembers whom each escort would take, and only compares a pair again if the escort
+// has changed.
 //
 // A panic here would end the server.
 must only panic explicitly
 
 import ./names { Name }
 import ./refusal { Refusal }
-import ./roster { Roster, Visitor }
+import ./roster { Escort, Roster, Visitor }
 import ./zones { Zones }
 
 const max_waiting = 1_000
@@ -21,40 +23,40 @@ pub data Waiter { ticket: Ticket, visitor: Visitor, since: MonotonicTime }
 pub type Line {
   pub readonly roster: Roster,  // a copy of the saved one, which may be a moment behind it
   pub readonly waiters: List<Waiter> = [],
-  skipped: Size = 0,  // how many at the front no free escort can take
+  picks: Map<Name, Ticket> = Map(),  // the first visitor whom each escort can take, if there's one
   last_ticket: Ticket = 0,
 }
   claim every waiter in @waiters { waiter.ticket <= @last_ticket }
   claim every j in 0..@waiters.size {
     every i in 0..j { @waiters[i].ticket < @waiters[j].ticket }
   }
-  claim @skipped <= @waiters.size
-  claim every i in 0..@skipped { not has_escort_for(@roster, @waiters[i].visitor.zones) }
-  claim if @skipped < @waiters.size { has_escort_for(@roster, @waiters[@skipped].visitor.zones) }
+  claim every name, _ in @picks { @roster.escorts.has(name) }
+  claim every name, escort in @roster.escorts { is_first_for(@picks.get(name), escort, @waiters) }
 
   // A ticket is never given out twice, so a wait that has ended can't take a later one with it.
   claim every method { @last_ticket >= old @last_ticket }
 
 pub fn Line.new(take roster: Roster) -> Line { Line { roster } }
 
-fn has_escort_for(roster: Roster, zones: Zones) -> Bool {
-  claim result == any _, escort in roster.escorts { escort.can_take(zones) }
-
-  roster.escorts.any((_, escort) => escort.can_take(zones))
+spec fn has_escort_for(roster: Roster, zones: Zones) -> Bool {
+  any _, escort in roster.escorts { escort.can_take(zones) }
 }
 
-// Returns the position of the first waiter from `start` on that a free escort can take, or the end.
-fn skip_from(start: Size, waiters: [Waiter], roster: Roster) -> Size {
-  require start <= waiters.size
-  claim start <= result <= waiters.size
-  claim every i in start..result { not has_escort_for(roster, waiters[i].visitor.zones) }
-  claim if result < waiters.size { has_escort_for(roster, waiters[result].visitor.zones) }
+// Whether `pick` is the earliest of these visitors whom the escort can take, or none if they can't
+// take any.
+spec fn is_first_for(pick: Ticket?, escort: Escort, waiters: [Waiter]) -> Bool {
+  (every waiter in waiters {
+    if escort.can_take(waiter.visitor.zones) { pick is some(ticket) and ticket <= waiter.ticket }
+  })
+    and (if pick is some(ticket) {
+      any waiter in waiters {
+        waiter.ticket == ticket and escort.can_take(waiter.visitor.zones)
+      }
+    })
+}
 
-  for at in start..waiters.size {
-    if has_escort_for(roster, waiters[at].visitor.zones) { return at }
-  }
-
-  waiters.size
+fn first_for(escort: Escort, waiters: [Waiter]) -> Ticket? {
+  waiters.first_where(waiter => escort.can_take(waiter.visitor.zones))?.ticket
 }
 
 pub fn Line.join(edit self, visitor: Visitor, now: MonotonicTime) -> Ticket {
@@ -70,7 +72,10 @@ pub fn Line.join(edit self, visitor: Visitor, now: MonotonicTime) -> Ticket {
   if @waiters.size >= max_waiting { fail Refusal.lobby_full }
   @last_ticket += 1
   @waiters.push(Waiter { ticket: @last_ticket, visitor, since: now })
-  @skipped = skip_from(@skipped, @waiters, @roster)
+  for name, escort in @roster.escorts {
+    if not @picks.has(name) and escort.can_take(visitor.zones) { @picks[name] = @last_ticket }
+  }
+
   @last_ticket
 }
 
@@ -83,15 +88,31 @@ pub fn Line.leave(edit self, ticket: Ticket) {
 
   at = @waiters.find_where(waiter => waiter.ticket == ticket) else return
   _ = @waiters.remove(at)
-  @skipped = skip_from(if at < @skipped { @skipped - 1 } else { @skipped }, @waiters, @roster)
+
+  var picks = Map<Name, Ticket>()
+  for name, escort in @roster.escorts {
+    old_pick = @picks.get(name)
+    pick = if old_pick == ticket { first_for(escort, @waiters[at..]) } else { old_pick }
+    prove is_first_for(pick, escort, @waiters)
+    if pick is some(picked) { picks[name] = picked }
+  }
+
+  @picks = picks
 }
 
 pub fn Line.update_roster(edit self, take roster: Roster) {
   claim @waiters == old @waiters
   claim identical(@roster, old roster)
 
+  var picks = Map<Name, Ticket>()
+  for name, escort in roster.escorts {
+    is_unchanged = @roster.escorts.get(name) == escort
+    pick = if is_unchanged { @picks.get(name) } else { first_for(escort, @waiters) }
+    if pick is some(ticket) { picks[name] = ticket }
+  }
+
   @roster = roster
-  @skipped = skip_from(0, @waiters, @roster)
+  @picks = picks
 }
 
 // Returns the visitor whose turn it is.
@@ -114,7 +135,8 @@ pub fn Line.next(self) -> read Waiter? {
     }
   }
 
-  @waiters.get(@skipped)
+  ticket = try @picks.values().min()
+  @waiters.first_where(waiter => waiter.ticket == ticket)
 }
 
 // Returns the escort to ask for, if it's this ticket's turn. The one with the fewest clearances
