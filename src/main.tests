@@ -63,6 +63,19 @@ test "a silent client is only dropped if it hasn't signed in" {
   })
 }
 
+test "a client has 60 s in all to sign in, however it spreads its line out" {
+  with_server(() => {
+    for client in ["in time", "late"] { _ = write_bytes(client, "AUTH ", 1ms) }
+    wait(50s)
+    for client in ["in time", "late"] { _ = write_bytes(client, "secret-token-of-", 1ms) }
+    wait(9s)
+    expect write_bytes("in time", "kiosk/north\n", 1s).bytes() == "OK kiosk north\n"
+    wait(2s)
+    expect write_bytes("late", "", 1s).is_closed()
+    expect write_bytes("in time", "VISITS\n", 1s).bytes() == "OK 0\n"
+  })
+}
+
 test "security sets clearances, which are listed in their canonical form" {
   with_server(() => {
     sam = sign_in("security/sam")
