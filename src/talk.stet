@@ -14,6 +14,7 @@ import ./storage { Command }
 
 const max_line_size = 8_192      // The longest list of different zones takes under half of this.
 const max_read_ahead = 64 << 10  // as much as a wait in the line reads
+const sign_in_timeout = 60s
 const abandon_retry_delay = 1s
 
 pub const options: listener.Options = listener.Options {
@@ -67,7 +68,7 @@ pub fn handle_connection(
   }
 
   connection.mark_idle()
-  greeting = connection.read_line(max_line_size)
+  greeting = tasks.limit_waits(sign_in_timeout, () => connection.read_line(max_line_size))
   caller = callers.sign_in(connection.socket, protocol.parse_sign_in(greeting), tokens) catch e {
     return connection.send("ERR {e.name}\n")
   }
