@@ -36,6 +36,10 @@ pub type Desk {
 pub fn new(take roster: Roster) -> Desk { Desk { line: Line.new(roster) } }
 
 fn Desk.join(edit self, visitor: Visitor, now: MonotonicTime) -> Ticket fails Refusal {
+  claim if succeeds {
+    @line.waiters == old @line.waiters + [Waiter { ticket: result, visitor, since: now }]
+  }
+
   ticket = @line.join(visitor, now)
   @sessions[ticket] = tasks.current_unit()
   ticket
@@ -52,6 +56,7 @@ spec fn has_woken_next(line: Line) -> Bool {
 
 fn Desk.leave(edit self, ticket: Ticket) {
   claim every waiter in @line.waiters { waiter.ticket != ticket }
+  claim every waiter in old @line.waiters { waiter.ticket == ticket or @line.waiters.has(waiter) }
   claim has_woken_next(@line)
 
   @line.leave(ticket)
@@ -61,6 +66,7 @@ fn Desk.leave(edit self, ticket: Ticket) {
 
 fn Desk.update_roster(edit self, take roster: Roster) {
   claim identical(@line.roster, old roster)
+  claim @line.waiters == old @line.waiters
   claim has_woken_next(@line)
 
   for name in Set.of(@line.roster.escorts.keys() + roster.escorts.keys()) {
@@ -80,9 +86,17 @@ fn Desk.wake_next(edit self) {
   @queues.wake(key, if is_first { 1 } else { @line.waiters.size })
 }
 
-fn Desk.escort_for(self, ticket: Ticket) -> Name? { @line.escort_for(ticket) }
+fn Desk.escort_for(self, ticket: Ticket) -> Name? {
+  claim result == @line.escort_for(ticket)
 
-fn Desk.status_of(self, escort: Name) -> Status { @line.roster.status_of(escort) }
+  @line.escort_for(ticket)
+}
+
+fn Desk.status_of(self, escort: Name) -> Status {
+  claim result == @line.roster.status_of(escort)
+
+  @line.roster.status_of(escort)
+}
 
 fn Desk.waiting(self) -> List<Waiter> { @line.waiters }
 

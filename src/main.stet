@@ -29,6 +29,10 @@ claim never uses lobby.wait_for_escort except [talk.handle_connection]
 claim never uses talk.confirm except [talk.handle_connection]
 claim never uses talk.abandon except [talk.request_escort]
 
+// Nor is it read by any other route.
+claim never uses state_machine.look_up except [storage.saved_roster, storage.saved_visits]
+claim never uses storage.follow except [lobby.follow_roster]
+
 fn serve(address: net.Address, tokens: config.Tokens, max_wait: Duration) {
   has_listened = listener.serve(
     address.host,

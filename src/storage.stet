@@ -32,7 +32,14 @@ pub fn run(folder: Path, serve: concurrent fn() fails error.Error) {
   state_machine.run(Storage, folder, Roster.new, execute: apply, look_up: look_up, serve: serve)
 }
 
-pub fn execute(take command: Command) -> Answer { state_machine.execute(Storage, command) }
+pub fn execute(take command: Command) -> Answer {
+  claim before state_machine.execute<Roster, Command, Query, Answer>(_, sent) { sent == command }
+  claim if succeeds {
+    last state_machine.execute<Roster, Command, Query, Answer> returned result
+  }
+
+  state_machine.execute(Storage, command)
+}
 
 // Returns none if the escort can't take this visitor now.
 pub fn begin_visit(escort: Name, visitor: Visitor) -> VisitId? {
@@ -53,6 +60,16 @@ pub fn saved_roster() -> Roster {
 }
 
 pub fn saved_visits(caller: Caller) -> List<(Name, Visit)> {
+  claim before state_machine.look_up<Roster, Command, Query, Answer, Refusal, Found>(_, query) {
+    query is :visits_for(asker) and asker == caller
+  }
+
+  claim if succeeds {
+    last state_machine.look_up<Roster, Command, Query, Answer, Refusal, Found> returned found
+      and found is :visits(visits)
+      and visits == result
+  }
+
   :visits(visits) =
     state_machine.look_up(Storage, :visits_for(caller)) else panic("asked for visits")
   visits

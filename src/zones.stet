@@ -36,7 +36,11 @@ pub fn parse(text: Str) -> Zones? {
   if zones.size() <= max_zones { zones } else { none }
 }
 
-pub fn Zones.size(self) -> Size { @names.size }
+pub fn Zones.size(self) -> Size {
+  claim result == @names.size
+
+  @names.size
+}
 
 // Whether these zones include every one of `needed`.
 pub fn Zones.covers(self, needed: Zones) -> Bool {
