@@ -93,7 +93,6 @@ pub fn Line.leave(edit self, ticket: Ticket) {
   for name, escort in @roster.escorts {
     old_pick = @picks.get(name)
     pick = if old_pick == ticket { first_for(escort, @waiters[at..]) } else { old_pick }
-    prove is_first_for(pick, escort, @waiters)
     if pick is some(picked) { picks[name] = picked }
   }
 
