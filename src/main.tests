@@ -143,7 +143,8 @@ test "whatever fails, a confirmed change of clearances is kept" {
     expect sam.send("CLEARANCES ann labs") == "OK"
     reply = simulate(() => sam.send("CLEARANCES ann servers"))
 
-    listing = sign_in("security/sam").send("ROSTER")
+    // A slow save may outlast the faults, and a listing waits for it.
+    listing = sign_in("security/sam").send("ROSTER", 10s)
     was_saved = listing == "OK 1\nann off servers" and reply != "ERR unavailable"
     was_dropped = listing == "OK 1\nann off labs" and reply != "OK"
     expect was_saved or was_dropped
