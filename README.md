@@ -11,6 +11,7 @@ A TCP server where lobby kiosks wait for an escort who is cleared for every zone
 - `TOKENS` has a `ROLE/NAME:TOKEN` for each kiosk, escort and member of security. Use random tokens of 16 bytes or more. They're read at startup, so a new one needs a restart.
 - `--data DIR` is where the roster is saved, `data` by default.
 - `--max-wait 15m` is how long a visitor waits before the request times out.
+- Each waiting visitor takes a connection, so a full lobby needs `ulimit -Hn` to be 3,000 or so. With 1,024, the server is full at about 700.
 
 Stop it with SIGTERM before you install a new build, which won't start on the log that a killed one left.
 
@@ -62,7 +63,7 @@ These stop at the roster in memory. Getting a command to it and bringing it back
 - Only security changes clearances, removes an escort, or lists the roster or the line. Only an escort checks themselves in, and only they or security take them off duty.
 - A request for an escort comes from a kiosk, and is made in that kiosk's name. An `END` is made in its sender's name.
 - A kiosk's or an escort's list of visits has all of their own and no others, and only an escort watches their own status. Ending someone else's visit gets the same refusal as ending one that doesn't exist.
-- The only other change ends a visit in a kiosk's name. That it's the visit of a kiosk that closed before its reply is only tested.
+- The only other change ends a visit in a kiosk's name, and is only given up on if the server has to stop. That it's the visit of a kiosk that closed before its reply, and telling when to stop, are only tested.
 
 These don't cover which caller a token belongs to, reading a request's words or wording its reply. Nor do they say that a request which is allowed gets through.
 
@@ -83,8 +84,8 @@ The rest is tested, mostly by running the whole server on a simulated network, d
 - Reading requests, writing replies and signing in, and that no token is logged or saved.
 - That each client is told just what a plain model of this page and NOTES.md says, through generated changes, cancels, timeouts and restarts.
 - That kiosks are served in those turns without delay, that the line's copy of the roster keeps up, and that a wait ends on a close, a timeout or a shutdown.
-- That a kiosk which closes while its visit is being saved doesn't keep the escort.
+- That a kiosk which closes while its visit is being saved doesn't keep the escort, even if the disk is full for a while.
 - That confirmed changes survive a kill, a power failure and a bad disk, and that a visit's id isn't given again after one.
 - That kiosks, escorts and security acting at once get replies that some sequential order explains, with cancels, timeouts, changes of duty and removals among them. No two kiosks are ever holding the same escort, and a burst of such events leaves nobody waiting beside a free one.
 
-test/run.stet runs the built server with a full roster and a full lobby, which takes a few seconds. Finding whose turn it is compares waiting visitors with free escorts. In the worst case that the limits allow, when 1,000 of each differ only in the last of 100 zones, that takes 0.6 s for each change to the roster.
+test/run.stet runs the built server with a full roster and a full lobby, which takes about 20 s. It also checks that each kind of change is quick while 1,000 escorts are free and about as many visitors wait for a zone that they lack.

@@ -161,7 +161,6 @@ test "a visitor keeps their place if their escort checks out just as they arrive
     set_disk_fault(:ok)
     expect ann.receive() == "OK"
 
-    // so that a waiter's own look, once a second, can't pass the test
     // A waiter that isn't woken still looks once a second, which mustn't pass the test.
     wait(each(0ms, 300ms, 600ms))
     expect ann.send("CHECKIN") == "OK"
