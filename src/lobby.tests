@@ -237,6 +237,18 @@ test "a kiosk that closes while its visit is being saved doesn't keep the escort
   })
 }
 
+test "requests that an open kiosk sends during its save are answered after it" {
+  with_server(() => {
+    _ = check_in("ann", "labs")
+    set_disk_fault(:slow(2s))
+    kiosk = waiting_for("labs")
+    set_disk_fault(:ok)
+    expect write_bytes(kiosk.connection, "VISITS\nEND", 5s).bytes()
+      == "OK 1 ann\nOK 1\n1 ann north labs Vi\n"
+    expect kiosk.send(" 1") == "OK"
+  })
+}
+
 test "a close during a save is noticed, however late the server's tasks then run" {
   with_server(() => {
     _ = check_in("ann", "labs")
