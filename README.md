@@ -88,4 +88,4 @@ The rest is tested, mostly by running the whole server on a simulated network, d
 - That confirmed changes survive a kill, a power failure and a bad disk, and that a visit's id isn't given again after one.
 - That kiosks, escorts and security acting at once get replies that some sequential order explains, with cancels, timeouts, changes of duty and removals among them. No two kiosks are ever holding the same escort, and a burst of such events leaves nobody waiting beside a free one.
 
-test/run.stet runs the built server with a full roster and a full lobby, which takes about 20 s. It also checks that each kind of change is quick while 1,000 escorts are free and about as many visitors wait for a zone that they lack.
+test/run.stet runs the built server with a full roster and a full lobby, which takes 10 to 20 s. It also checks that each kind of change is quick while 1,000 escorts are free and about as many visitors wait for a zone that they lack.
