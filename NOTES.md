@@ -1,14 +1,8 @@
 # Notes
 
 ## Open questions about the spec
-- **What if security takes away a zone that an escort's current visitor needs?** The spec lets them change clearances, and also says that an assigned escort always covers the visit. The change is refused until the visit has ended. If it's urgent, security takes the escort off duty, ends the visit, and then makes the change.
-- **May an escort whom security took off duty check in again?** Yes, since the spec gives no other way back. To keep someone from working, security removes them from the roster.
-- **How does the server know who is security?** The spec doesn't say. Each kiosk, escort and member of security signs in with a token of their own. TCP is plain, as the spec asks, so whoever can read the network can read the tokens.
-- **Who goes first among visitors who need different zones?** The spec only orders those with the same zones. A free escort goes to the longest-waiting visitor whom they're cleared for.
-- **Should a kiosk have to acknowledge its escort?** Today it doesn't, so rule 6 has a gap. If the reply is lost, or the server crashes, is stopped or can't tell whether the save worked just as a visit begins, the visit may be under way without its kiosk knowing. It stays until its kiosk, its escort or security ends it. With an acknowledgment, the server could end such visits by itself, but every kiosk would have to send one.
 - **Should one kiosk be limited?** Today it isn't, since the spec gives no number. A faulty or stolen kiosk can take every escort, all 1,000 places in the line, or every connection, and then security can't connect either. A limit for each token would stop that, but would also refuse a busy kiosk.
 - **Should a visitor keep their place while the disk is full?** Today, if a visit can't be saved, its request fails and the visitor loses their place, and so does each one behind them whom a free escort could take. They could wait on until the timeout instead, but the kiosk would then not know that anything is wrong.
-- **Should a kiosk be able to tell how many visits others have had?** Today it can, since ids count up across all kiosks. Random ids would hide that, but be longer to type.
 
 ## Rules that must always hold
 1. My escort is cleared for every zone that I need, for as long as my visit lasts.
@@ -20,16 +14,21 @@
 7. Only security changes clearances, and only my kiosk, my escort or security ends my visit.
 
 ## Other rules
+- A free escort goes to the longest-waiting visitor whom they're cleared for.
 - Among the free escorts who could take a visitor, the one with the fewest clearances goes, and then the first by name.
+- One kiosk's visitors may have all of the escorts.
+- A zone that a visit needs can't be taken away until the visit ends.
+- An escort may check in again after `OFFDUTY`. To keep someone from working, security removes them.
 - An escort who checks out or is taken off duty during a visit finishes it, and gets no other. They can't be removed until it ends.
 - Closing a connection doesn't check an escort out, or end a visit that its kiosk was told of. Visits never time out.
 - A kiosk that closes only its sending side has canceled too.
 - A visitor whom no escort is cleared for still waits, since security may change that.
 - Waits don't survive a restart, since their connections don't. Kiosks ask again, and are served in their new order.
-- A kiosk that got no clear answer should check `VISITS` before it asks again.
+- Kiosks send no acknowledgment, so a visit may be under way without its kiosk knowing, after a lost reply, a crash, a shutdown or `ERR outcome_unknown`. It stays until someone ends it, despite rule 6. A kiosk that got no clear answer checks `VISITS` before it asks again.
 - If a kiosk closes while its visit is being saved, the server ends that visit. While the disk is failing it tries once a second, until the server is stopped.
-- Someone else's visit gets `ERR no_such_visit`, as an ended one does. A visit's id is never used again.
+- Someone else's visit gets `ERR no_such_visit`, as an ended one does. Visit ids count up across all kiosks, and none is used again.
 - A handheld that's watching gets the latest status, and may skip one that lasted only a moment.
 - A run of spaces in a visitor's name becomes one space.
 - A blank line, or one that isn't UTF-8, gets `ERR unknown_command`.
+- Callers sign in by token, over plain TCP, so whoever can read the network can read the tokens.
 - A client has 60 s in all to sign in. After that it may stay silent for as long as it likes between requests, and for 60 s partway through one.
