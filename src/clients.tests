@@ -8,6 +8,7 @@ const owners: List<Text> = [
   "escort/ann",
   "escort/bob",
   "escort/cy",
+  "escort/north",
   "security/sam",
 ]
 
@@ -24,8 +25,16 @@ pub data Client { connection: Text }
 
 // Opens a new connection.
 pub fn sign_in(owner: Str) -> Client {
+  try_sign_in(owner) else panic("{owner} has too many connections")
+}
+
+// Returns none if the server says that the caller has too many connections, and closes this one.
+pub fn try_sign_in(owner: Str, timeout: Duration = 500ms) -> Client? {
   client = Client { connection: "{owner}-{Random.below(1 << 40)}" }
-  expect client.send("AUTH {token_of(owner)}") == "OK {owner.replace("/", " ")}"
+  reply = write_bytes(client.connection, "AUTH {token_of(owner)}\n", timeout)
+  if reply.bytes() == "ERR too_many_connections\n" and reply.is_closed() { return none }
+
+  expect reply.bytes() == "OK {owner.replace("/", " ")}\n"
   client
 }
 

@@ -42,6 +42,13 @@ test "the server won't start with a token that has no role" {
   })
 }
 
+test "the server won't start unless --max-per-caller is a whole number of 1 or more" {
+  scenarios.run(main, autostart: false, settings: ["TOKENS=kiosk/north:0123456789abcdef"], () => {
+    number = each("0", "-1", "1.5", "many")
+    expect scenarios.run_command("--listen 127.0.0.1:8090 --max-per-caller {number}").exit_code == 2
+  })
+}
+
 test "only security sees or changes the roster" {
   with_server(() => {
     client = sign_in(each("kiosk/north", "escort/ann"))
