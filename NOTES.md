@@ -1,7 +1,6 @@
 # Notes
 
 ## Open questions about the spec
-- **Should one kiosk be limited?** Today it isn't, since the spec gives no number. A faulty or stolen kiosk can take every escort, all 1,000 places in the line, or every connection, and then security can't connect either. A limit for each token would stop that, but would also refuse a busy kiosk.
 - **Should a visitor keep their place while the disk is full?** Today, if a visit can't be saved, its request fails and the visitor loses their place, and so does each one behind them whom a free escort could take. They could wait on until the timeout instead, but the kiosk would then not know that anything is wrong.
 
 ## Rules that must always hold
@@ -12,6 +11,7 @@
 5. A change to the roster or to clearances that the server has confirmed survives a restart.
 6. I'm not kept waiting while an escort who could take me is free, and once I've left, no escort is kept for me.
 7. Only security changes clearances, and only my kiosk, my escort or security ends my visit.
+8. No caller has more connections signed in than the limit, and none is refused as over it while they're under it.
 
 ## Other rules
 - A free escort goes to the longest-waiting visitor whom they're cleared for.
@@ -31,4 +31,6 @@
 - A run of spaces in a visitor's name becomes one space.
 - A blank line, or one that isn't UTF-8, gets `ERR unknown_command`.
 - Callers sign in by token, over plain TCP, so whoever can read the network can read the tokens.
+- `ERR too_many_connections` doesn't count as a bad token, and the caller's other connections and waits go on.
+- A connection that's closed while the server is carrying out its request counts toward the limit until that request is done, since its client may still be reading.
 - A client has 60 s in all to sign in. After that it may stay silent for as long as it likes between requests, and for 60 s partway through one.

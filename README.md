@@ -11,6 +11,7 @@ A TCP server where lobby kiosks wait for an escort who is cleared for every zone
 - `TOKENS` has a `ROLE/NAME:TOKEN` for each kiosk, escort and member of security. Use random tokens of 16 bytes or more. They're read at startup, so a new one needs a restart.
 - `--data DIR` is where the roster is saved, `data` by default.
 - `--max-wait 15m` is how long a visitor waits before the request times out.
+- `--max-per-caller 200` is how many connections each kiosk, escort and member of security may have signed in at once, whether they're idle, waiting or watching. A caller is a role and a name. A further `AUTH` gets `ERR too_many_connections`, until one of their connections ends. Raise it for a busy kiosk. Several faulty callers together can still fill the server.
 - Each waiting visitor takes a connection, so a full lobby needs `ulimit -Hn` to be 3,000 or so. With 1,024, the server is full at about 700.
 
 Stop it with SIGTERM before you install a new build, which won't start on the log that a killed one left.
@@ -67,6 +68,12 @@ These stop at the roster in memory. Getting a command to it and bringing it back
 
 These don't cover which caller a token belongs to, reading a request's words or wording its reply. Nor do they say that a request which is allowed gets through.
 
+**Connections:**
+- No caller is counted as having more than the limit, and a sign-in is refused as over it just when their own count is at it.
+- Requests are only served on a connection that was added to its caller's count. Adding or removing one leaves the others as they were.
+
+That the limit is the one that was set, and that a connection is taken off the count when it ends and no sooner, are only tested.
+
 **The line,** going by its copy of the roster:
 - The turn never goes to a visitor while an earlier one needs the same zones, or could be taken by a free escort. It's somebody's turn whenever a free escort could take anybody.
 - A visit is only asked for when the line has said that it's that visitor's turn, and with the escort that it named. That's the one with the fewest clearances who can take them, and then the first by name.
@@ -88,4 +95,4 @@ The rest is tested, mostly by running the whole server on a simulated network, d
 - That confirmed changes survive a kill, a power failure and a bad disk, and that a visit's id isn't given again after one.
 - That kiosks, escorts and security acting at once get replies that some sequential order explains, with cancels, timeouts, changes of duty and removals among them. No two kiosks are ever holding the same escort, and a burst of such events leaves nobody waiting beside a free one.
 
-test/run.stet runs the built server with a full roster and a full lobby, which takes 10 to 20 s. It also checks that each kind of change is quick while 1,000 escorts are free and about as many visitors wait for a zone that they lack.
+test/run.stet runs the built server with a full roster and a full lobby, which takes 10 to 20 s. It also checks that each kind of change is quick while 1,000 escorts are free and about as many visitors wait for a zone that they lack. test/leaky_kiosk.stet checks that a kiosk which never closes its connections locks nobody else out of a server with 1,024 file descriptors.

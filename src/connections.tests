@@ -80,21 +80,21 @@ test "of many who sign in at once, just as many get in as there's room for" {
 // ## A caller is refused exactly when they have as many connections open as the limit
 
 // Each has a request that leaves its connection waiting, watching or idle.
-table Caller   | owner: Str     | request: Str         | reply: Str {
-  north        | "kiosk/north"  | "REQUEST nowhere Vi" | ""
-  south        | "kiosk/south"  | "REQUEST nowhere Vi" | ""
-  escort_north | "escort/north" | "WATCH"              | "OK\nSTATUS off"
-  sam          | "security/sam" | "VISITS"             | "OK 0"
+table Owner    | token_name: Str | request: Str         | reply: Str {
+  north        | "kiosk/north"   | "REQUEST nowhere Vi" | ""
+  south        | "kiosk/south"   | "REQUEST nowhere Vi" | ""
+  escort_north | "escort/north"  | "WATCH"              | "OK\nSTATUS off"
+  sam          | "security/sam"  | "VISITS"             | "OK 0"
 }
 
 type Ending = closed | closed_in_a_line | unknown_command | line_too_long | stalled_in_a_line
 
 // A `u8` picks one of the open connections.
-type Step = sign_in(Caller, makes_request: Bool) | end(u8, Ending)
+type Step = sign_in(Owner, makes_request: Bool) | end(u8, Ending)
 type Steps = List<Step> where it.size <= 20
-type Limit = Int where 1 <= it <= 3
+type SmallLimit = Int where 1 <= it <= 3
 
-data Open { caller: Caller, client: Client, is_waiting: Bool }
+data Open { caller: Owner, client: Client, is_waiting: Bool }
 
 fn Open.end(self, ending: Ending) {
   connection = @client.connection
@@ -112,18 +112,18 @@ fn Open.end(self, ending: Ending) {
 }
 
 test "a caller is refused just when they're at the limit, whatever their connections did" (
-  limit: Limit,
+  limit: SmallLimit,
   steps: Steps,
 ) {
   with_server(flags: ["--max-per-caller", "{limit}", "--max-wait", "1h"], () => {
     var open = List<Open>()
 
     // The last steps take each caller up to the limit, and one past it.
-    filling = Caller.all.flat_map(caller => List.filled(limit + 1, Step.sign_in(caller, false)))
+    filling = Owner.all.flat_map(caller => List.filled(limit + 1, Step.sign_in(caller, false)))
     for step in steps + filling {
       match step {
         :sign_in(caller, makes_request) => {
-          signed_in = try_sign_in(caller.owner)
+          signed_in = try_sign_in(caller.token_name)
           expect (signed_in is none) == (open.count(other => other.caller == caller) == limit)
 
           client = signed_in else continue

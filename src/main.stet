@@ -1,4 +1,5 @@
 // TOKENS=ROLE/NAME:TOKEN,… dispatch --listen HOST:PORT [--data DIR] [--max-wait 15m]
+//   [--max-per-caller 200]
 //
 // Finds each visitor in the lobby an escort who is cleared for their zones. README.md has the
 // protocol.
@@ -9,14 +10,16 @@ import server/config
 import server/listener
 import server/state_machine
 import ./callers
+import ./connections { Connections }
 import ./lobby { Lobby }
 import ./storage { Storage }
 import ./talk
 
 data Options is cli.Cli {
-  listen: net.Address,       // where clients connect
-  data: cli.File?,           // the folder that holds the roster (data by default)
+  listen: net.Address,  // where clients connect
+  data: cli.File?,  // the folder that holds the roster (data by default)
   max_wait: Duration = 15m,  // how long a visitor waits for an escort before the kiosk gives up
+  max_per_caller: connections.Limit = 200,  // how many connections each caller may have signed in
 }
 
 // The roster only changes for a connection, by the routes that talk.stet and lobby.stet have claims
@@ -59,7 +62,8 @@ fn main() {
   folder: Path = options.data?.path() else "data"
   with Storage = state_machine.new() {
     storage.run(folder, () => {
-      with Lobby = lobby.new(storage.saved_roster()) {
+      with Lobby = lobby.new(storage.saved_roster()),
+          Connections = connections.new(options.max_per_caller) {
         serve(options.listen, tokens, options.max_wait)
       }
     })

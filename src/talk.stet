@@ -5,6 +5,7 @@ import tasks
 import server/config
 import server/listener
 import ./callers { Caller }
+import ./connections { Connections }
 import ./lobby { Assignment, Lobby }
 import ./names { Name }
 import ./protocol { Request }
@@ -67,11 +68,22 @@ pub fn handle_connection(
     last callers.sign_in returned Caller { role: :escort, name }
   }
 
+  // Nobody is served on a connection that isn't counted as theirs.
+  claim before Session.serve(session, _) {
+    last callers.sign_in returned session.caller
+      and last connections.admit(session.caller) returned _
+      and Connections.remove never called
+  }
+
   connection.mark_idle()
   greeting = tasks.limit_waits(sign_in_timeout, () => connection.read_line(max_line_size))
-  caller = callers.sign_in(connection.socket, protocol.parse_sign_in(greeting), tokens) catch e {
+  admission = connections.admit(
+    callers.sign_in(connection.socket, protocol.parse_sign_in(greeting), tokens)
+  ) catch e {
     return connection.send("ERR {e.name}\n")
   }
+
+  caller = admission.caller
 
   // Kiosks and handhelds stay connected through quiet hours. TCP keepalive drops a dead one.
   connection.read_timeout = options.idle_timeout
@@ -160,15 +172,19 @@ fn confirm(take command: Command) -> Text {
 
 // A visit that's saved, but that its kiosk hasn't been told of. If the connection ends first, the
 // visitor has left, so their escort is freed.
-unique type UnannouncedVisit { id: VisitId, kiosk: Name } cleanup abandon(id, kiosk)
+unique type UnannouncedVisit { id: VisitId, kiosk: Name, session: tasks.UnitId }
+  cleanup abandon(id, kiosk, session)
 
-fn abandon(id: VisitId, kiosk: Name) {
+fn abandon(id: VisitId, kiosk: Name, session: tasks.UnitId) {
   claim before storage.execute(command) {
     command == :end_visit(id, Caller { role: :kiosk, name: kiosk })
   }
 
   // The visit has ended, by this command or an earlier one, unless there's no time left to try.
   claim storage.execute returned _ or storage.execute failed Refusal or has_to_stop returned true
+
+  // The connection has ended, but a failing disk can keep its session here for a long time.
+  Connections.remove(Caller { role: :kiosk, name: kiosk }, session)
 
   while not try_to_abandon(id, kiosk) and not has_to_stop() { _ = tasks.sleep(abandon_retry_delay) }
 }
@@ -192,7 +208,7 @@ fn has_to_stop() -> Bool { listener.is_stopping() or tasks.is_canceled() }
 
 fn request_escort(edit connection: listener.Connection, visitor: Visitor, max_wait: Duration) {
   Assignment { visit, escort } = lobby.wait_for_escort(edit connection, visitor, max_wait)
-  unannounced = UnannouncedVisit { id: visit, kiosk: visitor.kiosk }
+  unannounced = UnannouncedVisit { id: visit, kiosk: visitor.kiosk, session: tasks.current_unit() }
 
   // Nothing watched the connection during the save, and a write to a closed one can succeed.
   fail_if_closed(edit connection)

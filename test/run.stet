@@ -20,7 +20,10 @@ fn start_server(port: net.Port) -> exec.Child {
   tokens = owners.map(owner => "{owner}:{token_of(owner)}").join(",")
 
   program = Env.get("PROGRAM") else panic("PROGRAM isn't set")
-  command = exec.any_program(program, ["--listen", "127.0.0.1:{port}"])
+
+  // One kiosk fills the lobby, twice over.
+  command =
+    exec.any_program(program, ["--listen", "127.0.0.1:{port}", "--max-per-caller", "{3 * limit}"])
   options = exec.Start {
     output: :pipe,
     error: :inherit,
