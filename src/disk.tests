@@ -1,0 +1,93 @@
+// What clients are told while the disk is full or failing, against the real main.
+import tasks
+import server/scenarios { checkpoint, close, send_sigterm, set_disk_fault, wait }
+import ./clients { Client, check_in, sign_in, waiting_for, with_server }
+
+with scenarios
+
+// Lee, Kim and Ola wait for Ann. The end of her visit is saved, and the disk is then full.
+fn free_ann_as_disk_fills() -> List<Client> {
+  ann = check_in("ann", "labs")
+  expect sign_in("kiosk/south").send("REQUEST labs Vi") == "OK 1 ann"
+  kiosks = ["Lee", "Kim", "Ola"].map(name => waiting_for("labs", name))
+
+  set_disk_fault(:slow(1s))
+  expect ann.send("END 1", 10ms) == ""
+  set_disk_fault(:full)
+  expect ann.receive(timeout: 2s) == "OK"
+  kiosks
+}
+
+// Returns the rows of WAITING without their seconds.
+fn waiting() -> List<Text> {
+  sign_in("security/sam").send("WAITING").lines()[1..].map(row => Text(row.cut(' ').1 else ""))
+}
+
+test "visitors keep their places while the disk is full" {
+  with_server(() => {
+    [lee, kim, ola] = free_ann_as_disk_fills() else panic("three are waiting")
+    wait(3s)
+    expect sign_in("security/sam").send("WAITING")
+      == "OK 3\n4 north labs Lee\n4 north labs Kim\n4 north labs Ola"
+    expect [lee, kim, ola].all(kiosk => kiosk.receive(timeout: 1ms) == "")
+
+    // A newcomer doesn't get in ahead of Lee's next try, whenever that's due.
+    wait(each(0ms, 300ms, 600ms))
+    set_disk_fault(:ok)
+    _ = waiting_for("labs", "New")
+    expect lee.receive(timeout: 1_800ms) == "OK 2 ann"
+    expect kim.receive() == "" and ola.receive() == ""
+    expect waiting() == ["north labs Kim", "north labs Ola", "north labs New"]
+  })
+}
+
+test "a visitor who leaves while the disk is full passes their turn on" {
+  with_server(() => {
+    [lee, kim, _] = free_ann_as_disk_fills() else panic("three are waiting")
+    wait(each(1s, 1_300ms, 1_600ms))
+    close(lee.connection)
+    expect waiting() == ["north labs Kim", "north labs Ola"]
+
+    wait(1s)
+    set_disk_fault(:ok)
+    expect kim.receive(timeout: 2s) == "OK 2 ann"
+    expect sign_in("security/sam").send("VISITS") == "OK 1\n2 ann north labs Kim"
+  })
+}
+
+test "a wait times out as usual while the disk stays full" {
+  with_server(flags: ["--max-wait", "5s"], () => {
+    _ = check_in("ann", "labs")
+    kiosk = sign_in("kiosk/north")
+    set_disk_fault(:full)
+    expect kiosk.send("REQUEST labs Lee", 4_900ms) == ""
+    expect kiosk.receive() == "ERR timed_out"
+
+    sam = sign_in("security/sam")
+    expect sam.send("CLEARANCES bob labs") == "ERR unavailable"
+    expect sam.send("VISITS") == "OK 0"
+  })
+}
+
+test "a shutdown tells the kiosks that are waiting for a full disk, at once" {
+  with_server(() => {
+    kiosks = free_ann_as_disk_fills()
+    wait(each(1s, 1_300ms, 1_600ms))
+    expect kiosks.all(kiosk => kiosk.receive(timeout: 1ms) == "")
+    tasks.all(
+      () => send_sigterm(),
+      () => {
+        expect kiosks.all(kiosk => kiosk.receive() == "ERR shutting_down")
+      },
+    )
+  })
+}
+
+test "a visit that can't be saved is tried and logged about once a second" {
+  with_server(() => {
+    _ = free_ann_as_disk_fills()
+    since = checkpoint()
+    wait(10s)
+    expect 9 <= since.log_lines().count(line => line.contains("can't save a visit")) <= 11
+  })
+}
