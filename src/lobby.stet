@@ -124,6 +124,10 @@ pub fn wait_for_escort(
     served == visitor and last Lobby.join(visitor) returned ticket
   }
 
+  // A save that did nothing neither ends the wait nor sends the visitor to the back of the line.
+  claim if fails error.Error(failure) { not failure.had_no_effect() }
+  claim before try_to_begin(_, _) { Lobby.join.calls.size == 1 and Lobby.leave never called }
+
   // A kiosk that's slow to read its earlier replies mustn't hold up the line.
   connection.flush()
 

@@ -1,7 +1,7 @@
 // The real main against a plain model of README.md and NOTES.md, one request at a time. After each
 // step, every client has to have been told exactly what the model says, and nothing else. The model
 // calls none of the server's code.
-import server/scenarios { close, kill, power_loss, send_sigterm, start, wait }
+import server/scenarios { close, kill, power_loss, send_sigterm, set_disk_fault, start, wait }
 import ./clients { Client, sign_in, with_server }
 
 // There are few of each, so that steps often meet.
@@ -28,13 +28,15 @@ type Step =
   | set_clearances(Escort, Zones)
   | take_off_duty(Escort)
   | remove(Escort)
-  | wait_a_minute
+  | wait_two_minutes
+  | fill_disk
+  | make_room
   | restart(Stop)
 
 type Steps = List<Step> where it.size <= 24
 
-// The other steps take under 50 s in all, so a visitor times out in their second minute's wait.
-const max_wait = "110s"
+// The other steps take under 110 s in all, so a visitor times out in their second long wait.
+const max_wait = "230s"
 
 const callers: List<Caller> = [
   :kiosk(:north),
@@ -71,6 +73,7 @@ type Model {
   visits: List<Visit> = [],
   visitor_count: Int = 0,
   visit_count: Int = 0,
+  is_disk_full: Bool = false,
   clients: List<Client> = [],           // one for each of `callers`
   watchers: List<(Client, Text)> = [],  // each escort's handheld, and the status that it shows
 }
@@ -104,12 +107,14 @@ fn Model.status_of(self, escort: Escort) -> Text {
 // ## What each request does. These return its reply.
 
 fn Model.set_duty(edit self, escort: Escort, is_on_duty: Bool) -> Text {
+  if @is_disk_full { return "ERR unavailable" }
   edit entry = @roster.first_where(each => each.escort == escort) else return "ERR no_such_escort"
   entry.is_on_duty = is_on_duty
   "OK"
 }
 
 fn Model.set_clearances(edit self, escort: Escort, clearances: Zones) -> Text {
+  if @is_disk_full { return "ERR unavailable" }
   if @visit_of(escort) is some(visit) and not clearances.covers(visit.visitor.zones) {
     return "ERR on_visit"
   }
@@ -123,6 +128,7 @@ fn Model.set_clearances(edit self, escort: Escort, clearances: Zones) -> Text {
 }
 
 fn Model.remove(edit self, escort: Escort) -> Text {
+  if @is_disk_full { return "ERR unavailable" }
   if @visit_of(escort) is not none { return "ERR on_visit" }
   at = @roster.find_where(entry => entry.escort == escort) else return "ERR no_such_escort"
   _ = @roster.remove(at)
@@ -130,14 +136,16 @@ fn Model.remove(edit self, escort: Escort) -> Text {
 }
 
 fn Model.end(edit self, id: Int, caller: Caller) -> Text {
+  if @is_disk_full { return "ERR unavailable" }
   at = @visits.find_where(visit => visit.id == id and visit.concerns(caller))
   _ = @visits.remove(at else return "ERR no_such_visit")
   "OK"
 }
 
 // Gives the longest-waiting visitor whom anyone can take the free escort with the fewest
-// clearances.
+// clearances. While the disk is full, everyone keeps their place.
 fn Model.begin_next_visit(edit self) -> Visit? {
+  if @is_disk_full { return none }
   for at, visitor in copy @line {
     able =
       @roster.filter(entry => @is_free(entry.escort) and entry.clearances.covers(visitor.zones))
@@ -152,6 +160,11 @@ fn Model.begin_next_visit(edit self) -> Visit? {
 }
 
 // ## Taking a step in both
+
+fn Model.make_room(edit self) {
+  set_disk_fault(:ok)
+  @is_disk_full = false
+}
 
 fn Model.take_step(edit self, step: Step) {
   match step {
@@ -177,14 +190,22 @@ fn Model.take_step(edit self, step: Step) {
       expect reply == @set_clearances(escort, zones)
     }
     :remove(escort) => expect @send(:security, "REMOVE {escort.name}") == @remove(escort)
-    :wait_a_minute => {
-      wait(1m)
+    :wait_two_minutes => {
+      wait(2m)
       for edit visitor in @line {
-        visitor.minutes += 1
-        if visitor.minutes == 2 { expect visitor.client.receive() == "ERR timed_out" }
+        visitor.minutes += 2
+        if visitor.minutes == 4 { expect visitor.client.receive() == "ERR timed_out" }
       }
 
-      @line.retain(visitor => visitor.minutes < 2)
+      @line.retain(visitor => visitor.minutes < 4)
+    }
+    :fill_disk => {
+      set_disk_fault(:full, optional: true)
+      @is_disk_full = true
+    }
+    :make_room => if @is_disk_full {
+      @make_room()
+      wait(1_800ms)  // With the wait for a reply below, that's 2 s.
     }
     :restart(stop) => {
       match stop {
@@ -193,6 +214,7 @@ fn Model.take_step(edit self, step: Step) {
         :power_failure => power_loss()
       }
 
+      @make_room()
       start([])
       @line.clear()
       @connect()
@@ -235,26 +257,40 @@ fn Model.check_what_clients_see(edit self) {
   }
 }
 
-test "the server agrees with a plain model" (steps: Steps) with scenarios {
+fn check_against_model(steps: [Step]) {
   with_server(flags: ["--max-wait", max_wait], () => {
     var model = Model {}
     model.connect()
 
-    // Random steps would seldom get as far as a busy lobby by themselves.
-    opening: List<Step> = [
-      :set_clearances(:ann, :both),
-      :set_clearances(:bob, :labs),
-      :check_in(:ann),
-      :check_in(:bob),
-      :request(:north, :labs),
-      :request(:south, :suite),
-      :request(:south, :both),
-      :request(:north, :labs),
-    ]
-
-    for step in opening + steps {
+    for step in steps {
       model.take_step(step)
       model.check_what_clients_see()
     }
   })
+}
+
+// Random steps would seldom get as far as a busy lobby by themselves.
+const check_ins: List<Step> = [
+  :set_clearances(:ann, :both),
+  :set_clearances(:bob, :labs),
+  :check_in(:ann),
+  :check_in(:bob),
+]
+
+const arrivals: List<Step> = [
+  :request(:north, :labs),
+  :request(:south, :suite),
+  :request(:south, :both),
+  :request(:north, :labs),
+]
+
+test "the server agrees with a plain model" (steps: Steps) with scenarios {
+  check_against_model(check_ins + arrivals + steps)
+}
+
+type FewSteps = List<Step> where it.size <= 10
+
+test "the server agrees with the model when visitors wait for a full disk" (steps: FewSteps)
+    with scenarios {
+  check_against_model(check_ins + [Step.fill_disk] + arrivals + steps + [Step.make_room])
 }
