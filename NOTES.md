@@ -1,7 +1,7 @@
 # Notes
 
 ## Open questions about the spec
-- **Should a visitor keep their place while the disk is full?** Today, if a visit can't be saved, its request fails and the visitor loses their place, and so does each one behind them whom a free escort could take. They could wait on until the timeout instead, but the kiosk would then not know that anything is wrong.
+None.
 
 ## Rules that must always hold
 1. My escort is cleared for every zone that I need, for as long as my visit lasts.
@@ -9,9 +9,10 @@
 3. Nobody who came after me, and needs the same zones, gets an escort while I'm still waiting.
 4. The same zones name the same queue, in any order and with any repeats, and different zones never do.
 5. A change to the roster or to clearances that the server has confirmed survives a restart.
-6. I'm not kept waiting while an escort who could take me is free, and once I've left, no escort is kept for me.
+6. I'm not kept waiting while an escort who could take me is free, unless my visit, or the one whose turn it is, can't be saved yet. Once I've left, no escort is kept for me.
 7. Only security changes clearances, and only my kiosk, my escort or security ends my visit.
 8. No caller has more connections signed in than the limit, and none is refused as over it while they're under it.
+9. A save that did nothing never costs me my place in the line.
 
 ## Other rules
 - A free escort goes to the longest-waiting visitor whom they're cleared for.
@@ -22,6 +23,7 @@
 - An escort who checks out or is taken off duty during a visit finishes it, and gets no other. They can't be removed until it ends.
 - Closing a connection doesn't check an escort out, or end a visit that its kiosk was told of. Visits never time out.
 - A kiosk that closes only its sending side has canceled too.
+- When a visit certainly wasn't saved, the server logs that and tries again about once a second. Its kiosk is told nothing yet, and nobody takes its visitor's turn, even with other zones. They stay in `WAITING` with their seconds still counting, until it's saved or a close, the timeout or a shutdown ends the wait.
 - A visitor whom no escort is cleared for still waits, since security may change that.
 - Waits don't survive a restart, since their connections don't. Kiosks ask again, and are served in their new order.
 - Kiosks send no acknowledgment, so a visit may be under way without its kiosk knowing, after a lost reply, a crash, a shutdown or `ERR outcome_unknown`. It stays until someone ends it, despite rule 6. A kiosk that got no clear answer checks `VISITS` before it asks again.

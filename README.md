@@ -49,7 +49,7 @@ A request is one line of words, and the first has to be `AUTH token`. Each gets 
 
 `zones` is names with commas between them, or `-` for none. Replies give them sorted and without repeats, which is also the key of their queue. A zone's, an escort's or a kiosk's name is 1 to 32 of `a-z`, `0-9`, `_` and `-`, and doesn't begin with `-`. A visitor's name is up to 200 bytes of UTF-8 with no control characters. There's room for 100 zones in a list, 1,000 escorts, 1,000 waiting visitors and 8 KB in a line.
 
-src/refusal.stet explains most reasons. The others are `line_too_long`, `server_full`, and two for a failing disk: after `unavailable` nothing was done, and after `outcome_unknown` it may have been. The server closes the connection after a failed sign-in, `unknown_command`, `line_too_long` and `server_full`.
+src/refusal.stet explains most reasons. The others are `line_too_long`, `server_full`, and two for a failing disk: after `unavailable` nothing was done, and after `outcome_unknown` it may have been. A `REQUEST` never gets `unavailable`: its visitor keeps their place, and waits for the disk. The server closes the connection after a failed sign-in, `unknown_command`, `line_too_long` and `server_full`.
 
 ## What's proved
 **The roster,** for every command that's saved:
@@ -77,6 +77,7 @@ That the limit is the one that was set, and that a connection is taken off the c
 **The line,** going by its copy of the roster:
 - The turn never goes to a visitor while an earlier one needs the same zones, or could be taken by a free escort. It's somebody's turn whenever a free escort could take anybody.
 - A visit is only asked for when the line has said that it's that visitor's turn, and with the escort that it named. That's the one with the fewest clearances who can take them, and then the first by name.
+- A wait never ends with the error of a save that did nothing, and every try is made from the place that the visitor first took. That the server does try again, and doesn't time them out early, is only tested.
 - Whenever a visitor leaves or the copy changes, the queue of the visitor whose turn it is gets woken. That the wake reaches that kiosk is only tested.
 
 **Zones:**
@@ -89,7 +90,7 @@ A saved roster is checked as it's loaded: its names are valid, each escort on a 
 ## What's only tested
 The rest is tested, mostly by running the whole server on a simulated network, disk and clock:
 - Reading requests, writing replies and signing in, and that no token is logged or saved.
-- That each client is told just what a plain model of this page and NOTES.md says, through generated changes, cancels, timeouts and restarts.
+- That each client is told just what a plain model of this page and NOTES.md says, through generated changes, cancels, timeouts, restarts and a full disk.
 - That kiosks are served in those turns without delay, that the line's copy of the roster keeps up, and that a wait ends on a close, a timeout or a shutdown.
 - That a kiosk which closes while its visit is being saved doesn't keep the escort, even if the disk is full for a while.
 - That confirmed changes survive a kill, a power failure and a bad disk, and that a visit's id isn't given again after one.

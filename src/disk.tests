@@ -69,7 +69,7 @@ test "a wait times out as usual while the disk stays full" {
   })
 }
 
-test "a shutdown tells the kiosks that are waiting for a full disk, at once" {
+test "a shutdown tells the kiosks that are waiting for a full disk, within a second" {
   with_server(() => {
     kiosks = free_ann_as_disk_fills()
     wait(each(1s, 1_300ms, 1_600ms))
@@ -77,7 +77,9 @@ test "a shutdown tells the kiosks that are waiting for a full disk, at once" {
     tasks.all(
       () => send_sigterm(),
       () => {
-        expect kiosks.all(kiosk => kiosk.receive() == "ERR shutting_down")
+        expect tasks
+          .map(kiosks, kiosk => kiosk.receive(timeout: 1s))
+          .all(reply => reply == "ERR shutting_down")
       },
     )
   })

@@ -12,6 +12,8 @@ import ./refusal { Refusal }
 import ./roster { Roster, Status, VisitId, Visitor }
 import ./storage
 
+const retry_delay = 1s
+
 const status_changed = tasks.Notify.new()
 
 pub fn on_status_change(escort: Name) -> tasks.Notify { status_changed.derive_from_text(escort) }
@@ -101,8 +103,9 @@ fn Desk.status_of(self, escort: Name) -> Status {
 fn Desk.waiting(self) -> List<Waiter> { @line.waiters }
 
 // A kiosk that doesn't have to wait skips its queue. If the saved roster then refuses its escort,
-// it joins the queue late, maybe behind kiosks that it's ahead of in the line. So the visitor whose
-// turn it is may go on from anywhere in the queue, and nobody else may.
+// it joins the queue late, maybe behind kiosks that it's ahead of in the line. So does one whose
+// visit couldn't be saved. So the visitor whose turn it is may go on from anywhere in the queue,
+// and nobody else may.
 fn Desk.answer_waiter(edit self, ticket: Ticket, query: waiters.Query) -> waiters.Reply {
   available: Size = if @line.next()?.ticket == ticket { @line.waiters.size } else { 0 }
   @queues.answer(query, _ => available)
@@ -113,7 +116,8 @@ unique type Place { ticket: Ticket } cleanup Lobby.leave(ticket)
 
 pub data Assignment { visit: VisitId, escort: Name }
 
-// Fails with `:closed` if the kiosk closes its connection first.
+// Fails with `:closed` if the kiosk closes its connection first, and with the disk's error if the
+// visit may or may not have been saved.
 pub fn wait_for_escort(
   edit connection: listener.Connection,
   visitor: Visitor,
@@ -131,20 +135,39 @@ pub fn wait_for_escort(
   // A kiosk that's slow to read its earlier replies mustn't hold up the line.
   connection.flush()
 
-  place = Place { ticket: Lobby.join(visitor, Clock.monotonic()) }
-  outcome = waiters.wait_in_queue(
-    edit connection,
-    [visitor.zones.key()],
-    max_wait,
-    waiters.WaitOptions {},
-    query => Lobby.answer_waiter(place.ticket, query),
-    _ => try_to_begin(place.ticket, visitor),
-  )
+  since = Clock.monotonic()
+  place = Place { ticket: Lobby.join(visitor, since) }
+  deadline = since + max_wait
 
-  match outcome {
-    some(:assigned(assignment)) => assignment
-    some(:not_saved(failure)) => fail failure
-    none => fail if listener.is_stopping() { Refusal.shutting_down } else { Refusal.timed_out }
+  loop {
+    outcome = waiters.wait_in_queue(
+      edit connection,
+      [visitor.zones.key()],
+      deadline - Clock.monotonic(),
+      waiters.WaitOptions {},
+      query => Lobby.answer_waiter(place.ticket, query),
+      _ => try_to_begin(place.ticket, visitor),
+    )
+
+    match outcome {
+      some(:assigned(assignment)) => return assignment
+      some(:not_saved(failure)) if not failure.had_no_effect() => fail failure
+      some(:not_saved(failure)) => Log.line("can't save a visit, so its visitor waits: {failure}")
+      none => break
+    }
+
+    // The visitor is still in the line, so it's still their turn.
+    pause(edit connection, min(retry_delay, deadline - Clock.monotonic()))
+    if Clock.monotonic() >= deadline or listener.is_stopping() or tasks.is_canceled() { break }
+  }
+
+  fail if listener.is_stopping() { Refusal.shutting_down } else { Refusal.timed_out }
+}
+
+// Fails with `:closed` as soon as the kiosk closes its connection.
+fn pause(edit connection: listener.Connection, duration: Duration) {
+  if connection.wait_for(tasks.Notify.new(), duration, () => false) is :peer_closed {
+    fail listener.EndReason.closed
   }
 }
 

@@ -116,16 +116,15 @@ test "--max-wait sets the timeout, and the next visitor moves up" {
   })
 }
 
-test "a visit that can't be saved is refused, and its escort stays free" {
+test "a visit that can't be saved yet begins once the disk has room" {
   with_server(() => {
     _ = check_in("ann", "labs")
     kiosk = sign_in("kiosk/north")
     set_disk_fault(:full)
-    expect kiosk.send("REQUEST labs Vi", 10s) == "ERR unavailable"
+    expect kiosk.send("REQUEST labs Vi", 10s) == ""
 
     set_disk_fault(:ok)
-    wait(10s)
-    expect kiosk.send("REQUEST labs Vi") == "OK 1 ann"
+    expect kiosk.receive(timeout: 2s) == "OK 1 ann"
   })
 }
 
