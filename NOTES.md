@@ -13,6 +13,7 @@ None.
 7. Only security changes clearances, and only my kiosk, my escort or security ends my visit.
 8. No caller has more connections signed in than the limit, and none is refused as over it while they're under it.
 9. A save that did nothing never costs me my place in the line.
+10. After `ERR unavailable`, nothing was done.
 
 ## Other rules
 - A free escort goes to the longest-waiting visitor whom they're cleared for.

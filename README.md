@@ -78,6 +78,7 @@ That the limit is the one that was set, and that a connection is taken off the c
 - The turn never goes to a visitor while an earlier one needs the same zones, or could be taken by a free escort. It's somebody's turn whenever a free escort could take anybody.
 - A visit is only asked for when the line has said that it's that visitor's turn, and with the escort that it named. That's the one with the fewest clearances who can take them, and then the first by name.
 - A wait never ends with the error of a save that did nothing, and every try is made from the place that the visitor first took. That the server does try again, and doesn't time them out early, is only tested.
+- A visit isn't tried again once it has been saved, or may have been.
 - Whenever a visitor leaves or the copy changes, the queue of the visitor whose turn it is gets woken. That the wake reaches that kiosk is only tested.
 
 **Zones:**
@@ -93,6 +94,7 @@ The rest is tested, mostly by running the whole server on a simulated network, d
 - That each client is told just what a plain model of this page and NOTES.md says, through generated changes, cancels, timeouts, restarts and a full disk.
 - That kiosks are served in those turns without delay, that the line's copy of the roster keeps up, and that a wait ends on a close, a timeout or a shutdown.
 - That a kiosk which closes while its visit is being saved doesn't keep the escort, even if the disk is full for a while.
+- That nothing was done after `ERR unavailable`, for each kind of change, on a full disk and when syncs fail.
 - That confirmed changes survive a kill, a power failure and a bad disk, and that a visit's id isn't given again after one.
 - That kiosks, escorts and security acting at once get replies that some sequential order explains, with cancels, timeouts, changes of duty and removals among them. No two kiosks are ever holding the same escort, and a burst of such events leaves nobody waiting beside a free one.
 

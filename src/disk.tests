@@ -1,6 +1,6 @@
 // What clients are told while the disk is full or failing, against the real main.
 import tasks
-import server/scenarios { checkpoint, close, send_sigterm, set_disk_fault, wait }
+import server/scenarios { DiskFault, checkpoint, close, send_sigterm, set_disk_fault, wait }
 import ./clients { Client, check_in, sign_in, waiting_for, with_server }
 
 with scenarios
@@ -91,5 +91,62 @@ test "a visit that can't be saved is tried and logged about once a second" {
     since = checkpoint()
     wait(10s)
     expect 9 <= since.log_lines().count(line => line.contains("can't save a visit")) <= 11
+  })
+}
+
+// ## A sync that fails
+
+test "a change or a visit whose sync fails has an unknown outcome" {
+  with_server(() => {
+    (owner, request) =
+      each(("security/sam", "CLEARANCES ann suite"), ("kiosk/north", "REQUEST labs Lee"))
+    if owner == "kiosk/north" { _ = check_in("ann", "labs") }
+    client = sign_in(owner)
+    set_disk_fault(:error)
+    expect client.send(request, 20s) == "ERR outcome_unknown"
+  })
+}
+
+test "a change gets ERR unavailable just when nothing was done" {
+  with_server(() => {
+    _ = check_in("ann", "labs")
+    expect sign_in("kiosk/north").send("REQUEST labs Lee") == "OK 1 ann"
+    _ = check_in("bob", "suite")
+
+    (owner, request) = each(
+      ("security/sam", "CLEARANCES bob labs"),
+      ("security/sam", "OFFDUTY ann"),
+      ("security/sam", "REMOVE bob"),
+      ("escort/bob", "CHECKOUT"),
+      ("kiosk/north", "END 1"),
+    )
+    (client, sam) = (sign_in(owner), sign_in("security/sam"))
+    was = (sam.send("ROSTER"), sam.send("VISITS"))
+    set_disk_fault(each(DiskFault.full, :error))
+    if each(false, true) {
+      expect sam.send("CLEARANCES ann labs", 20s).starts_with("ERR ")
+    }
+
+    reply = client.send(request, 20s)
+    set_disk_fault(:ok)
+    wait(20s)
+
+    // This disk keeps what it was given, even if the sync failed.
+    is_unchanged = (sam.send("ROSTER"), sam.send("VISITS")) == was
+    expect reply == if is_unchanged { "ERR unavailable" } else { "ERR outcome_unknown" }
+  })
+}
+
+test "when one visit's outcome is unknown, it isn't begun twice, and those behind keep waiting" {
+  with_server(() => {
+    for name in ["ann", "bob"] { _ = check_in(name, "labs") }
+    set_disk_fault(:error)
+    (lee, kim) = (waiting_for("labs", "Lee"), waiting_for("labs", "Kim"))
+    expect lee.receive(timeout: 20s) == "ERR outcome_unknown"
+    expect kim.receive(timeout: 5s) == ""
+
+    set_disk_fault(:ok)
+    expect kim.receive(timeout: 10s) == "OK 2 bob"
+    expect lee.send("VISITS") == "OK 2\n1 ann north labs Lee\n2 bob north labs Kim"
   })
 }

@@ -132,6 +132,13 @@ pub fn wait_for_escort(
   claim if fails error.Error(failure) { not failure.had_no_effect() }
   claim before try_to_begin(_, _) { Lobby.join.calls.size == 1 and Lobby.leave never called }
 
+  // A visit that may have been saved isn't asked for again, or its visitor could get two escorts.
+  claim before try_to_begin(_, _) {
+    every try_to_begin returned outcome {
+      outcome is none or (outcome is some(:not_saved(failure)) and failure.had_no_effect())
+    }
+  }
+
   // A kiosk that's slow to read its earlier replies mustn't hold up the line.
   connection.flush()
 
