@@ -92,7 +92,7 @@ A saved roster is checked as it's loaded: its names are valid, each escort on a 
 The rest is tested, mostly by running the whole server on a simulated network, disk and clock:
 - Reading requests, writing replies and signing in, and that no token is logged or saved.
 - That each client is told just what a plain model of this page and NOTES.md says, through generated changes, cancels, timeouts, restarts and a full disk.
-- That kiosks are served in those turns without delay, that the line's copy of the roster keeps up, and that a wait ends on a close, a timeout or a shutdown.
+- That kiosks are served in those turns without delay, that the line's copy of the roster keeps up, even with a change that's saved late, and that a wait ends on a close, a timeout or a shutdown.
 - That a kiosk which closes while its visit is being saved doesn't keep the escort, even if the disk is full for a while.
 - That nothing was done after `ERR unavailable`, for each kind of change, on a full disk and when syncs fail.
 - That confirmed changes survive a kill, a power failure and a bad disk, and that a visit's id isn't given again after one.

@@ -150,3 +150,34 @@ test "when one visit's outcome is unknown, it isn't begun twice, and those behin
     expect lee.send("VISITS") == "OK 2\n1 ann north labs Lee\n2 bob north labs Kim"
   })
 }
+
+// The line can't read the roster while the disk is failing, and nothing tells it when that's over.
+test "a change that frees an escort, and is saved late, reaches the line by itself" {
+  with_server(() => {
+    ann = check_in("ann", "labs")
+    sam = sign_in("security/sam")
+    (client, request, visit) = match each(0..3) {
+      0 => {
+        expect ann.send("CHECKOUT") == "OK"
+        (ann, "CHECKIN", 1)
+      }
+      1 => {
+        expect sam.send("CLEARANCES ann suite") == "OK"
+        (sam, "CLEARANCES ann labs", 1)
+      }
+      else => {
+        expect sign_in("kiosk/south").send("REQUEST labs Vi") == "OK 1 ann"
+        (ann, "END 1", 2)
+      }
+    }
+
+    lee = waiting_for("labs", "Lee")
+    set_disk_fault(:error)
+    expect client.send(request, 20s) == "ERR outcome_unknown"
+    wait(each(3s, 1m))
+    set_disk_fault(:ok)
+
+    expect lee.receive(timeout: 10s) == "OK {visit} ann"
+    expect sam.send("ROSTER") == "OK 1\nann on labs"
+  })
+}
