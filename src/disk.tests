@@ -94,6 +94,28 @@ test "a visit that can't be saved is tried and logged about once a second" {
   })
 }
 
+test "whichever write finds the disk full, visitors are served in order and none is sent away" {
+  with_server(() => {
+    handhelds = [check_in("ann", "labs"), check_in("bob", "labs")]
+    for handheld in handhelds { expect handheld.send("CHECKOUT") == "OK" }
+    kiosks = ["Lee", "Kim", "Ola"].map(name => waiting_for("labs", name))
+    simulate(only: [:disk_full], () => {
+      // A run has at most three faults, so one of these rounds has none.
+      for _ in 0..4 {
+        _ = tasks.map(handhelds, handheld => handheld.send("CHECKIN", 20s))
+        wait(2s)
+        set_disk_fault(:ok)
+        wait(2s)
+      }
+
+      // This is inside the simulation, since that restarts the server when it ends.
+      expect kiosks[0].receive(timeout: 5s) is "OK 1 ann" | "OK 1 bob"
+      expect kiosks[1].receive(timeout: 5s) is "OK 2 ann" | "OK 2 bob"
+      expect kiosks[2].receive() == ""
+    })
+  })
+}
+
 // ## A sync that fails
 
 test "a change or a visit whose sync fails has an unknown outcome" {
