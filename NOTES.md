@@ -1,7 +1,7 @@
 # Notes
 
 ## Open questions about the spec
-None.
+- **Should a connection stop counting while its last request is still being saved?** Today, if a client closes during a save, its connection counts toward the limit until the save ends, so on a very slow disk rule 8 is that much late. Freeing it sooner would let a kiosk that keeps giving up and reconnecting fill the server, since each of those connections is held until its save ends.
 
 ## Rules that must always hold
 1. My escort is cleared for every zone that I need, for as long as my visit lasts.
@@ -35,5 +35,4 @@ None.
 - A blank line, or one that isn't UTF-8, gets `ERR unknown_command`.
 - Callers sign in by token, over plain TCP, so whoever can read the network can read the tokens.
 - `ERR too_many_connections` doesn't count as a bad token, and the caller's other connections and waits go on.
-- A connection that's closed while the server is carrying out its request counts toward the limit until that request is done, since its client may still be reading.
 - A client has 60 s in all to sign in. After that it may stay silent for as long as it likes between requests, and for 60 s partway through one.
