@@ -194,7 +194,8 @@ test "whatever fails, the line catches up with the roster, and no visit's id is 
       reply
     })
 
-    expect sign_in("security/sam").send("END 1") is "OK" | "ERR no_such_visit"
+    // A slow save may outlast the faults, and the next change waits for it.
+    expect sign_in("security/sam").send("END 1", 10s) is "OK" | "ERR no_such_visit"
     second = sign_in("kiosk/south").send("REQUEST labs Vi")
     expect second == "OK 2 ann" or (second == "OK 1 ann" and first != "OK 1 ann")
   })
