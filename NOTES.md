@@ -1,7 +1,7 @@
 # Notes
 
 ## Open questions about the spec
-- **Should a connection stop counting while its last request is still being saved?** Today, if a client closes during a save, its connection counts toward the limit until the save ends, so on a very slow disk rule 8 is that much late. Freeing it sooner would let a kiosk that keeps giving up and reconnecting fill the server, since each of those connections is held until its save ends.
+None.
 
 ## Rules that must always hold
 1. My escort is cleared for every zone that I need, for as long as my visit lasts.
@@ -9,11 +9,14 @@
 3. Nobody who came after me, and needs the same zones, gets an escort while I'm still waiting.
 4. The same zones name the same queue, in any order and with any repeats, and different zones never do.
 5. A change to the roster or to clearances that the server has confirmed survives a restart.
-6. I'm not kept waiting while an escort who could take me is free, unless my visit, or the one whose turn it is, can't be saved yet. Once I've left, no escort is kept for me.
+6. I'm not kept waiting while an escort who could take me is free, unless my visit, or the one whose turn it is, can't be saved yet. With `--accept-within`, I may also wait beside one, but only while my own offer is open, that escort is away or has declined me, or an earlier visitor with the same zones still waits. Once I've left, no escort is kept for me.
 7. Only security changes clearances, and only my kiosk, my escort or security ends my visit.
-8. No caller has more connections signed in than the limit, and none is refused as over it while they're under it.
+8. No caller has more connections signed in than the limit, and none is refused as over it while they're under it. A connection that closes during a save counts until that save ends.
 9. A save that did nothing never costs me my place in the line.
-10. After `ERR unavailable`, nothing was done.
+10. After `ERR unavailable`, nothing was done, except that an `ACCEPT` has started its offer's time again.
+11. With `--accept-within`, no visit begins unless its escort accepted the offer of that very visitor.
+12. An offer that's declined, lapses or is withdrawn never costs me my place in the line.
+13. No escort has two offers at once, or an offer and a visit.
 
 ## Other rules
 - A free escort goes to the longest-waiting visitor whom they're cleared for.
@@ -24,7 +27,7 @@
 - An escort who checks out or is taken off duty during a visit finishes it, and gets no other. They can't be removed until it ends.
 - Closing a connection doesn't check an escort out, or end a visit that its kiosk was told of. Visits never time out.
 - A kiosk that closes only its sending side has canceled too.
-- When a visit certainly wasn't saved, the server logs that and tries again about once a second. Its kiosk is told nothing yet, and nobody takes its visitor's turn, even with other zones. They stay in `WAITING` with their seconds still counting, until it's saved or a close, the timeout or a shutdown ends the wait.
+- Without `--accept-within`, when a visit certainly wasn't saved, the server logs that and tries again about once a second. Its kiosk is told nothing yet, and nobody takes its visitor's turn, even with other zones. They stay in `WAITING` with their seconds still counting, until it's saved or a close, the timeout or a shutdown ends the wait.
 - A visitor whom no escort is cleared for still waits, since security may change that.
 - Waits don't survive a restart, since their connections don't. Kiosks ask again, and are served in their new order.
 - Kiosks send no acknowledgment, so a visit may be under way without its kiosk knowing, after a lost reply, a crash, a shutdown or `ERR outcome_unknown`. It stays until someone ends it, despite rule 6. A kiosk that got no clear answer checks `VISITS` before it asks again.
@@ -36,3 +39,16 @@
 - Callers sign in by token, over plain TCP, so whoever can read the network can read the tokens.
 - `ERR too_many_connections` doesn't count as a bad token, and the caller's other connections and waits go on.
 - A client has 60 s in all to sign in. After that it may stay silent for as long as it likes between requests, and for 60 s partway through one.
+
+### With `--accept-within`
+- Of the visitors who need the same zones, only the first can have an offer, and only one at a time. The longest-waiting visitor who can be offered goes first, and the escort is chosen as without the option.
+- An escort who has an offer isn't free for anyone else. An offer doesn't move because a better escort comes free.
+- A visitor who has an offer stays in `WAITING`, their timeout keeps running, and their kiosk hears nothing yet.
+- An offer's id never names another offer, even after a restart.
+- An offer can't lapse while its `ACCEPT` is being saved. If that save certainly did nothing, the offer stays open with its time started again, and the server doesn't try again by itself. If the server can't tell, the escort and the kiosk both get `ERR outcome_unknown`, and the wait ends.
+- An escort who declines is free for other zones, but isn't offered that visitor again.
+- An escort whose offer lapses is away, and gets no offers. Going off duty ends that.
+- `CHECKIN` ends being away and forgets that escort's declines, even if they're already on duty. It leaves an open offer as it is.
+- An offer is withdrawn when its visitor's wait ends, or its escort goes off duty, is removed or loses a zone that the visitor needs. It never gets those requests refused, and a withdrawal makes nobody away.
+- After a decline, a lapse or a withdrawal, a visitor who still waits is offered at once to the next escort who can take them.
+- A restart forgets offers, declines and who is away.
