@@ -1,0 +1,83 @@
+import ./names { VisitorName }
+
+fn zones_of(text: Str) -> Zones { zones.parse(text) else panic("the zones are valid") }
+
+// A line and its offers, which are brought up to date after each change.
+type Hall { line: Line = Line.new(Roster.new()), offers: Offers = Offers.new("x") }
+
+fn Hall.update(edit self) { @offers.update(@line) }
+
+fn Hall.arrive(edit self, name: VisitorName, zones: Str) -> Ticket {
+  ticket = @line.join(Visitor { name, zones: zones_of(zones), kiosk: "north" }, Clock.monotonic())
+  @update()
+  ticket
+}
+
+fn Hall.leave(edit self, ticket: Ticket) {
+  @line.leave(ticket)
+  @update()
+}
+
+fn Hall.set_escort(edit self, name: Name, clearances: Str, is_on_duty: Bool = true) {
+  var roster = @line.roster
+  roster.set_clearances(name, zones_of(clearances))
+  roster.set_duty(name, is_on_duty)
+  @line.update_roster(roster)
+  @update()
+}
+
+fn Hall.rows(self) -> List<Text> {
+  @offers.by_escort.map((name, offer) => "{offer.id} {name} {offer.visitor.name}")
+}
+
+test "only the first visitor with the same zones has an offer, and only one" {
+  var hall = Hall {}
+  for name in ["ann", "bob", "cy"] { hall.set_escort(name, "labs,suite") }
+  lee = hall.arrive("Lee", "labs,suite")
+  _ = hall.arrive("Kim", "suite,labs")
+  _ = hall.arrive("Ola", "suite")
+  expect hall.rows() == ["x-1 ann Lee", "x-2 bob Ola"]
+
+  hall.leave(lee)
+  expect hall.rows() == ["x-2 bob Ola", "x-3 ann Kim"]
+}
+
+test "an escort is offered the longest-waiting visitor whom they can take" {
+  var hall = Hall {}
+  for (name, zones) in [("Lee", "servers"), ("Kim", "suite"), ("Ola", "labs")] {
+    _ = hall.arrive(name, zones)
+  }
+
+  hall.set_escort("ann", "labs,suite")
+  expect hall.rows() == ["x-1 ann Kim"]
+}
+
+test "the escort with the fewest clearances gets the offer, and keeps it from a better one" {
+  var hall = Hall {}
+  for (name, zones) in [("ann", "a,b,c"), ("cy", "a,b"), ("bob", "a,c"), ("di", "b")] {
+    hall.set_escort(name, zones)
+  }
+
+  _ = hall.arrive("Lee", "a")
+  hall.set_escort("di", "a")
+  expect hall.rows() == ["x-1 bob Lee"]
+}
+
+test "an offer passes on when its escort can no longer take the visitor" {
+  var hall = Hall {}
+  for name in ["ann", "bob"] { hall.set_escort(name, "labs") }
+  _ = hall.arrive("Lee", "labs")
+  (clearances, is_on_duty) = each(("suite", true), ("labs", false))
+  hall.set_escort("ann", clearances, is_on_duty)
+  expect hall.rows() == ["x-2 bob Lee"]
+}
+
+test "a spare escort and a spare visitor are compared again when the clearances change" {
+  var hall = Hall {}
+  hall.set_escort("ann", "suite")
+  _ = hall.arrive("Lee", "labs")
+  expect hall.rows() == []
+
+  hall.set_escort("ann", "labs")
+  expect hall.rows() == ["x-1 ann Lee"]
+}
