@@ -62,3 +62,27 @@ pub fn waiting_for(zones: Str, visitor: Str = "Vi") -> Client {
   expect kiosk.send("REQUEST {zones} {visitor}", 10ms) == ""
   kiosk
 }
+
+// A server that makes offers. Ann is cleared for labs, and Bob for labs and suite. Both are on duty
+// and watching.
+pub data Staff { ann: Client, bob: Client, sam: Client }
+
+pub fn with_offers(flags: [Str] = ["--accept-within", "30s"], scene: fn(Staff)) {
+  with_server(flags, () => {
+    (ann, bob) = (check_in("ann", "labs"), check_in("bob", "labs,suite"))
+    for handheld in [ann, bob] { expect handheld.send("WATCH") == "OK\nSTATUS free" }
+    scene(Staff { ann, bob, sam: sign_in("security/sam") })
+  })
+}
+
+// Returns the id in a notice, which has to be an offer of this visitor at kiosk north.
+pub fn offer_id(notice: Str, zones_and_name: Str) -> Text {
+  id = notice.words().get(2) else ""
+  expect notice == "STATUS offer {id} north {zones_and_name}"
+  id
+}
+
+// Returns the rows of WAITING without their seconds.
+pub fn waiting() -> List<Text> {
+  sign_in("security/sam").send("WAITING").lines()[1..].map(row => Text(row.cut(' ').1 else ""))
+}

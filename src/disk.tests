@@ -1,7 +1,7 @@
 // What clients are told while the disk is full or failing, against the real main.
 import tasks
 import server/scenarios { DiskFault, checkpoint, close, send_sigterm, set_disk_fault, wait }
-import ./clients { Client, check_in, sign_in, waiting_for, with_server }
+import ./clients { Client, check_in, sign_in, waiting, waiting_for, with_server }
 
 with scenarios
 
@@ -16,11 +16,6 @@ fn free_ann_as_disk_fills() -> List<Client> {
   set_disk_fault(:full)
   expect ann.receive(timeout: 2s) == "OK"
   kiosks
-}
-
-// Returns the rows of WAITING without their seconds.
-fn waiting() -> List<Text> {
-  sign_in("security/sam").send("WAITING").lines()[1..].map(row => Text(row.cut(' ').1 else ""))
 }
 
 test "visitors keep their places while the disk is full" {

@@ -1,13 +1,17 @@
-// Makes a kiosk wait until it's its visitor's turn, and then saves the visit.
+// Makes a kiosk wait until it's its visitor's turn, and then saves the visit. With
+// --accept-within, their turn comes when an escort accepts an offer of them.
 //
 // The line only proposes an escort, from its copy of the roster. The saved roster decides, so a
 // copy that's out of date can't give anyone the wrong escort.
+import codec
 import error
 import tasks
 import server/listener
 import server/waiters
+import ./callers { Caller }
 import ./line { Line, Ticket, Waiter }
 import ./names { Name }
+import ./offers { Offer, Offers }
 import ./refusal { Refusal }
 import ./roster { Roster, Status, VisitId, Visitor }
 import ./storage
@@ -26,16 +30,23 @@ pub shared port Lobby = Desk {
   answer_waiter,
   waiting,
   status_of,
+  offers_for,
 }
 
-// `line` decides who is next. `queues` holds the sleeping connections, under their zones' key.
+// `line` decides who is next, unless `accept_within` is set, and then `offers` does. `queues` holds
+// the sleeping connections, under their zones' key.
 pub type Desk {
   line: Line,
+  accept_within: Duration?,
+  offers: Offers,
+  statuses: Map<Name, Status> = Map(),  // as they were when the offers last changed
   queues: waiters.Waiters = waiters.Waiters.new(),
   sessions: Map<Ticket, tasks.UnitId> = Map(),  // how `queues` knows each visitor's connection
 }
 
-pub fn new(take roster: Roster) -> Desk { Desk { line: Line.new(roster) } }
+pub fn new(take roster: Roster, accept_within: Duration?) -> Desk {
+  Desk { line: Line.new(roster), accept_within, offers: Offers.new(codec.hex(Random.bytes(8))) }
+}
 
 fn Desk.join(edit self, visitor: Visitor, now: MonotonicTime) -> Ticket fails Refusal {
   claim if succeeds {
@@ -44,6 +55,7 @@ fn Desk.join(edit self, visitor: Visitor, now: MonotonicTime) -> Ticket fails Re
 
   ticket = @line.join(visitor, now)
   @sessions[ticket] = tasks.current_unit()
+  @update_offers()
   ticket
 }
 
@@ -59,27 +71,43 @@ spec fn has_woken_next(line: Line) -> Bool {
 fn Desk.leave(edit self, ticket: Ticket) {
   claim every waiter in @line.waiters { waiter.ticket != ticket }
   claim every waiter in old @line.waiters { waiter.ticket == ticket or @line.waiters.has(waiter) }
-  claim has_woken_next(@line)
+  claim if @accept_within is none { has_woken_next(@line) }
 
   @line.leave(ticket)
   @sessions.swap_remove(ticket)
+  @update_offers()
   @wake_next()
 }
 
 fn Desk.update_roster(edit self, take roster: Roster) {
   claim identical(@line.roster, old roster)
   claim @line.waiters == old @line.waiters
-  claim has_woken_next(@line)
+  claim if @accept_within is none { has_woken_next(@line) }
 
   for name in Set.of(@line.roster.escorts.keys() + roster.escorts.keys()) {
-    if roster.status_of(name) != @status_of(name) { on_status_change(name).wake_all() }
+    if roster.status_of(name) != @line.roster.status_of(name) { on_status_change(name).wake_all() }
   }
 
   @line.update_roster(roster)
+  @update_offers()
   @wake_next()
 }
 
+fn Desk.update_offers(edit self) {
+  if @accept_within is none { return }
+  @offers.update(@line)
+
+  statuses =
+    Map.of(@line.roster.escorts.keys(), name => (name, @offers.status_of(name, @line.roster)))
+  for name, status in statuses {
+    if @statuses.get(name) != status { on_status_change(name).wake_all() }
+  }
+
+  @statuses = statuses
+}
+
 fn Desk.wake_next(edit self) {
+  if @accept_within is not none { return }
   next = @line.next() else return
   key = next.visitor.zones.key()
 
@@ -89,16 +117,18 @@ fn Desk.wake_next(edit self) {
 }
 
 fn Desk.escort_for(self, ticket: Ticket) -> Name? {
-  claim result == @line.escort_for(ticket)
+  claim if @accept_within is none { result == @line.escort_for(ticket) }
 
-  @line.escort_for(ticket)
+  if @accept_within is none { @line.escort_for(ticket) } else { none }
 }
 
 fn Desk.status_of(self, escort: Name) -> Status {
-  claim result == @line.roster.status_of(escort)
+  claim result == @offers.status_of(escort, @line.roster)
 
-  @line.roster.status_of(escort)
+  @offers.status_of(escort, @line.roster)
 }
+
+fn Desk.offers_for(self, caller: Caller) -> List<(Name, Offer)> { @offers.visible_to(caller) }
 
 fn Desk.waiting(self) -> List<Waiter> { @line.waiters }
 
@@ -107,7 +137,8 @@ fn Desk.waiting(self) -> List<Waiter> { @line.waiters }
 // visit couldn't be saved. So the visitor whose turn it is may go on from anywhere in the queue,
 // and nobody else may.
 fn Desk.answer_waiter(edit self, ticket: Ticket, query: waiters.Query) -> waiters.Reply {
-  available: Size = if @line.next()?.ticket == ticket { @line.waiters.size } else { 0 }
+  is_their_turn = @accept_within is none and @line.next()?.ticket == ticket
+  available: Size = if is_their_turn { @line.waiters.size } else { 0 }
   @queues.answer(query, _ => available)
 }
 

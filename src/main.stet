@@ -1,5 +1,5 @@
 // TOKENS=ROLE/NAME:TOKEN,… dispatch --listen HOST:PORT [--data DIR] [--max-wait 15m]
-//   [--max-per-caller 200]
+//   [--max-per-caller 200] [--accept-within 30s]
 //
 // Finds each visitor in the lobby an escort who is cleared for their zones. README.md has the
 // protocol.
@@ -20,6 +20,7 @@ data Options is cli.Cli {
   data: cli.File?,  // the folder that holds the roster (data by default)
   max_wait: Duration = 15m,  // how long a visitor waits for an escort before the kiosk gives up
   max_per_caller: connections.Limit = 200,  // how many connections each caller may have signed in
+  accept_within: Duration?,  // offer each visitor to an escort first, who has this long to answer
 }
 
 // The roster only changes for a connection, by the routes that talk.stet and lobby.stet have claims
@@ -58,11 +59,15 @@ fn main() {
     fail cli.invalid("dispatch", "--max-wait has to be more than 0s")
   }
 
+  if options.accept_within is some(duration) and duration <= 0s {
+    fail cli.invalid("dispatch", "--accept-within has to be more than 0s")
+  }
+
   tokens = callers.read_tokens()
   folder: Path = options.data?.path() else "data"
   with Storage = state_machine.new() {
     storage.run(folder, () => {
-      with Lobby = lobby.new(storage.saved_roster()),
+      with Lobby = lobby.new(storage.saved_roster(), options.accept_within),
           Connections = connections.new(options.max_per_caller) {
         serve(options.listen, tokens, options.max_wait)
       }

@@ -49,6 +49,14 @@ test "the server won't start unless --max-per-caller is a whole number of 1 or m
   })
 }
 
+test "the server won't start unless --accept-within is a duration above zero" {
+  scenarios.run(main, autostart: false, settings: ["TOKENS=kiosk/north:0123456789abcdef"], () => {
+    duration = each("0s", "-1s", "soon")
+    expect scenarios.run_command("--listen 127.0.0.1:8090 --accept-within {duration}").exit_code
+      == 2
+  })
+}
+
 test "only security sees or changes the roster" {
   with_server(() => {
     client = sign_in(each("kiosk/north", "escort/ann"))

@@ -4,9 +4,10 @@
 // A panic here would end the server.
 must only panic explicitly
 
+import ./callers { Caller }
 import ./line { Line, Ticket, Waiter }
 import ./names { Name }
-import ./roster { Roster, Visitor }
+import ./roster { Roster, Status, Visitor }
 import ./zones { Zones }
 
 pub type OfferId = Text
@@ -26,6 +27,19 @@ pub type Offers {
 
 // Each start of the server needs its own `id_prefix`.
 pub fn Offers.new(id_prefix: Str) -> Offers { Offers { id_prefix } }
+
+pub fn Offers.status_of(self, name: Name, roster: Roster) -> Status {
+  status = roster.status_of(name)
+  if status is not :free { return status }
+  if @by_escort.get(name) is some(offer) { :offered(offer.id, offer.visitor) } else { :free }
+}
+
+// Returns the offers that the caller may see, each with its escort, oldest first.
+pub fn Offers.visible_to(self, caller: Caller) -> List<(Name, Offer)> {
+  @by_escort.filter_map((name, offer) => {
+    if offer.visitor.concerns(name, caller) { (name, offer) } else { none }
+  })
+}
 
 // Withdraws the offers that no longer fit the line, and makes every offer that can be made.
 pub fn Offers.update(edit self, line: Line) {

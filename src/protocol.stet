@@ -2,6 +2,7 @@
 import ./callers { Role }
 import ./line { Waiter }
 import ./names { Name, VisitorName }
+import ./offers { Offer }
 import ./refusal { Refusal }
 import ./roster { Escort, Roster, Status, Visit, VisitId, Visitor }
 import ./zones { Zones }
@@ -18,6 +19,7 @@ pub type Request =
   | list_roster
   | list_waiting
   | list_visits
+  | list_offers
 
 pub table may_make(role: Role, request: Request) -> Bool {
   :kiosk    | :request_escort(_, _) => true
@@ -29,6 +31,7 @@ pub table may_make(role: Role, request: Request) -> Bool {
   :security | :take_off_duty(_)     => true
   :security | :remove(_)            => true
   _         | :list_visits          => true  // Each caller sees only their own.
+  _         | :list_offers          => true
   :security | :list_waiting         => true
   :security | :list_roster          => true
   _         | _                     => false
@@ -56,6 +59,7 @@ pub fn parse(line: [u8]) -> Request {
     ["ROSTER"] => :list_roster
     ["WAITING"] => :list_waiting
     ["VISITS"] => :list_visits
+    ["OFFERS"] => :list_offers
     [word, ..] if is_command(word) => fail Refusal.bad_arguments
     else => fail Refusal.unknown_command
   }
@@ -63,7 +67,7 @@ pub fn parse(line: [u8]) -> Request {
 
 fn is_command(word: Str) -> Bool {
   word is "REQUEST" | "END" | "CHECKIN" | "CHECKOUT" | "WATCH" | "CLEARANCES" | "OFFDUTY" | "REMOVE"
-    | "ROSTER" | "WAITING" | "VISITS"
+    | "ROSTER" | "WAITING" | "VISITS" | "OFFERS"
 }
 
 fn parse_name(word: Str) -> Name { Name.of(word) else fail Refusal.bad_arguments }
@@ -79,6 +83,7 @@ pub fn status_notice(status: Status) -> Text {
     :off_duty => "STATUS off"
     :free => "STATUS free"
     :on_visit(visit) => "STATUS visit {Int(visit.id)} {visitor_text(visit.visitor)}"
+    :offered(id, visitor) => "STATUS offer {id} {visitor_text(visitor)}"
   }
 }
 
@@ -98,6 +103,10 @@ pub fn waiting_listing(waiters: [Waiter], now: MonotonicTime) -> Text {
 
 pub fn visits_listing(visits: [(Name, Visit)]) -> Text {
   listing(visits.map(((escort, visit)) => "{Int(visit.id)} {escort} {visitor_text(visit.visitor)}"))
+}
+
+pub fn offers_listing(offers: [(Name, Offer)]) -> Text {
+  listing(offers.map(((escort, offer)) => "{offer.id} {escort} {visitor_text(offer.visitor)}"))
 }
 
 // The name comes last, because it may have spaces in it.

@@ -17,8 +17,8 @@ pub type VisitId = distinct Int
 pub data Visitor { name: VisitorName, zones: Zones, kiosk: Name }
 pub data Visit { id: VisitId, visitor: Visitor }
 
-// What an escort's handheld shows.
-pub type Status = off_duty | free | on_visit(Visit)
+// What an escort's handheld shows. The roster doesn't know about offers.
+pub type Status = off_duty | free | on_visit(Visit) | offered(id: Text, visitor: Visitor)
 
 // An escort who goes off duty during a visit still finishes it.
 pub type Escort {
@@ -69,6 +69,7 @@ pub fn Roster.status_of(self, name: Name) -> Status {
     :on_visit(visit) => @visit_of(name) == visit
     :free => @escorts.get(name)?.is_on_duty == true and @visit_of(name) is none
     :off_duty => @escorts.get(name)?.is_on_duty != true and @visit_of(name) is none
+    :offered(_, _) => false
   }
 
   escort = @escorts.get(name) else return :off_duty
@@ -173,15 +174,15 @@ pub fn Roster.begin_visit(edit self, name: Name, visitor: Visitor) -> VisitId? {
   id
 }
 
-// Whether the caller may see and end this visit, which `escort` is serving.
-fn Visit.concerns(self, escort: Name, caller: Caller) -> Bool {
+// Whether the caller may see this visitor's visit with `escort`, or its offer, and end that visit.
+pub fn Visitor.concerns(self, escort: Name, caller: Caller) -> Bool {
   claim result
     == (caller.role is :security
-      or caller == Caller { role: :kiosk, name: @visitor.kiosk }
+      or caller == Caller { role: :kiosk, name: @kiosk }
       or caller == Caller { role: :escort, name: escort })
 
   match caller.role {
-    :kiosk => caller.name == @visitor.kiosk
+    :kiosk => caller.name == @kiosk
     :escort => caller.name == escort
     :security => true
   }
@@ -189,16 +190,23 @@ fn Visit.concerns(self, escort: Name, caller: Caller) -> Bool {
 
 // Returns the visits that the caller may see, each with its escort, oldest first.
 pub fn Roster.visits_for(self, caller: Caller) -> List<(Name, Visit)> {
-  claim every (name, visit) in result { @visit_of(name) == visit and visit.concerns(name, caller) }
+  claim every (name, visit) in result {
+    @visit_of(name) == visit and visit.visitor.concerns(name, caller)
+  }
+
   claim every name, escort in @escorts {
-    if escort.visit is some(visit) and visit.concerns(name, caller) { result.has((name, visit)) }
+    if escort.visit is some(visit) and visit.visitor.concerns(name, caller) {
+      result.has((name, visit))
+    }
   }
 
   claim every i in 1..result.size { Int(result[i - 1].1.id) <= Int(result[i].1.id) }
 
   var visits = List<(Name, Visit)>()
   for name, escort in @escorts {
-    if escort.visit is some(visit) and visit.concerns(name, caller) { visits.push((name, visit)) }
+    if escort.visit is some(visit) and visit.visitor.concerns(name, caller) {
+      visits.push((name, visit))
+    }
   }
 
   visits.sort_by(((_, visit)) => Int(visit.id))
@@ -208,7 +216,7 @@ pub fn Roster.visits_for(self, caller: Caller) -> List<(Name, Visit)> {
 pub fn Roster.end_visit(edit self, id: VisitId, caller: Caller) {
   // Those whom a visit concerns can always end it, and that takes its escort off it.
   claim succeeds == any name, escort in old @escorts {
-    escort.visit is some(visit) and visit.id == id and visit.concerns(name, caller)
+    escort.visit is some(visit) and visit.id == id and visit.visitor.concerns(name, caller)
   }
 
   // Someone else's visit gets the same refusal as one that doesn't exist.
@@ -245,7 +253,7 @@ pub fn Roster.end_visit(edit self, id: VisitId, caller: Caller) {
 
 fn Roster.escort_to_release(self, id: VisitId, caller: Caller) -> Name? {
   for name, escort in @escorts {
-    if escort.visit is some(visit) and visit.id == id and visit.concerns(name, caller) {
+    if escort.visit is some(visit) and visit.id == id and visit.visitor.concerns(name, caller) {
       return name
     }
   }

@@ -60,10 +60,11 @@ pub fn handle_connection(
     last callers.sign_in returned Caller { role: :kiosk, name: visitor.kiosk }
   }
 
-  // Only security sees the roster and the line. Anyone else only sees their own visits and status.
+  // Only security sees the roster and the line. Anyone else only sees what's their own.
   claim before storage.saved_roster() { is_security_signed_in() }
   claim before Lobby.waiting() { is_security_signed_in() }
   claim before storage.saved_visits(caller) { last callers.sign_in returned caller }
+  claim before Lobby.offers_for(caller) { last callers.sign_in returned caller }
   claim before Lobby.status_of(name) {
     last callers.sign_in returned Caller { role: :escort, name }
   }
@@ -156,6 +157,7 @@ fn Session.respond(edit self, edit connection: listener.Connection, request: Req
     :list_roster => protocol.roster_listing(storage.saved_roster())
     :list_waiting => protocol.waiting_listing(Lobby.waiting(), Clock.monotonic())
     :list_visits => protocol.visits_listing(storage.saved_visits(@caller))
+    :list_offers => protocol.offers_listing(Lobby.offers_for(@caller))
   }
 
   connection.send("{reply}\n")
