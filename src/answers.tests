@@ -1,6 +1,8 @@
 // Offers and what escorts answer, against the real main.
-import server/scenarios { close, wait }
-import ./clients { Staff, offer_id, sign_in, waiting, waiting_for, with_offers }
+import server/scenarios { close, start, wait }
+import ./clients {
+  Staff, offer_id, sign_in, waiting, waiting_for, with_offers, check_in, with_server,
+}
 
 with scenarios
 
@@ -46,5 +48,75 @@ test "a wait times out during its offer, and that makes nobody away" {
 
     wait(1m)
     expect staff.sam.send("ROSTER") == "OK 2\nann on labs\nbob on labs,suite"
+  })
+}
+
+// ## Accepting
+
+test "only its own escort accepts an offer, and that begins the visit" {
+  with_offers(scene: staff => {
+    Staff { ann, bob, sam } = staff
+    lee = waiting_for("labs", "Lee")
+    id = offer_id(ann.receive(), "labs Lee")
+    expect bob.send("ACCEPT {id}") == "ERR no_such_offer"
+    for client in [sam, sign_in("kiosk/north")] {
+      expect client.send("ACCEPT {id}") == "ERR forbidden"
+    }
+
+    for other in ["1", "{id}0", "é"] { expect ann.send("ACCEPT {other}") == "ERR no_such_offer" }
+    for request in ["ACCEPT", "ACCEPT {id} {id}"] {
+      expect ann.send(request) == "ERR bad_arguments"
+    }
+
+    expect ann.send("ACCEPT {id}") == "OK 1\nSTATUS visit 1 north labs Lee"
+    expect lee.receive() == "OK 1 ann"
+    expect ann.send("ACCEPT {id}") == "ERR no_such_offer"
+    expect bob.receive() == "" and sam.send("OFFERS") == "OK 0" and waiting() == []
+  })
+}
+
+test "an escort may accept from another connection, and is offered the next visitor afterward" {
+  with_offers(scene: staff => {
+    expect staff.bob.send("CHECKOUT") == "OK\nSTATUS off"
+    (lee, _) = (waiting_for("labs", "Lee"), waiting_for("labs", "Kim"))
+    id = offer_id(staff.ann.receive(), "labs Lee")
+    expect sign_in("escort/ann").send("ACCEPT {id}") == "OK 1"
+    expect staff.ann.receive() == "STATUS visit 1 north labs Lee"
+    expect lee.receive() == "OK 1 ann"
+
+    expect lee.send("END 1") == "OK"
+    _ = offer_id(staff.ann.receive(), "labs Kim")
+  })
+}
+
+test "an id from before a restart names no offer after it" {
+  with_offers(scene: staff => {
+    (lee, _) = (waiting_for("labs", "Lee"), waiting_for("labs", "Kim"))
+    of_lee = offer_id(staff.ann.receive(), "labs Lee")
+    close(lee.connection)
+    of_kim = offer_id(staff.ann.receive(), "labs Kim")
+    start([])
+
+    ann = sign_in("escort/ann")
+    expect ann.send("WATCH") == "OK\nSTATUS free"
+    ola = waiting_for("labs", "Ola")
+    of_ola = offer_id(ann.receive(), "labs Ola")
+    for id in [of_lee, of_kim] { expect ann.send("ACCEPT {id}") == "ERR no_such_offer" }
+    expect ann.send("OFFERS") == "OK 1\n{of_ola} ann north labs Ola"
+    expect ola.receive() == ""
+  })
+}
+
+test "without the option there are no offers, and what was saved opens with it" {
+  with_server(() => {
+    (_, bob) = (check_in("ann", "labs"), check_in("bob", "labs,suite"))
+    expect sign_in("kiosk/north").send("REQUEST labs Lee") == "OK 1 ann"
+    expect sign_in("security/sam").send("OFFERS") == "OK 0"
+    expect bob.send("ACCEPT 1") == "ERR no_such_offer"
+
+    start(["--listen", "127.0.0.1:8090", "--accept-within", "30s"])
+    expect sign_in("security/sam").send("VISITS") == "OK 1\n1 ann north labs Lee"
+    _ = waiting_for("labs", "Kim")
+    expect sign_in("escort/bob").send("OFFERS").ends_with(" bob north labs Kim")
   })
 }

@@ -11,7 +11,7 @@ import server/waiters
 import ./callers { Caller }
 import ./line { Line, Ticket, Waiter }
 import ./names { Name }
-import ./offers { Offer, Offers }
+import ./offers { Offer, Offers, Verdict }
 import ./refusal { Refusal }
 import ./roster { Roster, Status, VisitId, Visitor }
 import ./storage
@@ -19,19 +19,33 @@ import ./storage
 const retry_delay = 1s
 
 const status_changed = tasks.Notify.new()
+const save_ended = tasks.Notify.new()
 
 pub fn on_status_change(escort: Name) -> tasks.Notify { status_changed.derive_from_text(escort) }
+
+pub fn on_save_end(escort: Name) -> tasks.Notify { save_ended.derive_from_text(escort) }
 
 pub shared port Lobby = Desk {
   join,
   leave,
+  begin_read,
   update_roster,
   escort_for,
   answer_waiter,
   waiting,
   status_of,
+  makes_offers,
   offers_for,
+  is_being_saved,
+  accept,
+  end_save,
+  verdict,
+  forget_acceptance,
 }
+
+// An ACCEPT that's waiting for its reply. The visit is saved by its kiosk's session, as any other
+// is.
+data Acceptance { escort: Name, ticket: Ticket, verdict: Verdict? = none }
 
 // `line` decides who is next, unless `accept_within` is set, and then `offers` does. `queues` holds
 // the sleeping connections, under their zones' key.
@@ -42,6 +56,7 @@ pub type Desk {
   statuses: Map<Name, Status> = Map(),  // as they were when the offers last changed
   queues: waiters.Waiters = waiters.Waiters.new(),
   sessions: Map<Ticket, tasks.UnitId> = Map(),  // how `queues` knows each visitor's connection
+  acceptances: Map<tasks.UnitId, Acceptance> = Map(),  // by the escort's session
 }
 
 pub fn new(take roster: Roster, accept_within: Duration?) -> Desk {
@@ -73,11 +88,14 @@ fn Desk.leave(edit self, ticket: Ticket) {
   claim every waiter in old @line.waiters { waiter.ticket == ticket or @line.waiters.has(waiter) }
   claim if @accept_within is none { has_woken_next(@line) }
 
+  @tell_escort(ticket, :withdrawn)
   @line.leave(ticket)
   @sessions.swap_remove(ticket)
   @update_offers()
   @wake_next()
 }
+
+fn Desk.begin_read(edit self) { @offers.begin_read() }
 
 fn Desk.update_roster(edit self, take roster: Roster) {
   claim identical(@line.roster, old roster)
@@ -89,6 +107,7 @@ fn Desk.update_roster(edit self, take roster: Roster) {
   }
 
   @line.update_roster(roster)
+  @offers.end_read()
   @update_offers()
   @wake_next()
 }
@@ -109,17 +128,21 @@ fn Desk.update_offers(edit self) {
 fn Desk.wake_next(edit self) {
   if @accept_within is not none { return }
   next = @line.next() else return
-  key = next.visitor.zones.key()
+  @wake(next.ticket, next.visitor)
+}
+
+fn Desk.wake(edit self, ticket: Ticket, visitor: Visitor) {
+  key = visitor.zones.key()
 
   // A queue is woken from its front, and this visitor may have joined it late: see `answer_waiter`.
-  is_first = @queues.first(key) == @sessions.get(next.ticket)
+  is_first = @queues.first(key) == @sessions.get(ticket)
   @queues.wake(key, if is_first { 1 } else { @line.waiters.size })
 }
 
 fn Desk.escort_for(self, ticket: Ticket) -> Name? {
   claim if @accept_within is none { result == @line.escort_for(ticket) }
 
-  if @accept_within is none { @line.escort_for(ticket) } else { none }
+  if @accept_within is none { @line.escort_for(ticket) } else { @offers.escort_for(ticket) }
 }
 
 fn Desk.status_of(self, escort: Name) -> Status {
@@ -128,8 +151,6 @@ fn Desk.status_of(self, escort: Name) -> Status {
   @offers.status_of(escort, @line.roster)
 }
 
-fn Desk.offers_for(self, caller: Caller) -> List<(Name, Offer)> { @offers.visible_to(caller) }
-
 fn Desk.waiting(self) -> List<Waiter> { @line.waiters }
 
 // A kiosk that doesn't have to wait skips its queue. If the saved roster then refuses its escort,
@@ -137,10 +158,59 @@ fn Desk.waiting(self) -> List<Waiter> { @line.waiters }
 // visit couldn't be saved. So the visitor whose turn it is may go on from anywhere in the queue,
 // and nobody else may.
 fn Desk.answer_waiter(edit self, ticket: Ticket, query: waiters.Query) -> waiters.Reply {
-  is_their_turn = @accept_within is none and @line.next()?.ticket == ticket
+  is_their_turn = if @accept_within is none {
+    @line.next()?.ticket == ticket
+  } else {
+    @offers.escort_for(ticket) is not none
+  }
+
   available: Size = if is_their_turn { @line.waiters.size } else { 0 }
   @queues.answer(query, _ => available)
 }
+
+// ## Offers
+
+fn Desk.makes_offers(self) -> Bool { @accept_within is not none }
+
+fn Desk.offers_for(self, caller: Caller) -> List<(Name, Offer)> {
+  @offers.visible_to(caller, @line.roster)
+}
+
+fn Desk.is_being_saved(self, escort: Name, id: Str) -> Bool { @offers.is_being_saved(escort, id) }
+
+fn Desk.accept(edit self, escort: Name, id: Str, session: tasks.UnitId) fails Refusal {
+  Offer { ticket, visitor, .. } = @offers.accept(escort, id)
+  @acceptances[session] = Acceptance { escort, ticket }
+  @wake(ticket, visitor)
+}
+
+// Does nothing unless the visit came from an offer.
+fn Desk.end_save(edit self, ticket: Ticket, verdict: Verdict) {
+  escort = @offers.escort_for(ticket) else return
+  @tell_escort(ticket, verdict)
+  @offers.end_save(escort, verdict)
+  storage.read_again()  // That ends any hold on the escort.
+
+  // A visitor who may have a visit leaves now, or they'd be offered to the next escort.
+  if verdict is :begun(_) | :unknown { @line.leave(ticket) }
+  @update_offers()
+}
+
+// Answers the ACCEPT that's waiting for this visitor's visit, if there is one.
+fn Desk.tell_escort(edit self, ticket: Ticket, verdict: Verdict) {
+  for _, edit acceptance in @acceptances {
+    if acceptance.ticket == ticket and acceptance.verdict is none {
+      acceptance.verdict = verdict
+      on_save_end(acceptance.escort).wake_all()
+    }
+  }
+}
+
+fn Desk.verdict(self, session: tasks.UnitId) -> Verdict? { (try @acceptances.get(session)).verdict }
+
+fn Desk.forget_acceptance(edit self, session: tasks.UnitId) { @acceptances.swap_remove(session) }
+
+// ## A kiosk's wait
 
 // However a wait ends, even in a panic, its visitor leaves the line.
 unique type Place { ticket: Ticket } cleanup Lobby.leave(ticket)
@@ -194,8 +264,12 @@ pub fn wait_for_escort(
       none => break
     }
 
-    // The visitor is still in the line, so it's still their turn.
-    pause(edit connection, min(retry_delay, deadline - Clock.monotonic()))
+    // The visitor is still in the line, so it's still their turn. An offer's visit is only tried
+    // again when its escort accepts again, and that mustn't be kept waiting.
+    if not Lobby.makes_offers() {
+      pause(edit connection, min(retry_delay, deadline - Clock.monotonic()))
+    }
+
     if Clock.monotonic() >= deadline or listener.is_stopping() or tasks.is_canceled() { break }
   }
 
@@ -211,6 +285,14 @@ fn pause(edit connection: listener.Connection, duration: Duration) {
 
 type Outcome = assigned(Assignment) | not_saved(error.Error)
 
+// However a save ends, even in a panic, the escort who accepted it is told.
+unique type Save { ticket: Ticket } cleanup Lobby.end_save(ticket, :unknown)
+
+fn Save.end(take self, verdict: Verdict) {
+  Lobby.end_save(@ticket, verdict)
+  @cancel_cleanup()
+}
+
 // Returns none if the visitor has to go on waiting.
 fn try_to_begin(ticket: Ticket, visitor: Visitor) -> Outcome? {
   // A visit is only begun at its visitor's turn.
@@ -224,9 +306,17 @@ fn try_to_begin(ticket: Ticket, visitor: Visitor) -> Outcome? {
   }
 
   escort = try Lobby.escort_for(ticket)
-  visit = storage.begin_visit(escort, visitor) catch failure { return :not_saved(failure) }
+  save = Save { ticket }
+  visit = storage.begin_visit(escort, visitor) catch failure {
+    save.end(if failure.had_no_effect() { :not_saved } else { :unknown })
+    return :not_saved(failure)
+  }
+
+  save.end(if visit is some(id) { :begun(id) } else { :withdrawn })
   :assigned(Assignment { visit: try visit, escort })
 }
 
 // Keeps the line's copy of the roster up to date, until it's canceled.
-pub fn follow_roster() { storage.follow(roster => Lobby.update_roster(roster)) }
+pub fn follow_roster() {
+  storage.follow(() => Lobby.begin_read(), roster => Lobby.update_roster(roster))
+}

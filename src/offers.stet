@@ -7,17 +7,33 @@ must only panic explicitly
 import ./callers { Caller }
 import ./line { Line, Ticket, Waiter }
 import ./names { Name }
-import ./roster { Roster, Status, Visitor }
+import ./refusal { Refusal }
+import ./roster { Roster, Status, Visit, VisitId, Visitor }
 import ./zones { Zones }
 
 pub type OfferId = Text
 
-pub data Offer { id: OfferId, ticket: Ticket, visitor: Visitor }
+pub data Offer {
+  id: OfferId,
+  ticket: Ticket,
+  visitor: Visitor,
+  is_accepted: Bool = false,  // Its visit is being saved.
+}
+
+// What came of accepting an offer. It's `withdrawn` if the visitor had left, or the saved roster
+// refused the escort.
+pub type Verdict = begun(VisitId) | withdrawn | not_saved | unknown
+
+// The line's copy of the roster may show an escort as free for a moment after they've stopped being
+// so. An escort whose offer has ended in such a change gets no other until the roster has been read
+// again, and is shown with `status` meanwhile.
+data Hold { status: Status, is_being_read: Bool = false }
 
 pub type Offers {
   id_prefix: Text,
   count: Int = 0,
   pub readonly by_escort: Map<Name, Offer> = Map(),  // oldest first
+  holds: Map<Name, Hold> = Map(),
 
   // Comparing every visitor with every escort can take a second. These were left over the last time
   // that offers were made, so none of the escorts suits any of the visitors.
@@ -31,15 +47,68 @@ pub fn Offers.new(id_prefix: Str) -> Offers { Offers { id_prefix } }
 pub fn Offers.status_of(self, name: Name, roster: Roster) -> Status {
   status = roster.status_of(name)
   if status is not :free { return status }
-  if @by_escort.get(name) is some(offer) { :offered(offer.id, offer.visitor) } else { :free }
+  if @by_escort.get(name) is some(offer) { return :offered(offer.id, offer.visitor) }
+  @holds.get(name)?.status else :free
 }
 
 // Returns the offers that the caller may see, each with its escort, oldest first.
-pub fn Offers.visible_to(self, caller: Caller) -> List<(Name, Offer)> {
+pub fn Offers.visible_to(self, caller: Caller, roster: Roster) -> List<(Name, Offer)> {
   @by_escort.filter_map((name, offer) => {
-    if offer.visitor.concerns(name, caller) { (name, offer) } else { none }
+    // The roster may have an accepted offer's visit before `end_save` hears of it.
+    is_visible = offer.visitor.concerns(name, caller) and roster.visit_of(name) is none
+    if is_visible { (name, offer) } else { none }
   })
 }
+
+// ## Answers
+
+// Returns the offer if it's this escort's, and can be answered.
+fn Offers.open_offer(self, name: Name, id: Str) -> Offer {
+  offer = @by_escort.get(name) else fail Refusal.no_such_offer
+  if offer.id != id or offer.is_accepted { fail Refusal.no_such_offer }
+  offer
+}
+
+pub fn Offers.accept(edit self, name: Name, id: Str) -> Offer {
+  offer = Offer { ..@open_offer(name, id), is_accepted: true }
+  @by_escort[name] = offer
+  offer
+}
+
+pub fn Offers.is_being_saved(self, name: Name, id: Str) -> Bool {
+  @by_escort.get(name) is some(offer) and offer.id == id and offer.is_accepted
+}
+
+// Returns the escort who has accepted this visitor.
+pub fn Offers.escort_for(self, ticket: Ticket) -> Name? {
+  for name, offer in @by_escort {
+    if offer.ticket == ticket and offer.is_accepted { return name }
+  }
+
+  none
+}
+
+// If nothing was saved, the offer is open again. Otherwise the next `update` ends it.
+pub fn Offers.end_save(edit self, name: Name, verdict: Verdict) {
+  edit offer = @by_escort.get(name) else panic("an escort who has accepted has an offer")
+  offer.is_accepted = false
+  match verdict {
+    :begun(id) => @holds[name] = Hold { status: :on_visit(Visit { id, visitor: offer.visitor }) }
+    :withdrawn | :unknown => @holds[name] = Hold { status: :free }
+    :not_saved => {}
+  }
+}
+
+// ## Holds
+
+// Call this before each read of the saved roster, and `end_read` once the line has what it found.
+pub fn Offers.begin_read(edit self) {
+  for _, edit hold in @holds { hold.is_being_read = true }
+}
+
+pub fn Offers.end_read(edit self) { @holds.retain((_, hold) => not hold.is_being_read) }
+
+// ## Making and withdrawing offers
 
 // Withdraws the offers that no longer fit the line, and makes every offer that can be made.
 pub fn Offers.update(edit self, line: Line) {
@@ -60,16 +129,18 @@ fn first_of_each_queue(waiters: [Waiter]) -> List<Waiter> {
 fn Offers.withdraw(edit self, firsts: [Waiter], roster: Roster) {
   visitors = Map.of(firsts, waiter => (waiter.ticket, waiter.visitor))
   @by_escort.retain((name, offer) => {
+    can_take = roster.escorts.get(name) is some(escort) and escort.can_take(offer.visitor.zones)
+
+    // Once an offer is accepted, it's for the saved roster to say whether its escort can go.
     visitors.get(offer.ticket) == offer.visitor
-      and roster.escorts.get(name) is some(escort)
-      and escort.can_take(offer.visitor.zones)
+      and (offer.is_accepted or (can_take and not @holds.has(name)))
   })
 }
 
 fn Offers.make(edit self, firsts: [Waiter], roster: Roster) {
   var escorts = Map<Name, Zones>(), new_escorts = Map<Name, Zones>()
   for name, escort in roster.escorts {
-    if not escort.is_free() or @by_escort.has(name) { continue }
+    if not escort.is_free() or @by_escort.has(name) or @holds.has(name) { continue }
     escorts[name] = escort.clearances
     if @spare_escorts.get(name) != escort.clearances { new_escorts[name] = escort.clearances }
   }

@@ -2,7 +2,7 @@
 import ./callers { Role }
 import ./line { Waiter }
 import ./names { Name, VisitorName }
-import ./offers { Offer }
+import ./offers { Offer, OfferId, Verdict }
 import ./refusal { Refusal }
 import ./roster { Escort, Roster, Status, Visit, VisitId, Visitor }
 import ./zones { Zones }
@@ -13,6 +13,7 @@ pub type Request =
   | check_in
   | check_out
   | watch
+  | accept(id: OfferId)
   | set_clearances(escort: Name, clearances: Zones)
   | take_off_duty(escort: Name)
   | remove(escort: Name)
@@ -27,6 +28,7 @@ pub table may_make(role: Role, request: Request) -> Bool {
   :escort   | :check_in             => true
   :escort   | :check_out            => true
   :escort   | :watch                => true
+  :escort   | :accept(_)            => true
   :security | :set_clearances(_, _) => true
   :security | :take_off_duty(_)     => true
   :security | :remove(_)            => true
@@ -53,6 +55,7 @@ pub fn parse(line: [u8]) -> Request {
     ["CHECKIN"] => :check_in
     ["CHECKOUT"] => :check_out
     ["WATCH"] => :watch
+    ["ACCEPT", id] => :accept(id)
     ["CLEARANCES", escort, zones] => :set_clearances(parse_name(escort), parse_zones(zones))
     ["OFFDUTY", escort] => :take_off_duty(parse_name(escort))
     ["REMOVE", escort] => :remove(parse_name(escort))
@@ -67,7 +70,7 @@ pub fn parse(line: [u8]) -> Request {
 
 fn is_command(word: Str) -> Bool {
   word is "REQUEST" | "END" | "CHECKIN" | "CHECKOUT" | "WATCH" | "CLEARANCES" | "OFFDUTY" | "REMOVE"
-    | "ROSTER" | "WAITING" | "VISITS" | "OFFERS"
+    | "ROSTER" | "WAITING" | "VISITS" | "OFFERS" | "ACCEPT"
 }
 
 fn parse_name(word: Str) -> Name { Name.of(word) else fail Refusal.bad_arguments }
@@ -84,6 +87,15 @@ pub fn status_notice(status: Status) -> Text {
     :free => "STATUS free"
     :on_visit(visit) => "STATUS visit {Int(visit.id)} {visitor_text(visit.visitor)}"
     :offered(id, visitor) => "STATUS offer {id} {visitor_text(visitor)}"
+  }
+}
+
+pub fn acceptance_reply(verdict: Verdict) -> Text {
+  match verdict {
+    :begun(visit) => "OK {Int(visit)}"
+    :withdrawn => "ERR {Refusal.no_such_offer.name}"
+    :not_saved => "ERR unavailable"
+    :unknown => "ERR outcome_unknown"
   }
 }
 

@@ -9,6 +9,7 @@ pub type Refusal =
   | forbidden             // The caller's role may not make this request.
   | no_such_escort        // The escort isn't on the roster.
   | no_such_visit         // The visit has ended, or is someone else's.
+  | no_such_offer         // The offer isn't open, or is someone else's.
   | on_visit              // The escort's visit has to end first.
   | timed_out             // No escort was free in time.
   | shutting_down         // The wait ended because the server is stopping.

@@ -76,9 +76,12 @@ pub fn saved_visits(caller: Caller) -> List<(Name, Visit)> {
 }
 
 // Passes the saved roster to `receive`, now and after each change, until this task is canceled.
-pub fn follow(receive: fn(take Roster)) {
+// That roster has every change that was saved before the latest call of `begin_read`.
+pub fn follow(begin_read: fn(), receive: fn(take Roster)) {
   while not tasks.is_canceled() {
     _ = state_machine.on_change().watch(changes => {
+      begin_read()
+
       // Whoever sent a command while the disk was failing has logged that.
       roster = saved_roster() catch _ { return changes.wait(retry_delay) }
       receive(roster)
@@ -86,6 +89,9 @@ pub fn follow(receive: fn(take Roster)) {
     })
   }
 }
+
+// Makes `follow` read the roster once more.
+pub fn read_again() { state_machine.on_change().wake_all() }
 
 // Every change to the saved roster is made here, so these claims cover commands added later too.
 fn apply(edit roster: Roster, command: Command) -> Answer {

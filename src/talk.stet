@@ -4,6 +4,7 @@ import net
 import tasks
 import server/config
 import server/listener
+import ./answers
 import ./callers { Caller }
 import ./connections { Connections }
 import ./lobby { Assignment, Lobby }
@@ -151,6 +152,7 @@ fn Session.respond(edit self, edit connection: listener.Connection, request: Req
       @shown_status = none
       "OK"
     }
+    :accept(id) => protocol.acceptance_reply(answers.accept(@caller.name, id))
     :set_clearances(escort, clearances) => confirm(:set_clearances(escort, clearances))
     :take_off_duty(escort) => confirm(:set_duty(escort, false))
     :remove(escort) => confirm(:remove(escort))
