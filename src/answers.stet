@@ -16,6 +16,11 @@ pub fn accept(escort: Name, id: Str) -> Verdict {
   Lobby.verdict(pending.session) else :unknown  // A shutdown has cut the wait short.
 }
 
+pub fn decline(escort: Name, id: Str) {
+  wait_for_earlier_save(escort, id)
+  Lobby.decline(escort, id)
+}
+
 // If another of the escort's connections has accepted, only its save can say whether the offer is
 // still open.
 fn wait_for_earlier_save(escort: Name, id: Str) {

@@ -14,7 +14,7 @@ import ./names { Name }
 import ./offers { Offer, Offers, Verdict }
 import ./refusal { Refusal }
 import ./roster { Roster, Status, VisitId, Visitor }
-import ./storage
+import ./storage { Command }
 
 const retry_delay = 1s
 
@@ -38,6 +38,8 @@ pub shared port Lobby = Desk {
   offers_for,
   is_being_saved,
   accept,
+  decline,
+  note_change,
   end_save,
   verdict,
   forget_acceptance,
@@ -91,6 +93,7 @@ fn Desk.leave(edit self, ticket: Ticket) {
   @tell_escort(ticket, :withdrawn)
   @line.leave(ticket)
   @sessions.swap_remove(ticket)
+  @offers.forget_visitor(ticket)
   @update_offers()
   @wake_next()
 }
@@ -182,6 +185,21 @@ fn Desk.accept(edit self, escort: Name, id: Str, session: tasks.UnitId) fails Re
   Offer { ticket, visitor, .. } = @offers.accept(escort, id)
   @acceptances[session] = Acceptance { escort, ticket }
   @wake(ticket, visitor)
+}
+
+fn Desk.decline(edit self, escort: Name, id: Str) fails Refusal {
+  @offers.decline(escort, id)
+  @update_offers()
+}
+
+// This is told of each change before it's confirmed, since the roster doesn't show them all.
+fn Desk.note_change(edit self, command: Command) {
+  match command {
+    :set_duty(escort, true) => @offers.check_in(escort)
+    else => return
+  }
+
+  @update_offers()
 }
 
 // Does nothing unless the visit came from an offer.

@@ -33,6 +33,7 @@ pub type Offers {
   id_prefix: Text,
   count: Int = 0,
   pub readonly by_escort: Map<Name, Offer> = Map(),  // oldest first
+  declines: Map<Name, Set<Ticket>> = Map(),
   holds: Map<Name, Hold> = Map(),
 
   // Comparing every visitor with every escort can take a second. These were left over the last time
@@ -75,6 +76,27 @@ pub fn Offers.accept(edit self, name: Name, id: Str) -> Offer {
   offer
 }
 
+pub fn Offers.decline(edit self, name: Name, id: Str) {
+  ticket = @open_offer(name, id).ticket
+  @declines.get_or_insert(name, Set()).add(ticket)
+  @by_escort.retain((other, _) => other != name)
+}
+
+fn Offers.has_declined(self, name: Name, ticket: Ticket) -> Bool {
+  @declines.get(name) is some(tickets) and tickets.has(ticket)
+}
+
+pub fn Offers.check_in(edit self, name: Name) {
+  @declines.swap_remove(name)
+  @spare_escorts.swap_remove(name)
+}
+
+// Frees what's kept about a visitor who has left.
+pub fn Offers.forget_visitor(edit self, ticket: Ticket) {
+  @spare_visitors.swap_remove(ticket)
+  for _, edit tickets in @declines { tickets.swap_remove(ticket) }
+}
+
 pub fn Offers.is_being_saved(self, name: Name, id: Str) -> Bool {
   @by_escort.get(name) is some(offer) and offer.id == id and offer.is_accepted
 }
@@ -114,6 +136,7 @@ pub fn Offers.end_read(edit self) { @holds.retain((_, hold) => not hold.is_being
 pub fn Offers.update(edit self, line: Line) {
   firsts = first_of_each_queue(line.waiters)
   @withdraw(firsts, line.roster)
+  @forget_off_duty(line.roster)
   @make(firsts, line.roster)
 }
 
@@ -135,6 +158,13 @@ fn Offers.withdraw(edit self, firsts: [Waiter], roster: Roster) {
     visitors.get(offer.ticket) == offer.visitor
       and (offer.is_accepted or (can_take and not @holds.has(name)))
   })
+}
+
+// They can only come back by a CHECKIN, and its reply may be that its outcome is unknown.
+fn Offers.forget_off_duty(edit self, roster: Roster) {
+  for name in @declines.keys() {
+    if roster.escorts.get(name)?.is_on_duty != true { @check_in(name) }
+  }
 }
 
 fn Offers.make(edit self, firsts: [Waiter], roster: Roster) {
@@ -170,7 +200,8 @@ fn Offers.make(edit self, firsts: [Waiter], roster: Roster) {
 // As in `Line.escort_for`, the one with the fewest clearances goes, and then the first by name.
 fn Offers.choose(self, escorts: Map<Name, Zones>, waiter: Waiter) -> Name? {
   candidates = escorts.filter_map((name, clearances) => {
-    if clearances.covers(waiter.visitor.zones) { (clearances.size(), name) } else { none }
+    suits = not @has_declined(name, waiter.ticket) and clearances.covers(waiter.visitor.zones)
+    if suits { (clearances.size(), name) } else { none }
   })
 
   candidates.min()?.1

@@ -14,6 +14,7 @@ pub type Request =
   | check_out
   | watch
   | accept(id: OfferId)
+  | decline(id: OfferId)
   | set_clearances(escort: Name, clearances: Zones)
   | take_off_duty(escort: Name)
   | remove(escort: Name)
@@ -29,6 +30,7 @@ pub table may_make(role: Role, request: Request) -> Bool {
   :escort   | :check_out            => true
   :escort   | :watch                => true
   :escort   | :accept(_)            => true
+  :escort   | :decline(_)           => true
   :security | :set_clearances(_, _) => true
   :security | :take_off_duty(_)     => true
   :security | :remove(_)            => true
@@ -56,6 +58,7 @@ pub fn parse(line: [u8]) -> Request {
     ["CHECKOUT"] => :check_out
     ["WATCH"] => :watch
     ["ACCEPT", id] => :accept(id)
+    ["DECLINE", id] => :decline(id)
     ["CLEARANCES", escort, zones] => :set_clearances(parse_name(escort), parse_zones(zones))
     ["OFFDUTY", escort] => :take_off_duty(parse_name(escort))
     ["REMOVE", escort] => :remove(parse_name(escort))
@@ -70,7 +73,7 @@ pub fn parse(line: [u8]) -> Request {
 
 fn is_command(word: Str) -> Bool {
   word is "REQUEST" | "END" | "CHECKIN" | "CHECKOUT" | "WATCH" | "CLEARANCES" | "OFFDUTY" | "REMOVE"
-    | "ROSTER" | "WAITING" | "VISITS" | "OFFERS" | "ACCEPT"
+    | "ROSTER" | "WAITING" | "VISITS" | "OFFERS" | "ACCEPT" | "DECLINE"
 }
 
 fn parse_name(word: Str) -> Name { Name.of(word) else fail Refusal.bad_arguments }

@@ -153,6 +153,10 @@ fn Session.respond(edit self, edit connection: listener.Connection, request: Req
       "OK"
     }
     :accept(id) => protocol.acceptance_reply(answers.accept(@caller.name, id))
+    :decline(id) => {
+      answers.decline(@caller.name, id)
+      "OK"
+    }
     :set_clearances(escort, clearances) => confirm(:set_clearances(escort, clearances))
     :take_off_duty(escort) => confirm(:set_duty(escort, false))
     :remove(escort) => confirm(:remove(escort))
@@ -165,12 +169,13 @@ fn Session.respond(edit self, edit connection: listener.Connection, request: Req
   connection.send("{reply}\n")
 }
 
-fn confirm(take command: Command) -> Text {
+fn confirm(command: Command) -> Text {
   // "OK" is only said once this command, and no other, has been saved.
   claim before storage.execute(saved) { saved == command }
   claim if succeeds { storage.execute returned _ }
 
   _ = storage.execute(command)
+  Lobby.note_change(command)
   "OK"
 }
 
