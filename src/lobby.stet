@@ -118,6 +118,7 @@ fn Desk.update_roster(edit self, take roster: Roster) {
 fn Desk.update_offers(edit self) {
   if @accept_within is none { return }
   @offers.update(@line)
+  if @offers.needs_read() { storage.read_again() }
 
   statuses =
     Map.of(@line.roster.escorts.keys(), name => (name, @offers.status_of(name, @line.roster)))
@@ -192,11 +193,15 @@ fn Desk.decline(edit self, escort: Name, id: Str) fails Refusal {
   @update_offers()
 }
 
-// This is told of each change before it's confirmed, since the roster doesn't show them all.
+// This is told of each change before it's confirmed. The line's copy of the roster wouldn't do: it
+// may be late, it misses a change that's soon undone, and a CHECKIN may not show in it at all.
 fn Desk.note_change(edit self, command: Command) {
+  if @accept_within is none { return }
   match command {
     :set_duty(escort, true) => @offers.check_in(escort)
-    else => return
+    :set_duty(escort, false) | :remove(escort) => @offers.go_off_duty(escort)
+    :set_clearances(escort, clearances) => @offers.set_clearances(escort, clearances)
+    :begin_visit(_, _) | :end_visit(_, _) => return
   }
 
   @update_offers()
@@ -207,7 +212,6 @@ fn Desk.end_save(edit self, ticket: Ticket, verdict: Verdict) {
   escort = @offers.escort_for(ticket) else return
   @tell_escort(ticket, verdict)
   @offers.end_save(escort, verdict)
-  storage.read_again()  // That ends any hold on the escort.
 
   // A visitor who may have a visit leaves now, or they'd be offered to the next escort.
   if verdict is :begun(_) | :unknown { @line.leave(ticket) }

@@ -123,9 +123,28 @@ pub fn Offers.end_save(edit self, name: Name, verdict: Verdict) {
 
 // ## Holds
 
+// Has the next `update` withdraw any offer that this escort has, or once its save has ended if
+// they've accepted it.
+pub fn Offers.go_off_duty(edit self, name: Name) {
+  if @by_escort.has(name) { @holds[name] = Hold { status: :off_duty } }
+}
+
+// The same, if the offer's visitor needs a zone that isn't among these.
+pub fn Offers.set_clearances(edit self, name: Name, clearances: Zones) {
+  if @by_escort.get(name) is some(offer) and not clearances.covers(offer.visitor.zones) {
+    @holds[name] = Hold { status: :free }
+  }
+}
+
+// Whether a hold is only waiting for another read to begin.
+pub fn Offers.needs_read(self) -> Bool {
+  @holds.any((name, hold) => not hold.is_being_read and not @by_escort.has(name))
+}
+
 // Call this before each read of the saved roster, and `end_read` once the line has what it found.
 pub fn Offers.begin_read(edit self) {
-  for _, edit hold in @holds { hold.is_being_read = true }
+  // An accepted offer's hold has to outlast its save, or a save that did nothing would reopen it.
+  for name, edit hold in @holds { hold.is_being_read = not @by_escort.has(name) }
 }
 
 pub fn Offers.end_read(edit self) { @holds.retain((_, hold) => not hold.is_being_read) }
