@@ -19,6 +19,7 @@ import ./storage { Command }
 const retry_delay = 1s
 
 const status_changed = tasks.Notify.new()
+const offers_changed = tasks.Notify.new()
 const save_ended = tasks.Notify.new()
 
 pub fn on_status_change(escort: Name) -> tasks.Notify { status_changed.derive_from_text(escort) }
@@ -40,6 +41,9 @@ pub shared port Lobby = Desk {
   accept,
   decline,
   note_change,
+  next_deadline,
+  lapse,
+  away,
   end_save,
   verdict,
   forget_acceptance,
@@ -116,8 +120,9 @@ fn Desk.update_roster(edit self, take roster: Roster) {
 }
 
 fn Desk.update_offers(edit self) {
-  if @accept_within is none { return }
-  @offers.update(@line)
+  accept_within = @accept_within else return
+  @offers.update(@line, Clock.monotonic() + accept_within)
+  offers_changed.wake_all()
   if @offers.needs_read() { storage.read_again() }
 
   statuses =
@@ -182,13 +187,24 @@ fn Desk.offers_for(self, caller: Caller) -> List<(Name, Offer)> {
 
 fn Desk.is_being_saved(self, escort: Name, id: Str) -> Bool { @offers.is_being_saved(escort, id) }
 
+fn Desk.away(self) -> Set<Name> { @offers.away }
+
+fn Desk.next_deadline(self) -> MonotonicTime? { @offers.next_deadline() }
+
+// Answers call this too, so that a late timer doesn't let a late answer in.
+fn Desk.lapse(edit self) {
+  if @offers.lapse(Clock.monotonic()) { @update_offers() }
+}
+
 fn Desk.accept(edit self, escort: Name, id: Str, session: tasks.UnitId) fails Refusal {
+  @lapse()
   Offer { ticket, visitor, .. } = @offers.accept(escort, id)
   @acceptances[session] = Acceptance { escort, ticket }
   @wake(ticket, visitor)
 }
 
 fn Desk.decline(edit self, escort: Name, id: Str) fails Refusal {
+  @lapse()
   @offers.decline(escort, id)
   @update_offers()
 }
@@ -209,9 +225,10 @@ fn Desk.note_change(edit self, command: Command) {
 
 // Does nothing unless the visit came from an offer.
 fn Desk.end_save(edit self, ticket: Ticket, verdict: Verdict) {
+  accept_within = @accept_within else return
   escort = @offers.escort_for(ticket) else return
   @tell_escort(ticket, verdict)
-  @offers.end_save(escort, verdict)
+  @offers.end_save(escort, verdict, Clock.monotonic() + accept_within)
 
   // A visitor who may have a visit leaves now, or they'd be offered to the next escort.
   if verdict is :begun(_) | :unknown { @line.leave(ticket) }
@@ -341,4 +358,16 @@ fn try_to_begin(ticket: Ticket, visitor: Visitor) -> Outcome? {
 // Keeps the line's copy of the roster up to date, until it's canceled.
 pub fn follow_roster() {
   storage.follow(() => Lobby.begin_read(), roster => Lobby.update_roster(roster))
+}
+
+// Lapses each offer when its time is up, until it's canceled.
+pub fn lapse_offers() {
+  while not tasks.is_canceled() {
+    _ = offers_changed.wait_until(forever, () => Lobby.next_deadline() is not none)
+
+    // Every offer gets as long, so one that's made meanwhile can't be due sooner.
+    deadline = Lobby.next_deadline() else continue
+    _ = tasks.sleep(deadline - Clock.monotonic())
+    Lobby.lapse()
+  }
 }

@@ -6,6 +6,7 @@
 import cli
 import net
 import system
+import tasks
 import server/config
 import server/listener
 import server/state_machine
@@ -45,7 +46,7 @@ fn serve(address: net.Address, tokens: config.Tokens, max_wait: Duration) {
     port => Console.line("listening on {address.line_with_port(port)}"),
     connection => talk.handle_connection(edit connection, tokens, max_wait),
     talk.send_goodbye,
-    background: lobby.follow_roster,
+    background: () => _ = tasks.all(lobby.follow_roster, lobby.lapse_offers),
   )
   if not has_listened { fail config.exit_error(1, "can't listen") }
 }

@@ -17,6 +17,7 @@ pub data Offer {
   id: OfferId,
   ticket: Ticket,
   visitor: Visitor,
+  deadline: MonotonicTime,
   is_accepted: Bool = false,  // Its visit is being saved.
 }
 
@@ -33,6 +34,7 @@ pub type Offers {
   id_prefix: Text,
   count: Int = 0,
   pub readonly by_escort: Map<Name, Offer> = Map(),  // oldest first
+  pub readonly away: Set<Name> = Set(),
   declines: Map<Name, Set<Ticket>> = Map(),
   holds: Map<Name, Hold> = Map(),
 
@@ -49,6 +51,7 @@ pub fn Offers.status_of(self, name: Name, roster: Roster) -> Status {
   status = roster.status_of(name)
   if status is not :free { return status }
   if @by_escort.get(name) is some(offer) { return :offered(offer.id, offer.visitor) }
+  if @away.has(name) { return :away }
   @holds.get(name)?.status else :free
 }
 
@@ -87,6 +90,7 @@ fn Offers.has_declined(self, name: Name, ticket: Ticket) -> Bool {
 }
 
 pub fn Offers.check_in(edit self, name: Name) {
+  @away.swap_remove(name)
   @declines.swap_remove(name)
   @spare_escorts.swap_remove(name)
 }
@@ -110,15 +114,35 @@ pub fn Offers.escort_for(self, ticket: Ticket) -> Name? {
   none
 }
 
-// If nothing was saved, the offer is open again. Otherwise the next `update` ends it.
-pub fn Offers.end_save(edit self, name: Name, verdict: Verdict) {
+// If nothing was saved, the offer is open again until `deadline`. Otherwise the next `update` ends
+// it.
+pub fn Offers.end_save(edit self, name: Name, verdict: Verdict, deadline: MonotonicTime) {
   edit offer = @by_escort.get(name) else panic("an escort who has accepted has an offer")
   offer.is_accepted = false
+  offer.deadline = deadline
   match verdict {
     :begun(id) => @holds[name] = Hold { status: :on_visit(Visit { id, visitor: offer.visitor }) }
     :withdrawn | :unknown => @holds[name] = Hold { status: :free }
     :not_saved => {}
   }
+}
+
+// ## Lapses
+
+pub fn Offers.next_deadline(self) -> MonotonicTime? {
+  @by_escort.filter_map((_, offer) => if offer.is_accepted { none } else { offer.deadline }).min()
+}
+
+// Returns whether any offer has lapsed.
+pub fn Offers.lapse(edit self, now: MonotonicTime) -> Bool {
+  var late = Set<Name>()
+  for name, offer in @by_escort {
+    if not offer.is_accepted and offer.deadline <= now { late.add(name) }
+  }
+
+  @by_escort.retain((name, _) => not late.has(name))
+  @away.add_all(late)
+  not late.is_empty()
 }
 
 // ## Holds
@@ -151,12 +175,13 @@ pub fn Offers.end_read(edit self) { @holds.retain((_, hold) => not hold.is_being
 
 // ## Making and withdrawing offers
 
-// Withdraws the offers that no longer fit the line, and makes every offer that can be made.
-pub fn Offers.update(edit self, line: Line) {
+// Withdraws the offers that no longer fit the line, and makes every offer that can be made. The new
+// ones lapse at `deadline`.
+pub fn Offers.update(edit self, line: Line, deadline: MonotonicTime) {
   firsts = first_of_each_queue(line.waiters)
   @withdraw(firsts, line.roster)
   @forget_off_duty(line.roster)
-  @make(firsts, line.roster)
+  @make(firsts, line.roster, deadline)
 }
 
 fn first_of_each_queue(waiters: [Waiter]) -> List<Waiter> {
@@ -179,17 +204,18 @@ fn Offers.withdraw(edit self, firsts: [Waiter], roster: Roster) {
   })
 }
 
-// They can only come back by a CHECKIN, and its reply may be that its outcome is unknown.
+// Going off duty ends being away. Declines go too, since the CHECKIN that brings an escort back may
+// be saved without being confirmed.
 fn Offers.forget_off_duty(edit self, roster: Roster) {
-  for name in @declines.keys() {
+  for name in @away.keys() + @declines.keys() {
     if roster.escorts.get(name)?.is_on_duty != true { @check_in(name) }
   }
 }
 
-fn Offers.make(edit self, firsts: [Waiter], roster: Roster) {
+fn Offers.make(edit self, firsts: [Waiter], roster: Roster, deadline: MonotonicTime) {
   var escorts = Map<Name, Zones>(), new_escorts = Map<Name, Zones>()
   for name, escort in roster.escorts {
-    if not escort.is_free() or @by_escort.has(name) or @holds.has(name) { continue }
+    if not escort.is_free() or @is_unavailable(name) { continue }
     escorts[name] = escort.clearances
     if @spare_escorts.get(name) != escort.clearances { new_escorts[name] = escort.clearances }
   }
@@ -209,11 +235,15 @@ fn Offers.make(edit self, firsts: [Waiter], roster: Roster) {
     escorts.swap_remove(name)
     new_escorts.swap_remove(name)
     @count += 1
-    @by_escort[name] = Offer { id: "{@id_prefix}-{@count}", ticket, visitor }
+    @by_escort[name] = Offer { id: "{@id_prefix}-{@count}", ticket, visitor, deadline }
   }
 
   @spare_escorts = escorts
   @spare_visitors = spare_visitors
+}
+
+fn Offers.is_unavailable(self, name: Name) -> Bool {
+  @by_escort.has(name) or @away.has(name) or @holds.has(name)
 }
 
 // As in `Line.escort_for`, the one with the fewest clearances goes, and then the first by name.

@@ -5,7 +5,7 @@ fn zones_of(text: Str) -> Zones { zones.parse(text) else panic("the zones are va
 // A line and its offers, which are brought up to date after each change.
 type Hall { line: Line = Line.new(Roster.new()), offers: Offers = Offers.new("x") }
 
-fn Hall.update(edit self) { @offers.update(@line) }
+fn Hall.update(edit self) { @offers.update(@line, Clock.monotonic() + 30s) }
 
 fn Hall.arrive(edit self, name: VisitorName, zones: Str) -> Ticket {
   ticket = @line.join(Visitor { name, zones: zones_of(zones), kiosk: "north" }, Clock.monotonic())

@@ -88,6 +88,7 @@ pub fn status_notice(status: Status) -> Text {
   match status {
     :off_duty => "STATUS off"
     :free => "STATUS free"
+    :away => "STATUS away"
     :on_visit(visit) => "STATUS visit {Int(visit.id)} {visitor_text(visit.visitor)}"
     :offered(id, visitor) => "STATUS offer {id} {visitor_text(visitor)}"
   }
@@ -102,12 +103,12 @@ pub fn acceptance_reply(verdict: Verdict) -> Text {
   }
 }
 
-pub fn roster_listing(roster: Roster) -> Text {
-  listing(roster.escorts.map((name, escort) => escort_row(name, escort)).sorted())
+pub fn roster_listing(roster: Roster, away: Set<Name>) -> Text {
+  listing(roster.escorts.map((name, escort) => escort_row(name, escort, away.has(name))).sorted())
 }
 
-fn escort_row(name: Name, escort: Escort) -> Text {
-  duty = if escort.is_on_duty { "on" } else { "off" }
+fn escort_row(name: Name, escort: Escort, is_away: Bool) -> Text {
+  duty = if not escort.is_on_duty { "off" } else if is_away { "away" } else { "on" }
   "{name} {duty} {escort.clearances.key()}"
 }
 

@@ -18,7 +18,7 @@ pub data Visitor { name: VisitorName, zones: Zones, kiosk: Name }
 pub data Visit { id: VisitId, visitor: Visitor }
 
 // What an escort's handheld shows. The roster doesn't know about offers.
-pub type Status = off_duty | free | on_visit(Visit) | offered(id: Text, visitor: Visitor)
+pub type Status = off_duty | free | on_visit(Visit) | offered(id: Text, visitor: Visitor) | away
 
 // An escort who goes off duty during a visit still finishes it.
 pub type Escort {
@@ -69,7 +69,7 @@ pub fn Roster.status_of(self, name: Name) -> Status {
     :on_visit(visit) => @visit_of(name) == visit
     :free => @escorts.get(name)?.is_on_duty == true and @visit_of(name) is none
     :off_duty => @escorts.get(name)?.is_on_duty != true and @visit_of(name) is none
-    :offered(_, _) => false
+    :offered(_, _) | :away => false
   }
 
   escort = @escorts.get(name) else return :off_duty

@@ -63,6 +63,7 @@ pub fn handle_connection(
 
   // Only security sees the roster and the line. Anyone else only sees what's their own.
   claim before storage.saved_roster() { is_security_signed_in() }
+  claim before Lobby.away() { is_security_signed_in() }
   claim before Lobby.waiting() { is_security_signed_in() }
   claim before storage.saved_visits(caller) { last callers.sign_in returned caller }
   claim before Lobby.offers_for(caller) { last callers.sign_in returned caller }
@@ -160,7 +161,7 @@ fn Session.respond(edit self, edit connection: listener.Connection, request: Req
     :set_clearances(escort, clearances) => confirm(:set_clearances(escort, clearances))
     :take_off_duty(escort) => confirm(:set_duty(escort, false))
     :remove(escort) => confirm(:remove(escort))
-    :list_roster => protocol.roster_listing(storage.saved_roster())
+    :list_roster => protocol.roster_listing(storage.saved_roster(), Lobby.away())
     :list_waiting => protocol.waiting_listing(Lobby.waiting(), Clock.monotonic())
     :list_visits => protocol.visits_listing(storage.saved_visits(@caller))
     :list_offers => protocol.offers_listing(Lobby.offers_for(@caller))
