@@ -59,18 +59,29 @@ fn Zones.covers(self, needed: Zones) -> Bool { needed.members.all(zone => @membe
 
 data Visitor { name: Text, kiosk: Kiosk, zones: Zones, client: Client, minutes: Int = 0 }
 data Visit { id: Int, escort: Escort, visitor: Visitor }
-data Entry { escort: Escort, clearances: Zones, is_on_duty: Bool = false }
+data Offer { escort: Escort, visitor: Visitor, id: Text? = none }  // The server chooses the id.
+
+data Entry {
+  escort: Escort,
+  clearances: Zones,
+  is_on_duty: Bool = false,
+  is_away: Bool = false,
+  declined: List<Text> = [],  // visitors' names, which all differ
+}
 
 fn Visitor.row(self) -> Text { "{@kiosk.name} {@zones.key} {@name}" }
 
-fn Visit.concerns(self, caller: Caller) -> Bool {
-  caller == :security or caller == :kiosk(@visitor.kiosk) or caller == :escort(@escort)
+fn Caller.sees(self, visitor: Visitor, escort: Escort) -> Bool {
+  self == :security or self == :kiosk(visitor.kiosk) or self == :escort(escort)
 }
 
 type Model {
+  makes_offers: Bool,
   roster: List<Entry> = [],
   line: List<Visitor> = [],
   visits: List<Visit> = [],
+  offers: List<Offer> = [],
+  offer_ids: List<Text> = [],  // all that there have been
   visitor_count: Int = 0,
   visit_count: Int = 0,
   is_disk_full: Bool = false,
@@ -95,12 +106,21 @@ fn Model.visit_of(self, escort: Escort) -> Visit? {
   @visits.first_where(visit => visit.escort == escort)
 }
 
+fn Model.offer_of(self, escort: Escort) -> Offer? {
+  @offers.first_where(offer => offer.escort == escort)
+}
+
 fn Model.is_free(self, escort: Escort) -> Bool {
   @roster.any(entry => entry.escort == escort and entry.is_on_duty) and @visit_of(escort) is none
 }
 
 fn Model.status_of(self, escort: Escort) -> Text {
   if @visit_of(escort) is some(visit) { return "STATUS visit {visit.id} {visit.visitor.row()}" }
+  if @offer_of(escort) is some(offer) {
+    return "STATUS offer {offer.id else "?"} {offer.visitor.row()}"
+  }
+
+  if @roster.any(entry => entry.escort == escort and entry.is_away) { return "STATUS away" }
   if @is_free(escort) { "STATUS free" } else { "STATUS off" }
 }
 
@@ -110,6 +130,8 @@ fn Model.set_duty(edit self, escort: Escort, is_on_duty: Bool) -> Text {
   if @is_disk_full { return "ERR unavailable" }
   edit entry = @roster.first_where(each => each.escort == escort) else return "ERR no_such_escort"
   entry.is_on_duty = is_on_duty
+  entry.is_away = false
+  if is_on_duty { entry.declined.clear() } else { @offers.retain(offer => offer.escort != escort) }
   "OK"
 }
 
@@ -119,6 +141,7 @@ fn Model.set_clearances(edit self, escort: Escort, clearances: Zones) -> Text {
     return "ERR on_visit"
   }
 
+  @offers.retain(offer => offer.escort != escort or clearances.covers(offer.visitor.zones))
   match @roster.find_where(entry => entry.escort == escort) {
     some(at) => @roster[at].clearances = clearances
     none => @roster.push(Entry { escort, clearances })
@@ -132,20 +155,61 @@ fn Model.remove(edit self, escort: Escort) -> Text {
   if @visit_of(escort) is not none { return "ERR on_visit" }
   at = @roster.find_where(entry => entry.escort == escort) else return "ERR no_such_escort"
   _ = @roster.remove(at)
+  @offers.retain(offer => offer.escort != escort)
   "OK"
 }
 
 fn Model.end(edit self, id: Int, caller: Caller) -> Text {
   if @is_disk_full { return "ERR unavailable" }
-  at = @visits.find_where(visit => visit.id == id and visit.concerns(caller))
+  at = @visits.find_where(visit => visit.id == id and caller.sees(visit.visitor, visit.escort))
   _ = @visits.remove(at else return "ERR no_such_visit")
   "OK"
+}
+
+fn Model.accept(edit self, escort: Escort, id: Str) -> Text {
+  at = @offers.find_where(offer => offer.escort == escort and offer.id == id)
+    else return "ERR no_such_offer"
+  if @is_disk_full { return "ERR unavailable" }
+
+  visitor = @offers.remove(at).visitor
+  @line.retain(other => other.name != visitor.name)
+  @visit_count += 1
+  @visits.push(Visit { id: @visit_count, escort, visitor })
+  expect visitor.client.receive() == "OK {@visit_count} {escort.name}"
+  "OK {@visit_count}"
+}
+
+fn Model.decline(edit self, escort: Escort, id: Str) -> Text {
+  at = @offers.find_where(offer => offer.escort == escort and offer.id == id)
+    else return "ERR no_such_offer"
+  visitor = @offers.remove(at).visitor
+  for edit entry in @roster {
+    if entry.escort == escort { entry.declined.push(visitor.name) }
+  }
+
+  "OK"
+}
+
+fn Model.make_offers(edit self) {
+  for at, visitor in @line {
+    if @line[..at].any(earlier => earlier.zones == visitor.zones) { continue }
+    if @offers.any(offer => offer.visitor.name == visitor.name) { continue }
+
+    able = @roster.filter(entry => {
+      @status_of(entry.escort) == "STATUS free"
+        and entry.clearances.covers(visitor.zones)
+        and not entry.declined.has(visitor.name)
+    })
+
+    chosen = able.min_by(entry => (entry.clearances.members.size, entry.escort.name)) else continue
+    @offers.push(Offer { escort: chosen.escort, visitor })
+  }
 }
 
 // Gives the longest-waiting visitor whom anyone can take the free escort with the fewest
 // clearances. While the disk is full, everyone keeps their place.
 fn Model.begin_next_visit(edit self) -> Visit? {
-  if @is_disk_full { return none }
+  if @is_disk_full or @makes_offers { return none }
   for at, visitor in copy @line {
     able =
       @roster.filter(entry => @is_free(entry.escort) and entry.clearances.covers(visitor.zones))
@@ -175,7 +239,9 @@ fn Model.take_step(edit self, step: Step) {
       @line.push(Visitor { name, kiosk, zones, client })
     }
     :cancel(pick) => if not @line.is_empty() {
-      close(@line.remove(Int(pick) % @line.size).client.connection)
+      gone = @line.remove(Int(pick) % @line.size)
+      close(gone.client.connection)
+      @offers.retain(offer => offer.visitor.name != gone.name)
     }
     :end(caller, pick) => {
       id = max(@visit_count - Int(pick) % 3, 0)
@@ -190,6 +256,7 @@ fn Model.take_step(edit self, step: Step) {
       expect reply == @set_clearances(escort, zones)
     }
     :remove(escort) => expect @send(:security, "REMOVE {escort.name}") == @remove(escort)
+    :wait_two_minutes if @makes_offers => @let_offers_lapse()
     :wait_two_minutes => {
       wait(2m)
       for edit visitor in @line {
@@ -217,6 +284,8 @@ fn Model.take_step(edit self, step: Step) {
       @make_room()
       start([])
       @line.clear()
+      @offers.clear()
+      for edit entry in @roster { entry = Entry { ..entry, is_away: false, declined: [] } }
       @connect()
     }
   }
@@ -226,11 +295,56 @@ fn Model.take_step(edit self, step: Step) {
   }
 }
 
+// Waits for long enough that every escort in turn can let an offer lapse.
+fn Model.let_offers_lapse(edit self) {
+  if @offers.is_empty() { return }
+  wait(accept_within * Escort.all.size + 1s)
+  while not @offers.is_empty() {
+    late = @offers.remove(0).escort
+    for edit entry in @roster {
+      if entry.escort == late { entry.is_away = true }
+    }
+
+    @make_offers()
+  }
+}
+
+// Answers with the id of an open offer, or else with an id that there has been.
+fn Model.answer(edit self, answer: Answer) {
+  (escort, id) = match answer.offer {
+    :own(pick) if not @offers.is_empty() => {
+      offer = @offers[Int(pick) % @offers.size]
+      (offer.escort, offer.id else panic("it has been listed"))
+    }
+    :own(_) => return
+    :any(escort, pick) => (escort, @offer_ids.get(@offer_ids.size - 1 - Int(pick) % 4) else "1")
+  }
+
+  if answer.accepts {
+    expect @send(:escort(escort), "ACCEPT {id}") == @accept(escort, id)
+  } else {
+    expect @send(:escort(escort), "DECLINE {id}") == @decline(escort, id)
+  }
+}
+
+// Offers that came of one step may be in any order, but each has to have an id that's new.
+fn Model.learn_offer_ids(edit self) {
+  for row in @send(:security, "OFFERS").lines()[1..] {
+    [id, escort, ..] = row.words().list() else panic("{row} isn't an offer")
+    at = @offers.find_where(offer => offer.escort.name == escort and offer.id is none) else continue
+    expect not @offer_ids.has(id)
+    @offer_ids.push(id)
+    offer = @offers.remove(at)
+    @offers.push(Offer { ..offer, id })
+  }
+}
+
 fn listing(rows: [Text]) -> Text { (["OK {rows.size}"] + rows).join("\n") }
 
 fn Model.check_what_clients_see(edit self) {
   roster = @roster.map(entry => {
-    "{entry.escort.name} {if entry.is_on_duty { "on" } else { "off" }} {entry.clearances.key}"
+    duty = if entry.is_away { "away" } else if entry.is_on_duty { "on" } else { "off" }
+    "{entry.escort.name} {duty} {entry.clearances.key}"
   })
 
   expect @send(:security, "ROSTER") == listing(roster.sorted())
@@ -240,9 +354,12 @@ fn Model.check_what_clients_see(edit self) {
   for visitor in @line { expect visitor.client.receive(timeout: 1ms) == "" }
 
   for caller in callers {
-    own = @visits.filter(visit => visit.concerns(caller))
+    own = @visits.filter(visit => caller.sees(visit.visitor, visit.escort))
     rows = own.map(visit => "{visit.id} {visit.escort.name} {visit.visitor.row()}")
-    expect @send(caller, "VISITS") == listing(rows)
+    offers = @offers
+      .filter(offer => caller.sees(offer.visitor, offer.escort))
+      .map(offer => "{offer.id else "?"} {offer.escort.name} {offer.visitor.row()}")
+    expect @send(caller, "VISITS\nOFFERS") == "{listing(rows)}\n{listing(offers)}"
   }
 
   for at, escort in Escort.all {
@@ -250,16 +367,25 @@ fn Model.check_what_clients_see(edit self) {
     status = @status_of(escort)
     notices = handheld.receive(timeout: 1ms)
 
-    // An escort who goes straight to a visit may be shown as free for a moment first.
+    // An escort who goes straight to a visit or an offer may be shown as free for a moment first.
+    // One who has gone away may have been shown the offer that lapsed.
+    is_called = if @makes_offers {
+      @offer_of(escort) is not none
+    } else {
+      @visit_of(escort) is not none
+    }
+
+    was_offered = notices.lines() is [offer, "STATUS away"] and offer.starts_with("STATUS offer ")
     expect notices == (if status == shown { "" } else { status })
-      or (status != shown and @visit_of(escort) is not none and notices == "STATUS free\n{status}")
+      or (status != shown and is_called and notices == "STATUS free\n{status}")
+      or (shown == "STATUS free" and status == "STATUS away" and was_offered)
     @watchers[at].1 = status
   }
 }
 
 fn check_against_model(steps: [Step]) {
   with_server(flags: ["--max-wait", max_wait], () => {
-    var model = Model {}
+    var model = Model { makes_offers: false }
     model.connect()
 
     for step in steps {
@@ -293,4 +419,45 @@ type FewSteps = List<Step> where it.size <= 10
 test "the server agrees with the model when visitors wait for a full disk" (steps: FewSteps)
     with scenarios {
   check_against_model(check_ins + [Step.fill_disk] + arrivals + steps + [Step.make_room])
+}
+
+// ## With offers
+
+// That's longer than all of the other steps take, so offers only lapse in a long wait.
+const accept_within = 2m
+
+type OfferPick = own(u8) | any(Escort, u8)
+data Answer { offer: OfferPick, accepts: Bool }
+type Move = step(Step) | answer(Answer)
+type Moves = List<Move> where it.size <= 24
+
+// No wait times out here, since the model doesn't know when that would be among the lapses.
+fn check_offers_against_model(steps: [Step], moves: [Move]) {
+  with_server(flags: ["--accept-within", "{accept_within}", "--max-wait", "24h"], () => {
+    var model = Model { makes_offers: true }
+    model.connect()
+
+    for move in steps.map(step => Move.step(step)) + moves {
+      match move {
+        :step(step) => model.take_step(step)
+        :answer(answer) => model.answer(answer)
+      }
+
+      model.make_offers()
+      model.learn_offer_ids()
+      model.check_what_clients_see()
+    }
+  })
+}
+
+test "the server agrees with the model when it makes offers" (moves: Moves) with scenarios {
+  check_offers_against_model(check_ins + arrivals, moves)
+}
+
+test "the server agrees with the model when an escort is spare" (moves: Moves) with scenarios {
+  spare: List<Step> = [:set_clearances(:cy, :both), :check_in(:cy)]
+  check_offers_against_model(
+    check_ins + spare + [Step.request(:north, :labs), :request(:south, :labs)],
+    moves,
+  )
 }
