@@ -1,14 +1,16 @@
-// Carries out an escort's answer to an offer.
+// Carries out an escort's answer to an offer. If another of their connections has accepted it, only
+// that save can say whether it's still open, so the answer waits.
 import tasks
 import ./lobby { Lobby }
 import ./names { Name }
 import ./offers { Verdict }
+import ./roster { Visit }
 
 unique type PendingAcceptance { session: tasks.UnitId } cleanup Lobby.forget_acceptance(session)
 
 // Waits until the visitor's kiosk has tried to save the visit.
 pub fn accept(escort: Name, id: Str) -> Verdict {
-  wait_for_earlier_save(escort, id)
+  wait_for_save(escort, id)
   pending = PendingAcceptance { session: tasks.current_unit() }
   Lobby.accept(escort, id, pending.session)
   _ = lobby.on_save_end(escort)
@@ -17,12 +19,18 @@ pub fn accept(escort: Name, id: Str) -> Verdict {
 }
 
 pub fn decline(escort: Name, id: Str) {
-  wait_for_earlier_save(escort, id)
+  wait_for_save(escort, id)
   Lobby.decline(escort, id)
 }
 
-// If another of the escort's connections has accepted, only its save can say whether the offer is
-// still open.
-fn wait_for_earlier_save(escort: Name, id: Str) {
-  _ = lobby.on_save_end(escort).wait_until(forever, () => not Lobby.is_being_saved(escort, id))
+// A listing may find a saved visit before the lobby has heard of it. This waits that moment, so
+// that nobody who has been shown a visit is then shown its offer.
+pub fn wait_for_offers_to_end(visits: [(Name, Visit)]) {
+  for (escort, _) in visits {
+    if Lobby.accepted_by(escort) is some(id) { wait_for_save(escort, id) }
+  }
+}
+
+fn wait_for_save(escort: Name, id: Str) {
+  _ = lobby.on_save_end(escort).wait_until(forever, () => Lobby.accepted_by(escort) != id)
 }

@@ -11,7 +11,7 @@ import server/waiters
 import ./callers { Caller }
 import ./line { Line, Ticket, Waiter }
 import ./names { Name }
-import ./offers { Offer, Offers, Verdict }
+import ./offers { Offer, OfferId, Offers, Verdict }
 import ./refusal { Refusal }
 import ./roster { Roster, Status, VisitId, Visitor }
 import ./storage { Command }
@@ -37,7 +37,7 @@ pub shared port Lobby = Desk {
   status_of,
   makes_offers,
   offers_for,
-  is_being_saved,
+  accepted_by,
   accept,
   decline,
   note_change,
@@ -185,7 +185,7 @@ fn Desk.offers_for(self, caller: Caller) -> List<(Name, Offer)> {
   @offers.visible_to(caller, @line.roster)
 }
 
-fn Desk.is_being_saved(self, escort: Name, id: Str) -> Bool { @offers.is_being_saved(escort, id) }
+fn Desk.accepted_by(self, escort: Name) -> OfferId? { @offers.accepted_by(escort) }
 
 fn Desk.away(self) -> Set<Name> { @offers.away }
 

@@ -101,8 +101,9 @@ pub fn Offers.forget_visitor(edit self, ticket: Ticket) {
   for _, edit tickets in @declines { tickets.swap_remove(ticket) }
 }
 
-pub fn Offers.is_being_saved(self, name: Name, id: Str) -> Bool {
-  @by_escort.get(name) is some(offer) and offer.id == id and offer.is_accepted
+pub fn Offers.accepted_by(self, name: Name) -> OfferId? {
+  offer = try @by_escort.get(name)
+  if offer.is_accepted { offer.id } else { none }
 }
 
 // Returns the escort who has accepted this visitor.

@@ -163,7 +163,11 @@ fn Session.respond(edit self, edit connection: listener.Connection, request: Req
     :remove(escort) => confirm(:remove(escort))
     :list_roster => protocol.roster_listing(storage.saved_roster(), Lobby.away())
     :list_waiting => protocol.waiting_listing(Lobby.waiting(), Clock.monotonic())
-    :list_visits => protocol.visits_listing(storage.saved_visits(@caller))
+    :list_visits => {
+      visits = storage.saved_visits(@caller)
+      answers.wait_for_offers_to_end(visits)
+      protocol.visits_listing(visits)
+    }
     :list_offers => protocol.offers_listing(Lobby.offers_for(@caller))
   }
 
