@@ -53,8 +53,9 @@ pub shared port Lobby = Desk {
 // is.
 data Acceptance { escort: Name, ticket: Ticket, verdict: Verdict? = none }
 
-// `line` decides who is next, unless `accept_within` is set, and then `offers` does. `queues` holds
-// the sleeping connections, under their zones' key.
+// `line` decides who is next, unless `accept_within` is set, and then `offers` does. Only the one
+// that decides is given the roster. `queues` holds the sleeping connections, under their zones'
+// key.
 pub type Desk {
   line: Line,
   accept_within: Duration?,
@@ -66,7 +67,18 @@ pub type Desk {
 }
 
 pub fn new(take roster: Roster, accept_within: Duration?) -> Desk {
-  Desk { line: Line.new(roster), accept_within, offers: Offers.new(codec.hex(Random.bytes(8))) }
+  (for_line, for_offers) = if accept_within is none {
+    (roster, Roster.new())
+  } else {
+    (Roster.new(), roster)
+  }
+
+  offers = Offers.new(for_offers, id_prefix: codec.hex(Random.bytes(8)))
+  Desk { line: Line.new(for_line), accept_within, offers }
+}
+
+fn Desk.roster(self) -> read Roster {
+  if @accept_within is none { @line.roster } else { @offers.roster }
 }
 
 fn Desk.join(edit self, visitor: Visitor, now: MonotonicTime) -> Ticket fails Refusal {
@@ -92,7 +104,7 @@ spec fn has_woken_next(line: Line) -> Bool {
 fn Desk.leave(edit self, ticket: Ticket) {
   claim every waiter in @line.waiters { waiter.ticket != ticket }
   claim every waiter in old @line.waiters { waiter.ticket == ticket or @line.waiters.has(waiter) }
-  claim if @accept_within is none { has_woken_next(@line) }
+  claim has_woken_next(@line)
 
   @tell_escort(ticket, :withdrawn)
   @line.leave(ticket)
@@ -105,28 +117,26 @@ fn Desk.leave(edit self, ticket: Ticket) {
 fn Desk.begin_read(edit self) { @offers.begin_read() }
 
 fn Desk.update_roster(edit self, take roster: Roster) {
-  claim identical(@line.roster, old roster)
+  claim identical(@roster(), old roster)
   claim @line.waiters == old @line.waiters
-  claim if @accept_within is none { has_woken_next(@line) }
+  claim has_woken_next(@line)
 
-  for name in Set.of(@line.roster.escorts.keys() + roster.escorts.keys()) {
-    if roster.status_of(name) != @line.roster.status_of(name) { on_status_change(name).wake_all() }
+  for name in Set.of(@roster().escorts.keys() + roster.escorts.keys()) {
+    if roster.status_of(name) != @roster().status_of(name) { on_status_change(name).wake_all() }
   }
 
-  @line.update_roster(roster)
-  @offers.end_read()
+  if @accept_within is none { @line.update_roster(roster) } else { @offers.end_read(roster) }
   @update_offers()
   @wake_next()
 }
 
 fn Desk.update_offers(edit self) {
   accept_within = @accept_within else return
-  @offers.update(@line, Clock.monotonic() + accept_within)
+  @offers.update(@line.waiters, Clock.monotonic() + accept_within)
   offers_changed.wake_all()
   if @offers.needs_read() { storage.read_again() }
 
-  statuses =
-    Map.of(@line.roster.escorts.keys(), name => (name, @offers.status_of(name, @line.roster)))
+  statuses = Map.of(@offers.roster.escorts.keys(), name => (name, @offers.status_of(name)))
   for name, status in statuses {
     if @statuses.get(name) != status { on_status_change(name).wake_all() }
   }
@@ -135,7 +145,6 @@ fn Desk.update_offers(edit self) {
 }
 
 fn Desk.wake_next(edit self) {
-  if @accept_within is not none { return }
   next = @line.next() else return
   @wake(next.ticket, next.visitor)
 }
@@ -155,9 +164,10 @@ fn Desk.escort_for(self, ticket: Ticket) -> Name? {
 }
 
 fn Desk.status_of(self, escort: Name) -> Status {
-  claim result == @offers.status_of(escort, @line.roster)
+  claim if @accept_within is none { result == @line.roster.status_of(escort) }
+  claim if @accept_within is not none { result == @offers.status_of(escort) }
 
-  @offers.status_of(escort, @line.roster)
+  if @accept_within is none { @line.roster.status_of(escort) } else { @offers.status_of(escort) }
 }
 
 fn Desk.waiting(self) -> List<Waiter> { @line.waiters }
@@ -167,12 +177,7 @@ fn Desk.waiting(self) -> List<Waiter> { @line.waiters }
 // visit couldn't be saved. So the visitor whose turn it is may go on from anywhere in the queue,
 // and nobody else may.
 fn Desk.answer_waiter(edit self, ticket: Ticket, query: waiters.Query) -> waiters.Reply {
-  is_their_turn = if @accept_within is none {
-    @line.next()?.ticket == ticket
-  } else {
-    @offers.escort_for(ticket) is not none
-  }
-
+  is_their_turn = @line.next()?.ticket == ticket or @offers.escort_for(ticket) is not none
   available: Size = if is_their_turn { @line.waiters.size } else { 0 }
   @queues.answer(query, _ => available)
 }
@@ -181,9 +186,7 @@ fn Desk.answer_waiter(edit self, ticket: Ticket, query: waiters.Query) -> waiter
 
 fn Desk.makes_offers(self) -> Bool { @accept_within is not none }
 
-fn Desk.offers_for(self, caller: Caller) -> List<(Name, Offer)> {
-  @offers.visible_to(caller, @line.roster)
-}
+fn Desk.offers_for(self, caller: Caller) -> List<(Name, Offer)> { @offers.visible_to(caller) }
 
 fn Desk.accepted_by(self, escort: Name) -> OfferId? { @offers.accepted_by(escort) }
 
@@ -209,7 +212,7 @@ fn Desk.decline(edit self, escort: Name, id: Str) fails Refusal {
   @update_offers()
 }
 
-// This is told of each change before it's confirmed. The line's copy of the roster wouldn't do: it
+// This is told of each change before it's confirmed. The copy of the roster wouldn't do: it
 // may be late, it misses a change that's soon undone, and a CHECKIN may not show in it at all.
 fn Desk.note_change(edit self, command: Command) {
   if @accept_within is none { return }

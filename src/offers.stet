@@ -5,7 +5,7 @@
 must only panic explicitly
 
 import ./callers { Caller }
-import ./line { Line, Ticket, Waiter }
+import ./line { Ticket, Waiter }
 import ./names { Name }
 import ./refusal { Refusal }
 import ./roster { Roster, Status, Visit, VisitId, Visitor }
@@ -25,12 +25,13 @@ pub data Offer {
 // refused the escort.
 pub type Verdict = begun(VisitId) | withdrawn | not_saved | unknown
 
-// The line's copy of the roster may show an escort as free for a moment after they've stopped being
+// The copy of the roster may show an escort as free for a moment after they've stopped being
 // so. An escort whose offer has ended in such a change gets no other until the roster has been read
 // again, and is shown with `status` meanwhile.
 data Hold { status: Status, is_being_read: Bool = false }
 
 pub type Offers {
+  pub readonly roster: Roster,  // a copy of the saved one, which may be a moment behind it
   id_prefix: Text,
   count: Int = 0,
   pub readonly by_escort: Map<Name, Offer> = Map(),  // oldest first
@@ -45,10 +46,10 @@ pub type Offers {
 }
 
 // Each start of the server needs its own `id_prefix`.
-pub fn Offers.new(id_prefix: Str) -> Offers { Offers { id_prefix } }
+pub fn Offers.new(take roster: Roster, id_prefix: Str) -> Offers { Offers { roster, id_prefix } }
 
-pub fn Offers.status_of(self, name: Name, roster: Roster) -> Status {
-  status = roster.status_of(name)
+pub fn Offers.status_of(self, name: Name) -> Status {
+  status = @roster.status_of(name)
   if status is not :free { return status }
   if @by_escort.get(name) is some(offer) { return :offered(offer.id, offer.visitor) }
   if @away.has(name) { return :away }
@@ -56,10 +57,10 @@ pub fn Offers.status_of(self, name: Name, roster: Roster) -> Status {
 }
 
 // Returns the offers that the caller may see, each with its escort, oldest first.
-pub fn Offers.visible_to(self, caller: Caller, roster: Roster) -> List<(Name, Offer)> {
+pub fn Offers.visible_to(self, caller: Caller) -> List<(Name, Offer)> {
   @by_escort.filter_map((name, offer) => {
     // The roster may have an accepted offer's visit before `end_save` hears of it.
-    is_visible = offer.visitor.concerns(name, caller) and roster.visit_of(name) is none
+    is_visible = offer.visitor.concerns(name, caller) and @roster.visit_of(name) is none
     if is_visible { (name, offer) } else { none }
   })
 }
@@ -166,23 +167,26 @@ pub fn Offers.needs_read(self) -> Bool {
   @holds.any((name, hold) => not hold.is_being_read and not @by_escort.has(name))
 }
 
-// Call this before each read of the saved roster, and `end_read` once the line has what it found.
+// Call this before each read of the saved roster, and `end_read` with what it found.
 pub fn Offers.begin_read(edit self) {
   // An accepted offer's hold has to outlast its save, or a save that did nothing would reopen it.
   for name, edit hold in @holds { hold.is_being_read = not @by_escort.has(name) }
 }
 
-pub fn Offers.end_read(edit self) { @holds.retain((_, hold) => not hold.is_being_read) }
+pub fn Offers.end_read(edit self, take roster: Roster) {
+  @roster = roster
+  @holds.retain((_, hold) => not hold.is_being_read)
+}
 
 // ## Making and withdrawing offers
 
 // Withdraws the offers that no longer fit the line, and makes every offer that can be made. The new
 // ones lapse at `deadline`.
-pub fn Offers.update(edit self, line: Line, deadline: MonotonicTime) {
-  firsts = first_of_each_queue(line.waiters)
-  @withdraw(firsts, line.roster)
-  @forget_off_duty(line.roster)
-  @make(firsts, line.roster, deadline)
+pub fn Offers.update(edit self, waiters: [Waiter], deadline: MonotonicTime) {
+  firsts = first_of_each_queue(waiters)
+  @withdraw(firsts)
+  @forget_off_duty()
+  @make(firsts, deadline)
 }
 
 fn first_of_each_queue(waiters: [Waiter]) -> List<Waiter> {
@@ -194,10 +198,10 @@ fn first_of_each_queue(waiters: [Waiter]) -> List<Waiter> {
   firsts
 }
 
-fn Offers.withdraw(edit self, firsts: [Waiter], roster: Roster) {
+fn Offers.withdraw(edit self, firsts: [Waiter]) {
   visitors = Map.of(firsts, waiter => (waiter.ticket, waiter.visitor))
   @by_escort.retain((name, offer) => {
-    can_take = roster.escorts.get(name) is some(escort) and escort.can_take(offer.visitor.zones)
+    can_take = @roster.escorts.get(name) is some(escort) and escort.can_take(offer.visitor.zones)
 
     // Once an offer is accepted, it's for the saved roster to say whether its escort can go.
     visitors.get(offer.ticket) == offer.visitor
@@ -207,15 +211,15 @@ fn Offers.withdraw(edit self, firsts: [Waiter], roster: Roster) {
 
 // Going off duty ends being away. Declines go too, since the CHECKIN that brings an escort back may
 // be saved without being confirmed.
-fn Offers.forget_off_duty(edit self, roster: Roster) {
+fn Offers.forget_off_duty(edit self) {
   for name in @away.keys() + @declines.keys() {
-    if roster.escorts.get(name)?.is_on_duty != true { @check_in(name) }
+    if @roster.escorts.get(name)?.is_on_duty != true { @check_in(name) }
   }
 }
 
-fn Offers.make(edit self, firsts: [Waiter], roster: Roster, deadline: MonotonicTime) {
+fn Offers.make(edit self, firsts: [Waiter], deadline: MonotonicTime) {
   var escorts = Map<Name, Zones>(), new_escorts = Map<Name, Zones>()
-  for name, escort in roster.escorts {
+  for name, escort in @roster.escorts {
     if not escort.is_free() or @is_unavailable(name) { continue }
     escorts[name] = escort.clearances
     if @spare_escorts.get(name) != escort.clearances { new_escorts[name] = escort.clearances }

@@ -1,11 +1,12 @@
+import ./line { Line }
 import ./names { VisitorName }
 
 fn zones_of(text: Str) -> Zones { zones.parse(text) else panic("the zones are valid") }
 
 // A line and its offers, which are brought up to date after each change.
-type Hall { line: Line = Line.new(Roster.new()), offers: Offers = Offers.new("x") }
+type Hall { line: Line = Line.new(Roster.new()), offers: Offers = Offers.new(Roster.new(), "x") }
 
-fn Hall.update(edit self) { @offers.update(@line, Clock.monotonic() + 30s) }
+fn Hall.update(edit self) { @offers.update(@line.waiters, Clock.monotonic() + 30s) }
 
 fn Hall.arrive(edit self, name: VisitorName, zones: Str) -> Ticket {
   ticket = @line.join(Visitor { name, zones: zones_of(zones), kiosk: "north" }, Clock.monotonic())
@@ -19,10 +20,10 @@ fn Hall.leave(edit self, ticket: Ticket) {
 }
 
 fn Hall.set_escort(edit self, name: Name, clearances: Str, is_on_duty: Bool = true) {
-  var roster = @line.roster
+  var roster = @offers.roster
   roster.set_clearances(name, zones_of(clearances))
   roster.set_duty(name, is_on_duty)
-  @line.update_roster(roster)
+  @offers.end_read(roster)
   @update()
 }
 

@@ -14,7 +14,7 @@ fn token_of(owner: Str) -> Text { "secret-token-of-{owner}" }
 
 fn escort_name(number: Int) -> Text { number.zero_pad(32) }
 
-fn start_server(port: net.Port) -> exec.Child {
+fn start_server(port: net.Port, flags: [Text] = []) -> exec.Child {
   var owners = List.filled_by(limit, i => "escort/{escort_name(i)}")
   owners.extend(["security/sam", "kiosk/north"])
   tokens = owners.map(owner => "{owner}:{token_of(owner)}").join(",")
@@ -22,8 +22,8 @@ fn start_server(port: net.Port) -> exec.Child {
   program = Env.get("PROGRAM") else panic("PROGRAM isn't set")
 
   // One kiosk fills the lobby, twice over.
-  command =
-    exec.any_program(program, ["--listen", "127.0.0.1:{port}", "--max-per-caller", "{3 * limit}"])
+  arguments: List<Text> = ["--listen", "127.0.0.1:{port}", "--max-per-caller", "{3 * limit}"]
+  command = exec.any_program(program, arguments + flags)
   options = exec.Start {
     output: :pipe,
     error: :inherit,
@@ -74,7 +74,7 @@ const max_time_per_round = 250ms
 const rounds = 10
 
 // The server may do its work after it has replied, so this times several in a row.
-fn expect_quick(what: Str, request: fn() fails listener.EndReason) {
+fn expect_quick<E>(what: Str, request: fn() fails E) {
   started = Clock.monotonic()
   for _ in 0..rounds { request() }
 
@@ -134,6 +134,85 @@ fn check_speed_in_crowded_lobby(port: net.Port, zones: Str) {
   })
 }
 
+// Returns the id of this escort's offer, which may take a moment to be made.
+fn Client.offer_id(edit self) -> Text {
+  loop {
+    if @list("OFFERS") is [row] { return row.cut(' ').0 }
+  }
+}
+
+// Every escort is free, and is cleared for `zones`. Each visitor of the crowd has a queue of their
+// own, for a zone that nobody has.
+fn check_speed_of_offers(port: net.Port, zones: Str) {
+  var sam = sign_in(port, "security/sam")
+  name = escort_name(0)
+  var handheld = sign_in(port, "escort/{name}")
+
+  // Any escort can take these, and they're ahead of the crowd.
+  var early = List.filled_by(rounds, _ => sign_in(port, "kiosk/north"))
+  for at, edit kiosk in early {
+    kiosk.send("REQUEST {zones} Lee")
+    while sam.list("WAITING").size <= at {}
+  }
+
+  var crowd = List.filled_by(limit - rounds, _ => sign_in(port, "kiosk/north"))
+  for at, edit kiosk in crowd { kiosk.send("REQUEST {zones.cut_last(',').0},rare{at} Vi") }
+  while sam.list("WAITING").size < limit {}
+
+  var second = sign_in(port, "escort/{escort_name(1)}")
+  expect_quick("a decline and a withdrawal", () => {
+    handheld.expect_reply("DECLINE {handheld.offer_id()}", "OK")
+    _ = second.offer_id()
+    handheld.expect_reply("CHECKIN", "OK")
+    for request in ["CHECKOUT", "CHECKIN"] { second.expect_reply(request, "OK") }
+  })
+
+  expect_quick("an accepted offer", () => {
+    // The next visitor is offered to another escort during each visit.
+    [row] = sam.list("OFFERS") else panic("one visitor has an offer")
+    [id, escort, ..] = row.words().list() else panic("{row} isn't an offer")
+    var acceptor = sign_in(port, "escort/{escort}")
+    acceptor.send("ACCEPT {id}")
+    var served = early.remove(0)
+    _ = acceptor.receive()
+    served.end_visit()
+  })
+
+  expect_quick("a cancel among offers", () => {
+    _ = crowd.remove(0)
+    handheld.expect_reply("OFFERS", "OK 0")
+  })
+}
+
+// Each visitor leaves out a different two zones, so every escort has an offer at once.
+fn check_full_lobby_of_offers(port: net.Port, zones: Str) {
+  var sam = sign_in(port, "security/sam")
+  while sam.list("WAITING").size > 0 {}
+
+  var kiosks = List.filled_by(limit, _ => sign_in(port, "kiosk/north"))
+  for at, edit kiosk in kiosks {
+    var needed = zones.split(',').list()
+    for left_out in [50 + at / 50, at % 50] { _ = needed.remove(left_out) }
+    kiosk.send("REQUEST {needed.join(",")} {"v".repeat(200)}")
+  }
+
+  while sam.list("OFFERS").size < limit {}
+  var handhelds = List.filled_by(limit, i => sign_in(port, "escort/{escort_name(i)}"))
+  for edit handheld in handhelds {
+    handheld.send("ACCEPT {handheld.offer_id()}")
+    handheld.lines.flush()
+  }
+
+  var assigned = Set<Text>()
+  for edit kiosk in kiosks {
+    reply = kiosk.receive()
+    ["OK", _, escort] = reply.words().list() else panic("a kiosk got {reply}")
+    if not assigned.add(escort) { panic("{escort} was assigned twice") }
+  }
+
+  sam.expect_reply("OFFERS", "OK 0")
+}
+
 fn main() {
   port = settings.port("PORT") else panic("PORT isn't set")
   zones = List.filled_by(100, i => i.zero_pad(32)).join(",")
@@ -180,4 +259,12 @@ fn main() {
 
   check_speed_in_crowded_lobby(port, zones)
   if exec.stop(restarted, :term, 10s) is not :exited(0) { panic("the server didn't stop cleanly") }
+
+  offering = start_server(port, ["--accept-within", "10m"])
+  sam = sign_in(port, "security/sam")
+  for row in sam.list("VISITS") { sam.expect_reply("END {row.cut(' ').0}", "OK") }
+  sam.expect_reply("CLEARANCES {escort_name(0)} {zones}", "OK")
+  check_speed_of_offers(port, zones)
+  check_full_lobby_of_offers(port, zones)
+  if exec.stop(offering, :term, 10s) is not :exited(0) { panic("the server didn't stop cleanly") }
 }
