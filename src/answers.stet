@@ -10,6 +10,8 @@ unique type PendingAcceptance { session: tasks.UnitId } cleanup Lobby.forget_acc
 
 // Waits until the visitor's kiosk has tried to save the visit.
 pub fn accept(escort: Name, id: Str) -> Verdict {
+  claim before Lobby.accept(name, accepted, _) { name == escort and accepted == id }
+
   wait_for_save(escort, id)
   pending = PendingAcceptance { session: tasks.current_unit() }
   Lobby.accept(escort, id, pending.session)

@@ -65,8 +65,24 @@ pub type Desk {
   sessions: Map<Ticket, tasks.UnitId> = Map(),  // how `queues` knows each visitor's connection
   acceptances: Map<tasks.UnitId, Acceptance> = Map(),  // by the escort's session
 }
+  claim every method { @accept_within == old @accept_within }
+
+  // Whatever becomes of an offer, everyone keeps their place.
+  claim every method except [join, leave, end_save] { @line.waiters == old @line.waiters }
+
+  // Only an escort's ACCEPT accepts an offer.
+  claim every method except [accept] { @offers.accepts_no_more_than(old @offers) }
+
+  // No change leaves the offers out of date.
+  claim every method {
+    if (old self).has_fit_offers() { @has_fit_offers() }
+  }
+
+spec fn Desk.has_fit_offers(self) -> Bool { @accept_within is none or @offers.fit(@line.waiters) }
 
 pub fn new(take roster: Roster, accept_within: Duration?) -> Desk {
+  claim result.accept_within == accept_within and result.has_fit_offers()
+
   (for_line, for_offers) = if accept_within is none {
     (roster, Roster.new())
   } else {
@@ -131,6 +147,8 @@ fn Desk.update_roster(edit self, take roster: Roster) {
 }
 
 fn Desk.update_offers(edit self) {
+  claim @has_fit_offers()
+
   accept_within = @accept_within else return
   @offers.update(@line.waiters, Clock.monotonic() + accept_within)
   offers_changed.wake_all()
@@ -159,6 +177,9 @@ fn Desk.wake(edit self, ticket: Ticket, visitor: Visitor) {
 
 fn Desk.escort_for(self, ticket: Ticket) -> Name? {
   claim if @accept_within is none { result == @line.escort_for(ticket) }
+  claim if @accept_within is not none and result is some(name) {
+    @offers.by_escort.get(name) is some(offer) and offer.ticket == ticket and offer.is_accepted
+  }
 
   if @accept_within is none { @line.escort_for(ticket) } else { @offers.escort_for(ticket) }
 }
@@ -186,7 +207,11 @@ fn Desk.answer_waiter(edit self, ticket: Ticket, query: waiters.Query) -> waiter
 
 fn Desk.makes_offers(self) -> Bool { @accept_within is not none }
 
-fn Desk.offers_for(self, caller: Caller) -> List<(Name, Offer)> { @offers.visible_to(caller) }
+fn Desk.offers_for(self, caller: Caller) -> List<(Name, Offer)> {
+  claim result == @offers.visible_to(caller)
+
+  @offers.visible_to(caller)
+}
 
 fn Desk.accepted_by(self, escort: Name) -> OfferId? { @offers.accepted_by(escort) }
 
@@ -200,6 +225,13 @@ fn Desk.lapse(edit self) {
 }
 
 fn Desk.accept(edit self, escort: Name, id: Str, session: tasks.UnitId) fails Refusal {
+  // It's only this escort's offer with this id that's accepted.
+  claim every name, offer in @offers.by_escort {
+    if offer.is_accepted {
+      old @offers.by_escort.get(name) == offer or (succeeds and name == escort and offer.id == id)
+    }
+  }
+
   @lapse()
   Offer { ticket, visitor, .. } = @offers.accept(escort, id)
   @acceptances[session] = Acceptance { escort, ticket }
@@ -207,6 +239,8 @@ fn Desk.accept(edit self, escort: Name, id: Str, session: tasks.UnitId) fails Re
 }
 
 fn Desk.decline(edit self, escort: Name, id: Str) fails Refusal {
+  claim before Offers.decline(_, name, declined) { name == escort and declined == id }
+
   @lapse()
   @offers.decline(escort, id)
   @update_offers()
@@ -228,6 +262,10 @@ fn Desk.note_change(edit self, command: Command) {
 
 // Does nothing unless the visit came from an offer.
 fn Desk.end_save(edit self, ticket: Ticket, verdict: Verdict) {
+  claim every waiter in old @line.waiters {
+    @line.waiters.has(waiter) or (waiter.ticket == ticket and verdict is :begun(_) | :unknown)
+  }
+
   accept_within = @accept_within else return
   escort = @offers.escort_for(ticket) else return
   @tell_escort(ticket, verdict)
@@ -340,6 +378,16 @@ fn try_to_begin(ticket: Ticket, visitor: Visitor) -> Outcome? {
   // A visit is only begun at its visitor's turn.
   claim before storage.begin_visit(escort, served) {
     served == visitor and last Lobby.escort_for(ticket) returned some(escort)
+  }
+
+  // The lobby is told just what came of the save.
+  claim before Save.end(save, verdict) {
+    save.ticket == ticket and match verdict {
+      :begun(id) => last storage.begin_visit returned some(id)
+      :withdrawn => last storage.begin_visit returned none
+      :not_saved => any storage.begin_visit failed failure { failure.had_no_effect() }
+      :unknown => any storage.begin_visit failed failure { not failure.had_no_effect() }
+    }
   }
 
   // The kiosk is given the visit and the escort that were saved.

@@ -10,6 +10,7 @@ import tasks
 import server/config
 import server/listener
 import server/state_machine
+import ./answers
 import ./callers
 import ./connections { Connections }
 import ./lobby { Lobby }
@@ -34,7 +35,14 @@ claim never uses lobby.wait_for_escort except [talk.handle_connection]
 claim never uses talk.confirm except [talk.handle_connection]
 claim never uses talk.abandon except [talk.request_escort]
 
-// Nor is it read by any other route.
+// An offer is only answered for a connection, and only a kiosk's own wait takes it out of the line.
+claim never uses lobby.Lobby.accept except [answers.accept]
+claim never uses answers.accept except [talk.handle_connection]
+claim never uses lobby.Lobby.decline except [talk.handle_connection]
+claim never uses lobby.Lobby.end_save except [lobby.try_to_begin]
+claim never uses lobby.Lobby.leave except [lobby.wait_for_escort]
+
+// The roster isn't read by any other route.
 claim never uses state_machine.look_up except [storage.saved_roster, storage.saved_visits]
 claim never uses storage.follow except [lobby.follow_roster]
 

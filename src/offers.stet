@@ -44,6 +44,80 @@ pub type Offers {
   spare_escorts: Map<Name, Zones> = Map(),
   spare_visitors: Map<Ticket, Zones> = Map(),
 }
+  // An escort has one offer at most, since they're its key, and so does a visitor.
+  claim every name, offer in @by_escort {
+    every other_name, other in @by_escort {
+      if other.ticket == offer.ticket { other_name == name }
+    }
+  }
+
+  claim every name, clearances in @spare_escorts {
+    every ticket, zones in @spare_visitors { not @suits(name, clearances, ticket, zones) }
+  }
+
+  // Nothing but `accept` makes an offer an accepted one, or changes whom an accepted one is for.
+  claim every method except [accept] { @accepts_no_more_than(old self) }
+
+  // Only a lapse makes anyone away.
+  claim every method except [lapse] {
+    every name in @away { (old @away).has(name) }
+  }
+
+pub spec fn Offers.accepts_no_more_than(self, before: Offers) -> Bool {
+  every name, offer in @by_escort {
+    if offer.is_accepted { before.by_escort.get(name) == offer }
+  }
+}
+
+spec fn Offers.suits(self, name: Name, clearances: Zones, ticket: Ticket, zones: Zones) -> Bool {
+  clearances.covers(zones) and not (@declines.get(name) is some(tickets) and tickets.has(ticket))
+}
+
+// Whether the escort could be offered this visitor.
+spec fn Offers.is_ready_for(self, name: Name, waiter: Waiter) -> Bool {
+  @roster.escorts.get(name) is some(escort)
+    and escort.is_on_duty
+    and escort.visit is none
+    and @suits(name, escort.clearances, waiter.ticket, waiter.visitor.zones)
+    and not (@by_escort.has(name) or @away.has(name) or @holds.has(name))
+}
+
+spec fn is_first_at(waiters: [Waiter], at: Int) -> Bool {
+  0 <= at < waiters.size
+    and every i in 0..at { waiters[i].visitor.zones != waiters[at].visitor.zones }
+}
+
+// Whether the offers are as they should be for this line.
+pub spec fn Offers.fit(self, waiters: [Waiter]) -> Bool {
+  @are_of_firsts(waiters) and @have_able_escorts() and every at, waiter in waiters {
+    if is_first_at(waiters, at) { @has_offered(waiter.ticket) or @has_nobody_for(waiter) }
+  }
+}
+
+// Whether each offer is of a visitor who is waiting, and is the first with their zones.
+spec fn Offers.are_of_firsts(self, waiters: [Waiter]) -> Bool {
+  every _, offer in @by_escort {
+    any at, waiter in waiters {
+      waiter.ticket == offer.ticket and waiter.visitor == offer.visitor and is_first_at(waiters, at)
+    }
+  }
+}
+
+// Whether each open offer's escort is on duty, is cleared for it, and has no visit.
+spec fn Offers.have_able_escorts(self) -> Bool {
+  every name, offer in @by_escort {
+    offer.is_accepted
+      or (@roster.escorts.get(name) is some(escort) and escort.can_take(offer.visitor.zones))
+  }
+}
+
+spec fn Offers.has_offered(self, ticket: Ticket) -> Bool {
+  any _, offer in @by_escort { offer.ticket == ticket }
+}
+
+spec fn Offers.has_nobody_for(self, waiter: Waiter) -> Bool {
+  every name, _ in @roster.escorts { not @is_ready_for(name, waiter) }
+}
 
 // Each start of the server needs its own `id_prefix`.
 pub fn Offers.new(take roster: Roster, id_prefix: Str) -> Offers { Offers { roster, id_prefix } }
@@ -58,6 +132,17 @@ pub fn Offers.status_of(self, name: Name) -> Status {
 
 // Returns the offers that the caller may see, each with its escort, oldest first.
 pub fn Offers.visible_to(self, caller: Caller) -> List<(Name, Offer)> {
+  claim every (name, offer) in result {
+    @by_escort.get(name) == offer and offer.visitor.concerns(name, caller)
+  }
+
+  claim every (name, _) in result { @roster.visit_of(name) is none }
+  claim every name, offer in @by_escort {
+    if offer.visitor.concerns(name, caller) and @roster.visit_of(name) is none {
+      result.has((name, offer))
+    }
+  }
+
   @by_escort.filter_map((name, offer) => {
     // The roster may have an accepted offer's visit before `end_save` hears of it.
     is_visible = offer.visitor.concerns(name, caller) and @roster.visit_of(name) is none
@@ -75,12 +160,32 @@ fn Offers.open_offer(self, name: Name, id: Str) -> Offer {
 }
 
 pub fn Offers.accept(edit self, name: Name, id: Str) -> Offer {
+  claim match old @by_escort.get(name) {
+    some(was) if was.id == id and not was.is_accepted =>
+      succeeds and result == Offer { ..was, is_accepted: true } and @by_escort.get(name) == result
+    else => fails :no_such_offer and identical(self, old self)
+  }
+
+  claim every other: Name {
+    other == name or @by_escort.get(other) == old @by_escort.get(other)
+  }
+
   offer = Offer { ..@open_offer(name, id), is_accepted: true }
   @by_escort[name] = offer
   offer
 }
 
 pub fn Offers.decline(edit self, name: Name, id: Str) {
+  claim match old @by_escort.get(name) {
+    some(was) if was.id == id and not was.is_accepted =>
+      succeeds and not @by_escort.has(name) and @has_declined(name, was.ticket)
+    else => fails :no_such_offer and identical(self, old self)
+  }
+
+  claim every other: Name {
+    other == name or @by_escort.get(other) == old @by_escort.get(other)
+  }
+
   ticket = @open_offer(name, id).ticket
   @declines.get_or_insert(name, Set()).add(ticket)
   @by_escort.retain((other, _) => other != name)
@@ -109,6 +214,11 @@ pub fn Offers.accepted_by(self, name: Name) -> OfferId? {
 
 // Returns the escort who has accepted this visitor.
 pub fn Offers.escort_for(self, ticket: Ticket) -> Name? {
+  claim every name: Name {
+    (result == name)
+      == (@by_escort.get(name) is some(offer) and offer.ticket == ticket and offer.is_accepted)
+  }
+
   for name, offer in @by_escort {
     if offer.ticket == ticket and offer.is_accepted { return name }
   }
@@ -137,8 +247,25 @@ pub fn Offers.next_deadline(self) -> MonotonicTime? {
 
 // Returns whether any offer has lapsed.
 pub fn Offers.lapse(edit self, now: MonotonicTime) -> Bool {
+  claim every name: Name {
+    match old @by_escort.get(name) {
+      some(was) if was.deadline <= now and not was.is_accepted =>
+        result and not @by_escort.has(name) and @away.has(name)
+      else => @by_escort.get(name) == old @by_escort.get(name)
+        and @away.has(name) == (old @away).has(name)
+    }
+  }
+
   var late = Set<Name>()
   for name, offer in @by_escort {
+    invariant every other: Name {
+      late.has(other)
+        == (not _rest.has(other)
+          and @by_escort.get(other) is some(each)
+          and not each.is_accepted
+          and each.deadline <= now)
+    }
+
     if not offer.is_accepted and offer.deadline <= now { late.add(name) }
   }
 
@@ -183,15 +310,47 @@ pub fn Offers.end_read(edit self, take roster: Roster) {
 // Withdraws the offers that no longer fit the line, and makes every offer that can be made. The new
 // ones lapse at `deadline`.
 pub fn Offers.update(edit self, waiters: [Waiter], deadline: MonotonicTime) {
+  proved require are_in_order(waiters)
+  claim @fit(waiters)
+
+  // A new offer's escort isn't away, and hasn't declined its visitor.
+  claim every name, offer in @by_escort {
+    old @by_escort.get(name) == offer or not (@away.has(name) or @has_declined(name, offer.ticket))
+  }
+
   firsts = first_of_each_queue(waiters)
   @withdraw(firsts)
   @forget_off_duty()
   @make(firsts, deadline)
 }
 
+spec fn are_in_order(waiters: [Waiter]) -> Bool {
+  every j in 0..waiters.size {
+    every i in 0..j { waiters[i].ticket < waiters[j].ticket }
+  }
+}
+
 fn first_of_each_queue(waiters: [Waiter]) -> List<Waiter> {
+  proved require are_in_order(waiters)
+  claim are_in_order(result)
+  claim every first in result {
+    any at, waiter in waiters { waiter == first and is_first_at(waiters, at) }
+  }
+
+  claim every at, waiter in waiters {
+    if is_first_at(waiters, at) { result.has(waiter) }
+  }
+
   var seen = Set<Zones>(), firsts = List<Waiter>()
-  for waiter in waiters {
+  for at, waiter in waiters {
+    invariant every zones: Zones {
+      seen.has(zones) == any i in 0..at { waiters[i].visitor.zones == zones }
+    }
+
+    invariant every i in 0..at {
+      if is_first_at(waiters, i) { firsts.has(waiters[i]) }
+    }
+
     if seen.add(waiter.visitor.zones) { firsts.push(waiter) }
   }
 
@@ -199,6 +358,12 @@ fn first_of_each_queue(waiters: [Waiter]) -> List<Waiter> {
 }
 
 fn Offers.withdraw(edit self, firsts: [Waiter]) {
+  claim every _, offer in @by_escort {
+    any first in firsts {
+      first.ticket == offer.ticket and first.visitor == offer.visitor
+    }
+  }
+
   visitors = Map.of(firsts, waiter => (waiter.ticket, waiter.visitor))
   @by_escort.retain((name, offer) => {
     can_take = @roster.escorts.get(name) is some(escort) and escort.can_take(offer.visitor.zones)
@@ -218,8 +383,27 @@ fn Offers.forget_off_duty(edit self) {
 }
 
 fn Offers.make(edit self, firsts: [Waiter], deadline: MonotonicTime) {
+  proved require are_in_order(firsts)
+  claim every name, offer in old @by_escort { @by_escort.get(name) == offer }
+  claim every name, offer in @by_escort {
+    old @by_escort.get(name) == offer or any first in firsts {
+      first.ticket == offer.ticket
+        and first.visitor == offer.visitor
+        and not offer.is_accepted
+        and (old self).is_ready_for(name, first)
+    }
+  }
+
+  claim every first in firsts { @has_offered(first.ticket) or @has_nobody_for(first) }
+
   var escorts = Map<Name, Zones>(), new_escorts = Map<Name, Zones>()
   for name, escort in @roster.escorts {
+    invariant every other: Name {
+      escorts.get(other) == if _rest.has(other) { none } else { @clearances_if_available(other) }
+    }
+
+    invariant are_new(new_escorts, escorts, @spare_escorts)
+
     if not escort.is_free() or @is_unavailable(name) { continue }
     escorts[name] = escort.clearances
     if @spare_escorts.get(name) != escort.clearances { new_escorts[name] = escort.clearances }
@@ -227,7 +411,28 @@ fn Offers.make(edit self, firsts: [Waiter], deadline: MonotonicTime) {
 
   offered = Set.of(@by_escort.map((_, offer) => offer.ticket))
   var spare_visitors = Map<Ticket, Zones>()
-  for waiter in firsts {
+  for at, waiter in firsts {
+    invariant every other: Name { escorts.get(other) == @clearances_if_available(other) }
+    invariant are_new(new_escorts, escorts, @spare_escorts)
+    invariant every name, offer in old @by_escort { @by_escort.get(name) == offer }
+    invariant every name, offer in @by_escort {
+      old @by_escort.get(name) == offer or any i in 0..at {
+        firsts[i].ticket == offer.ticket
+          and firsts[i].visitor == offer.visitor
+          and not offer.is_accepted
+          and (old self).is_ready_for(name, firsts[i])
+      }
+    }
+
+    invariant every name, clearances in escorts {
+      every ticket, zones in spare_visitors { not @suits(name, clearances, ticket, zones) }
+    }
+
+    invariant every i in 0..at {
+      @has_offered(firsts[i].ticket)
+        or spare_visitors.get(firsts[i].ticket) == firsts[i].visitor.zones
+    }
+
     Waiter { ticket, visitor, .. } = waiter
     if offered.has(ticket) { continue }
 
@@ -247,12 +452,32 @@ fn Offers.make(edit self, firsts: [Waiter], deadline: MonotonicTime) {
   @spare_visitors = spare_visitors
 }
 
+spec fn Offers.clearances_if_available(self, name: Name) -> Zones? {
+  escort = try @roster.escorts.get(name)
+  if escort.is_free() and not @is_unavailable(name) { escort.clearances } else { none }
+}
+
+// Whether `new` has just those of `all` that `spare` doesn't have with the same clearances.
+spec fn are_new(new: Map<Name, Zones>, all: Map<Name, Zones>, spare: Map<Name, Zones>) -> Bool {
+  every name: Name {
+    new.get(name) == if spare.get(name) == all.get(name) { none } else { all.get(name) }
+  }
+}
+
 fn Offers.is_unavailable(self, name: Name) -> Bool {
   @by_escort.has(name) or @away.has(name) or @holds.has(name)
 }
 
 // As in `Line.escort_for`, the one with the fewest clearances goes, and then the first by name.
 fn Offers.choose(self, escorts: Map<Name, Zones>, waiter: Waiter) -> Name? {
+  claim match result {
+    some(name) => escorts.get(name) is some(clearances)
+      and @suits(name, clearances, waiter.ticket, waiter.visitor.zones)
+    none => every name, clearances in escorts {
+      not @suits(name, clearances, waiter.ticket, waiter.visitor.zones)
+    }
+  }
+
   candidates = escorts.filter_map((name, clearances) => {
     suits = not @has_declined(name, waiter.ticket) and clearances.covers(waiter.visitor.zones)
     if suits { (clearances.size(), name) } else { none }

@@ -61,6 +61,15 @@ pub fn handle_connection(
     last callers.sign_in returned Caller { role: :kiosk, name: visitor.kiosk }
   }
 
+  // Only an escort answers an offer, and in their own name.
+  claim before Lobby.accept(name, _, _) {
+    last callers.sign_in returned Caller { role: :escort, name }
+  }
+
+  claim before Lobby.decline(name, _) {
+    last callers.sign_in returned Caller { role: :escort, name }
+  }
+
   // Only security sees the roster and the line. Anyone else only sees what's their own.
   claim before storage.saved_roster() { is_security_signed_in() }
   claim before Lobby.away() { is_security_signed_in() }
