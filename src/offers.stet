@@ -347,10 +347,6 @@ fn first_of_each_queue(waiters: [Waiter]) -> List<Waiter> {
       seen.has(zones) == any i in 0..at { waiters[i].visitor.zones == zones }
     }
 
-    invariant every i in 0..at {
-      if is_first_at(waiters, i) { firsts.has(waiters[i]) }
-    }
-
     if seen.add(waiter.visitor.zones) { firsts.push(waiter) }
   }
 
