@@ -301,6 +301,25 @@ test "going off duty or a restart ends being away, and a change of clearances do
   })
 }
 
+test "an escort who went off duty starts afresh, even if their CHECKIN's outcome is unknown" {
+  with_offers(scene: staff => {
+    bob = staff.bob
+    _ = waiting_for("suite", "Ola")
+    id = offer_id(bob.receive(), "suite Ola")
+    if each(true, false) {
+      expect bob.send("DECLINE {id}") == "OK\nSTATUS free"
+    } else {
+      expect bob.receive(timeout: 30s) == "STATUS away"
+    }
+
+    expect bob.send("CHECKOUT") == "OK\nSTATUS off"
+    set_disk_fault(:error)
+    expect bob.send("CHECKIN", 20s) == "ERR outcome_unknown"
+    set_disk_fault(:ok)
+    _ = offer_id(bob.receive(timeout: 10s), "suite Ola")
+  })
+}
+
 test "each offer has its own time, which a CHECKIN doesn't start again" {
   with_offers(scene: staff => {
     Staff { ann, bob, .. } = staff

@@ -82,3 +82,44 @@ test "a spare escort and a spare visitor are compared again when the clearances 
   hall.set_escort("ann", "labs")
   expect hall.rows() == ["x-1 ann Lee"]
 }
+
+// ## A copy of the roster that's out of date
+
+// Returns a hall in which Ann has accepted Lee.
+fn with_acceptance() -> Hall {
+  var hall = Hall {}
+  hall.set_escort("ann", "labs")
+  _ = hall.arrive("Lee", "labs")
+  _ = hall.offers.accept("ann", "x-1")
+  hall
+}
+
+fn Hall.end_save(edit self, verdict: Verdict) {
+  @offers.end_save("ann", verdict, Clock.monotonic() + 30s)
+  @update()
+}
+
+test "an escort who may not be free gets no offer from a read that began too soon" {
+  var hall = with_acceptance()
+  hall.offers.begin_read()
+  hall.end_save(each(Verdict.begun(VisitId(1)), :withdrawn, :unknown))
+  expect hall.rows() == []
+
+  hall.set_escort("ann", "labs")
+  expect hall.rows() == [] and hall.offers.needs_read()
+
+  hall.offers.begin_read()
+  hall.set_escort("ann", "labs")
+  expect hall.rows() == ["x-2 ann Lee"] and not hall.offers.needs_read()
+}
+
+test "going off duty during a save that does nothing ends the offer, though no read showed it" {
+  var hall = with_acceptance()
+  hall.offers.go_off_duty("ann")
+  hall.offers.begin_read()
+  hall.set_escort("ann", "labs")
+  expect hall.rows() == ["x-1 ann Lee"]
+
+  hall.end_save(:not_saved)
+  expect hall.rows() == [] and hall.offers.needs_read()
+}
