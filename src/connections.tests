@@ -51,6 +51,25 @@ test "being refused isn't counted as sending a bad token" {
   })
 }
 
+test "a connection that closes during a save counts until that save ends" {
+  with_server(flags: ["--max-per-caller", "1"], () => {
+    ann = check_in("ann", "labs")
+    set_disk_fault(:slow(2s))
+    (owner, client) = if each(true, false) {
+      ("kiosk/north", waiting_for("labs"))
+    } else {
+      expect ann.send("CHECKOUT", 10ms) == ""
+      ("escort/ann", ann)
+    }
+
+    close(client.connection)
+    wait(1_500ms)
+    expect is_refused(owner)
+    wait(600ms)
+    _ = sign_in(owner)
+  })
+}
+
 // The server is still trying to end that visit, long after the connection has gone.
 test "a kiosk that closed during its save stops counting, even while the disk is full" {
   with_server(flags: ["--max-per-caller", "1"], () => {
