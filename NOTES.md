@@ -51,4 +51,7 @@ None.
 - `CHECKIN` ends being away and forgets that escort's declines, even if they're already on duty. It leaves an open offer as it is.
 - An offer is withdrawn when its visitor's wait ends, or its escort goes off duty, is removed or loses a zone that the visitor needs. It never gets those requests refused, and a withdrawal makes nobody away.
 - After a decline, a lapse or a withdrawal, a visitor who still waits is offered at once to the next escort who can take them.
+- An answer to an offer whose `ACCEPT` is being saved waits for that save. It then gets `ERR no_such_offer`, unless the save did nothing.
+- After an `ACCEPT` gets `ERR outcome_unknown`, its escort gets no offer until the saved roster can be read, despite rule 6, since they may have a visit. Their handheld shows `STATUS free` until then.
+- A `CHECKIN` has to be saved to count, so after `ERR unavailable` its escort is still away, and their declines stand.
 - A restart forgets offers, declines and who is away.

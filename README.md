@@ -11,6 +11,7 @@ A TCP server where lobby kiosks wait for an escort who is cleared for every zone
 - `TOKENS` has a `ROLE/NAME:TOKEN` for each kiosk, escort and member of security. Use random tokens of 16 bytes or more. They're read at startup, so a new one needs a restart.
 - `--data DIR` is where the roster is saved, `data` by default.
 - `--max-wait 15m` is how long a visitor waits before the request times out.
+- `--accept-within 30s` has each visitor offered to an escort first, who has that long to answer. Without it, a visit begins as soon as an escort is free.
 - `--max-per-caller 200` is how many connections each kiosk, escort and member of security may have signed in at once, whether they're idle, waiting or watching. A caller is a role and a name. A further `AUTH` gets `ERR too_many_connections`, until one of their connections ends. Raise it for a busy kiosk. Several faulty callers together can still fill the server.
 - Each waiting visitor takes a connection, so a full lobby needs `ulimit -Hn` to be 3,000 or so. With 1,024, the server is full at about 700.
 
@@ -40,16 +41,21 @@ A request is one line of words, and the first has to be `AUTH token`. Each gets 
 | Kiosk | `REQUEST zones visitor's name` | `OK visit escort`, once there is one. Close the connection to cancel. To have several visitors waiting, open a connection for each. |
 | The visit's kiosk or escort, or security | `END visit` | `OK`, and the escort is free |
 | Escort | `CHECKIN`, `CHECKOUT` | `OK` |
-| Escort | `WATCH` | `OK`. Then, at once and between replies whenever it changes, `STATUS off`, `STATUS free` or `STATUS visit id kiosk zones name` |
+| Escort | `WATCH` | `OK`. Then, at once and between replies whenever it changes, `STATUS off`, `STATUS free`, `STATUS away`, `STATUS offer id kiosk zones name` or `STATUS visit id kiosk zones name` |
+| The offer's escort | `ACCEPT id` | `OK visit`, once it's saved, and the kiosk gets its reply |
+| The offer's escort | `DECLINE id` | `OK`, and the visitor is offered to the next escort |
 | Security | `CLEARANCES escort zones` | `OK`. It replaces their clearances, or adds a new escort, who is off duty |
 | Security | `OFFDUTY escort`, `REMOVE escort` | `OK` |
 | Security | `WAITING` | Lines of `seconds kiosk zones name`, longest wait first |
-| Security | `ROSTER` | Lines of `escort on zones` or `escort off zones`, by name |
+| Security | `ROSTER` | Lines of `escort on zones`, `escort away zones` or `escort off zones`, by name |
 | Anyone | `VISITS` | Lines of `visit escort kiosk zones name`, oldest first. A kiosk or an escort sees only their own |
+| Anyone | `OFFERS` | Lines of `id escort kiosk zones name`, oldest first. A kiosk or an escort sees only their own |
+
+There are only offers with `--accept-within`. An escort who doesn't answer one in time is away, and gets no more until they send `CHECKIN`. An offer's id is one word, and any but that of the escort's own open offer gets `ERR no_such_offer`. NOTES.md has the rules for offers.
 
 `zones` is names with commas between them, or `-` for none. Replies give them sorted and without repeats, which is also the key of their queue. A zone's, an escort's or a kiosk's name is 1 to 32 of `a-z`, `0-9`, `_` and `-`, and doesn't begin with `-`. A visitor's name is up to 200 bytes of UTF-8 with no control characters. There's room for 100 zones in a list, 1,000 escorts, 1,000 waiting visitors and 8 KB in a line.
 
-src/refusal.stet explains most reasons. The others are `line_too_long`, `server_full`, and two for a failing disk: after `unavailable` nothing was done, and after `outcome_unknown` it may have been. A `REQUEST` never gets `unavailable`: its visitor keeps their place, and waits for the disk. The server closes the connection after a failed sign-in, `unknown_command`, `line_too_long` and `server_full`.
+src/refusal.stet explains most reasons. The others are `line_too_long`, `server_full`, and two for a failing disk: after `unavailable` nothing was done, and after `outcome_unknown` it may have been. A `REQUEST` never gets `unavailable`: its visitor keeps their place, and waits for the disk. An `ACCEPT` that gets it can be sent again. The server closes the connection after a failed sign-in, `unknown_command`, `line_too_long` and `server_full`.
 
 ## What's proved
 **The roster,** for every command that's saved:
@@ -63,7 +69,8 @@ These stop at the roster in memory. Getting a command to it and bringing it back
 **Who may do what,** for whoever signed in on a connection:
 - Only security changes clearances, removes an escort, or lists the roster or the line. Only an escort checks themselves in, and only they or security take them off duty.
 - A request for an escort comes from a kiosk, and is made in that kiosk's name. An `END` is made in its sender's name.
-- A kiosk's or an escort's list of visits has all of their own and no others, and only an escort watches their own status. Ending someone else's visit gets the same refusal as ending one that doesn't exist.
+- Only an escort accepts or declines an offer, and only their own.
+- A kiosk's or an escort's list of visits or of offers has all of their own and no others, and only an escort watches their own status. Ending someone else's visit gets the same refusal as ending one that doesn't exist.
 - The only other change ends a visit in a kiosk's name, and is only given up on if the server has to stop. That it's the visit of a kiosk that closed before its reply, and telling when to stop, are only tested.
 
 These don't cover which caller a token belongs to, reading a request's words or wording its reply. Nor do they say that a request which is allowed gets through.
@@ -74,12 +81,22 @@ These don't cover which caller a token belongs to, reading a request's words or 
 
 That the limit is the one that was set, and that a connection is taken off the count when it ends and no sooner, are only tested.
 
-**The line,** going by its copy of the roster:
+**The line,** going by its copy of the roster. With `--accept-within`, the rules for offers take the place of those about turns:
 - The turn never goes to a visitor while an earlier one needs the same zones, or could be taken by a free escort. It's somebody's turn whenever a free escort could take anybody.
 - A visit is only asked for when the line has said that it's that visitor's turn, and with the escort that it named. That's the one with the fewest clearances who can take them, and then the first by name.
 - A wait never ends with the error of a save that did nothing, and every try is made from the place that the visitor first took. That the server does try again, and doesn't time them out early, is only tested.
 - A visit isn't tried again once it has been saved, or may have been.
 - Whenever a visitor leaves or the copy changes, the queue of the visitor whose turn it is gets woken. That the wake reaches that kiosk is only tested.
+
+**Offers,** going by the same copy:
+- With `--accept-within`, a visit is only asked for with an escort who has accepted an offer of that visitor's place in the line. Nothing but that escort's `ACCEPT`, with that offer's id, makes an offer an accepted one.
+- Making, declining, lapsing or withdrawing an offer leaves the line as it was. The end of an `ACCEPT`'s save takes nobody out of it but that visitor, and them only if their visit began or may have.
+- No escort and no visitor has two offers. Each is of a visitor who is waiting, and is the first with their zones.
+- Until it's accepted, an offer's escort is on duty, is cleared for it and has no visit. No offer is listed for an escort who has a visit.
+- No offer is made to an escort who is away or has declined that visitor. Only a lapse makes anyone away, and an offer doesn't lapse before its deadline or while it's being saved.
+- A visitor who is first with their zones has an offer, unless every free escort who could take them has another, is away, has declined them or is being held back until the roster is read again.
+
+The copy may be a moment behind. That an escort is held back for that moment and no longer, and so never has an offer beside a visit that the copy lacks, is only tested. So are which visitor and which escort go first, that an offer doesn't move, that its deadline is the one that was set and is kept, what `CHECKIN` forgets, that no id comes twice, and what the escort is told.
 
 **Zones:**
 - A list that's accepted has exactly the zones that were written.
@@ -91,11 +108,12 @@ A saved roster is checked as it's loaded: its names are valid, each escort on a 
 ## What's only tested
 The rest is tested, mostly by running the whole server on a simulated network, disk and clock:
 - Reading requests, writing replies and signing in, and that no token is logged or saved.
-- That each client is told just what a plain model of this page and NOTES.md says, through generated changes, cancels, timeouts, restarts and a full disk.
+- That each client is told just what a plain model of this page and NOTES.md says, through generated changes, cancels, timeouts, restarts and a full disk. With offers, those runs have answers and lapses in place of timeouts.
 - That kiosks are served in those turns without delay, that the line's copy of the roster keeps up, even with a change that's saved late, and that a wait ends on a close, a timeout or a shutdown.
 - That a kiosk which closes while its visit is being saved doesn't keep the escort, even if the disk is full for a while.
+- That an `ACCEPT` gets the right reply on a slow, full or failing disk, and when it meets another answer, a change of the roster, a close, a timeout or a shutdown.
 - That nothing was done after `ERR unavailable`, for each kind of change, on a full disk and when syncs fail.
 - That confirmed changes survive a kill, a power failure and a bad disk, and that a visit's id isn't given again after one.
 - That kiosks, escorts and security acting at once get replies that some sequential order explains, with cancels, timeouts, changes of duty and removals among them. No two kiosks are ever holding the same escort, and a burst of such events leaves nobody waiting beside a free one.
 
-test/run.stet runs the built server with a full roster and a full lobby, which takes 10 to 20 s. It also checks that each kind of change is quick while 1,000 escorts are free and about as many visitors wait for a zone that they lack. test/leaky_kiosk.stet checks that a kiosk which never closes its connections locks nobody else out of a server with 1,024 file descriptors.
+test/run.stet runs the built server with a full roster and a full lobby, with and without offers, which takes about 30 s. It also checks that each kind of change is quick while 1,000 escorts are free and about as many visitors wait for a zone that they lack. test/leaky_kiosk.stet checks that a kiosk which never closes its connections locks nobody else out of a server with 1,024 file descriptors.

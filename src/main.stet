@@ -35,7 +35,7 @@ claim never uses lobby.wait_for_escort except [talk.handle_connection]
 claim never uses talk.confirm except [talk.handle_connection]
 claim never uses talk.abandon except [talk.request_escort]
 
-// An offer is only answered for a connection, and only a kiosk's own wait takes it out of the line.
+// An offer is only answered for a connection, and only a kiosk's wait takes a visitor out of line.
 claim never uses lobby.Lobby.accept except [answers.accept]
 claim never uses answers.accept except [talk.handle_connection]
 claim never uses lobby.Lobby.decline except [talk.handle_connection]
