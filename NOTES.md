@@ -1,7 +1,7 @@
 # Notes
 
 ## Open questions about the spec
-None.
+- Should a `HANDOVER` to an escort who has an open offer be refused? The ticket doesn't say, and rule 13 forbids keeping both. For now it gets `OK` and withdraws the offer, as security's other changes do. A refusal would make handovers hard in a busy lobby, where a free escort is offered someone at once.
 
 ## Rules that must always hold
 1. My escort is cleared for every zone that I need, for as long as my visit lasts.
@@ -17,14 +17,18 @@ None.
 11. With `--accept-within`, no visit begins unless its escort accepted the offer of that very visitor.
 12. An offer that's declined, lapses or is withdrawn never costs me my place in the line.
 13. No escort has two offers at once, or an offer and a visit.
+14. My visit keeps its id, and has exactly one escort at every moment of a handover, even if the server is killed partway.
+15. Only security hands a visit over.
 
 ## Other rules
 - A free escort goes to the longest-waiting visitor whom they're cleared for.
 - Among the free escorts who could take a visitor, the one with the fewest clearances goes, and then the first by name.
 - One kiosk's visitors may have all of the escorts.
-- A zone that a visit needs can't be taken away until the visit ends.
+- A zone that a visit needs can't be taken away until the visit ends or is handed over.
 - An escort may check in again after `OFFDUTY`. To keep someone from working, security removes them.
-- An escort who checks out or is taken off duty during a visit finishes it, and gets no other. They can't be removed until it ends.
+- An escort who checks out or is taken off duty during a visit finishes it, and gets no other. They can't be removed until it ends or is handed over.
+- A visit is only handed to an escort who is on duty, has no other and is cleared for all of its zones. Handing it to the escort who has it changes nothing, and gets `OK` even if they're off duty.
+- A handover leaves the old escort as an `END` would, and sends the kiosk nothing.
 - Closing a connection doesn't check an escort out, or end a visit that its kiosk was told of. Visits never time out.
 - A kiosk that closes only its sending side has canceled too.
 - Without `--accept-within`, when a visit certainly wasn't saved, the server logs that and tries again about once a second. Its kiosk is told nothing yet, and nobody takes its visitor's turn, even with other zones. They stay in `WAITING` with their seconds still counting, until it's saved or a close, the timeout or a shutdown ends the wait.
@@ -49,9 +53,11 @@ None.
 - An escort who declines is free for other zones, but isn't offered that visitor again.
 - An escort whose offer lapses is away, and gets no offers. Going off duty ends that.
 - `CHECKIN` ends being away and forgets that escort's declines, even if they're already on duty. It leaves an open offer as it is.
-- An offer is withdrawn when its visitor's wait ends, or its escort goes off duty, is removed or loses a zone that the visitor needs. It never gets those requests refused, and a withdrawal makes nobody away.
+- An offer is withdrawn when its visitor's wait ends, or its escort goes off duty, is removed, is handed a visit or loses a zone that the visitor needs. It never gets those requests refused, and a withdrawal makes nobody away.
 - After a decline, a lapse or a withdrawal, a visitor who still waits is offered at once to the next escort who can take them.
 - An answer to an offer whose `ACCEPT` is being saved waits for that save. It then gets `ERR no_such_offer`, unless the save did nothing.
 - After an `ACCEPT` gets `ERR outcome_unknown`, its escort gets no offer until the saved roster can be read, despite rule 6, since they may have a visit. Their handheld shows `STATUS free` until then.
+- A handover begins no visit, so it needs no offer. An escort who is away, or who declined that visitor, can be handed the visit, and stays away if they were.
+- After a `HANDOVER` gets `ERR outcome_unknown`, the escort that it named may have a visit. So their offer is withdrawn, and they get no other until the saved roster can be read, despite rule 6.
 - A `CHECKIN` has to be saved to count, so after `ERR unavailable` its escort is still away, and their declines stand.
 - A restart forgets offers, declines and who is away.
