@@ -18,6 +18,7 @@ pub type Request =
   | set_clearances(escort: Name, clearances: Zones)
   | take_off_duty(escort: Name)
   | remove(escort: Name)
+  | hand_over(id: VisitId, escort: Name)
   | list_roster
   | list_waiting
   | list_visits
@@ -34,6 +35,7 @@ pub table may_make(role: Role, request: Request) -> Bool {
   :security | :set_clearances(_, _) => true
   :security | :take_off_duty(_)     => true
   :security | :remove(_)            => true
+  :security | :hand_over(_, _)      => true
   _         | :list_visits          => true  // Each caller sees only their own.
   _         | :list_offers          => true
   :security | :list_waiting         => true
@@ -53,7 +55,7 @@ pub fn parse(line: [u8]) -> Request {
   words = text.words().list()
   match words {
     ["REQUEST", zones, ..] => :request_escort(parse_zones(zones), parse_visitor_name(words[2..]))
-    ["END", id] => :end_visit(VisitId(id.parse_digits(10) else fail Refusal.bad_arguments))
+    ["END", id] => :end_visit(parse_visit_id(id))
     ["CHECKIN"] => :check_in
     ["CHECKOUT"] => :check_out
     ["WATCH"] => :watch
@@ -62,6 +64,7 @@ pub fn parse(line: [u8]) -> Request {
     ["CLEARANCES", escort, zones] => :set_clearances(parse_name(escort), parse_zones(zones))
     ["OFFDUTY", escort] => :take_off_duty(parse_name(escort))
     ["REMOVE", escort] => :remove(parse_name(escort))
+    ["HANDOVER", id, escort] => :hand_over(parse_visit_id(id), parse_name(escort))
     ["ROSTER"] => :list_roster
     ["WAITING"] => :list_waiting
     ["VISITS"] => :list_visits
@@ -73,10 +76,14 @@ pub fn parse(line: [u8]) -> Request {
 
 fn is_command(word: Str) -> Bool {
   word is "REQUEST" | "END" | "CHECKIN" | "CHECKOUT" | "WATCH" | "CLEARANCES" | "OFFDUTY" | "REMOVE"
-    | "ROSTER" | "WAITING" | "VISITS" | "OFFERS" | "ACCEPT" | "DECLINE"
+    | "ROSTER" | "WAITING" | "VISITS" | "OFFERS" | "ACCEPT" | "DECLINE" | "HANDOVER"
 }
 
 fn parse_name(word: Str) -> Name { Name.of(word) else fail Refusal.bad_arguments }
+
+fn parse_visit_id(word: Str) -> VisitId {
+  VisitId(word.parse_digits(10) else fail Refusal.bad_arguments)
+}
 
 fn parse_visitor_name(words: [Str]) -> VisitorName {
   VisitorName.of(words.join(" ")) else fail Refusal.bad_arguments

@@ -11,6 +11,7 @@ pub type Refusal =
   | no_such_visit         // The visit has ended, or is someone else's.
   | no_such_offer         // The offer isn't open, or is someone else's.
   | on_visit              // The escort's visit has to end first.
+  | cannot_take           // The escort is off duty, has another visit or lacks one of its zones.
   | timed_out             // No escort was free in time.
   | shutting_down         // The wait ended because the server is stopping.
   | lobby_full            // There's no room for another waiting visitor.

@@ -45,8 +45,8 @@ pub type Roster {
     }
   }
 
-  // Only `end_visit` takes an escort away from a visit, so nobody on one is given a second.
-  claim every method except [end_visit] {
+  // Only these take an escort away from a visit, so nobody on one is given a second.
+  claim every method except [end_visit, hand_over] {
     every name, escort in old @escorts {
       if escort.visit is some(visit) { @visit_of(name) == visit }
     }
@@ -256,6 +256,28 @@ fn Roster.escort_to_release(self, id: VisitId, caller: Caller) -> Name? {
     if escort.visit is some(visit) and visit.id == id and visit.visitor.concerns(name, caller) {
       return name
     }
+  }
+
+  none
+}
+
+// Moves a visit to this escort. It does nothing if they already have it.
+pub fn Roster.hand_over(edit self, id: VisitId, name: Name) {
+  (old_name, visit) = @find_visit(id) else fail Refusal.no_such_visit
+  if old_name == name { return }
+
+  edit escort = @escorts.get(name) else fail Refusal.no_such_escort
+  if not escort.can_take(visit.visitor.zones) { fail Refusal.cannot_take }
+  escort.visit = visit
+
+  edit old_escort = @escorts.get(old_name) else panic("the escort was just found")
+  old_escort.visit = none
+}
+
+// Returns the visit with this id, and its escort.
+fn Roster.find_visit(self, id: VisitId) -> (Name, Visit)? {
+  for name, escort in @escorts {
+    if escort.visit is some(visit) and visit.id == id { return (name, visit) }
   }
 
   none

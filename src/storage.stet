@@ -18,6 +18,7 @@ pub type Command =
   | remove(escort: Name)
   | begin_visit(escort: Name, visitor: Visitor)
   | end_visit(id: VisitId, caller: Caller)
+  | hand_over(id: VisitId, escort: Name)
 
 pub Command is Bytes
 
@@ -149,6 +150,7 @@ fn apply(edit roster: Roster, command: Command) -> Answer {
       :begin_visit(name, visitor) => result is :begun(begun)
         and (if begun is some(id) { roster.visit_of(name) == Visit { id, visitor } })
       :end_visit(id, _) => every _, escort in roster.escorts { escort.visit?.id != id }
+      :hand_over(id, name) => roster.visit_of(name)?.id == id
     }
   }
 
@@ -158,6 +160,7 @@ fn apply(edit roster: Roster, command: Command) -> Answer {
     :remove(escort) => roster.remove(escort)
     :begin_visit(escort, visitor) => return :begun(roster.begin_visit(escort, visitor))
     :end_visit(id, caller) => roster.end_visit(id, caller)
+    :hand_over(id, escort) => roster.hand_over(id, escort)
   }
 
   :done

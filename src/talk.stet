@@ -35,7 +35,7 @@ type Session {
 // This is written apart from `protocol.may_make`, so that one slip can't change both.
 spec fn may_confirm(caller: Caller, command: Command) -> Bool {
   match command {
-    :set_clearances(_, _) | :remove(_) => caller.role is :security
+    :set_clearances(_, _) | :remove(_) | :hand_over(_, _) => caller.role is :security
     :set_duty(escort, is_on_duty) => caller == Caller { role: :escort, name: escort }
       or (caller.role is :security and not is_on_duty)
     :end_visit(_, reporter) => reporter == caller
@@ -170,6 +170,7 @@ fn Session.respond(edit self, edit connection: listener.Connection, request: Req
     :set_clearances(escort, clearances) => confirm(:set_clearances(escort, clearances))
     :take_off_duty(escort) => confirm(:set_duty(escort, false))
     :remove(escort) => confirm(:remove(escort))
+    :hand_over(id, escort) => confirm(:hand_over(id, escort))
     :list_roster => protocol.roster_listing(storage.saved_roster(), Lobby.away())
     :list_waiting => protocol.waiting_listing(Lobby.waiting(), Clock.monotonic())
     :list_visits => {

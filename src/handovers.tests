@@ -1,0 +1,119 @@
+// Security hands a visit to another escort, against the real main.
+import server/scenarios { kill, set_disk_fault, start }
+import ./clients { Client, check_in, sign_in, waiting, waiting_for, with_server }
+
+with scenarios
+
+// Ann is cleared for labs, and Bob for labs and suite. Both are on duty and watching. Lee has asked
+// for labs at kiosk north, and has visit 1 with Ann.
+data Cast { ann: Client, bob: Client, sam: Client, north: Client }
+
+const with_ann = "OK 1\n1 ann north labs Lee"
+const with_bob = "OK 1\n1 bob north labs Lee"
+const on_visit = "STATUS visit 1 north labs Lee"
+
+fn with_visit(scene: fn(Cast)) {
+  with_server(() => {
+    (ann, bob) = (check_in("ann", "labs"), check_in("bob", "labs,suite"))
+    north = sign_in("kiosk/north")
+    expect north.send("REQUEST labs Lee") == "OK 1 ann"
+    expect ann.send("WATCH") == "OK\n{on_visit}" and bob.send("WATCH") == "OK\nSTATUS free"
+    scene(Cast { ann, bob, sam: sign_in("security/sam"), north })
+  })
+}
+
+test "the new escort has the same visit, and the old one can't see it or end it" {
+  with_visit(cast => {
+    Cast { ann, bob, sam, north } = cast
+    expect sam.send("HANDOVER 1 bob") == "OK"
+    expect bob.receive() == on_visit and ann.receive() == "STATUS free" and north.receive() == ""
+    for client in [sam, bob, north] { expect client.send("VISITS") == with_bob }
+    expect ann.send("VISITS") == "OK 0"
+
+    expect ann.send("END 1") == "ERR no_such_visit"
+    expect bob.send("END 1") == "OK\nSTATUS free"
+    expect north.send("REQUEST labs Kim") == "OK 2 ann"
+  })
+}
+
+test "an escort who has checked out is relieved, and a handover can be sent again" {
+  with_visit(cast => {
+    Cast { ann, bob, sam, north } = cast
+    expect ann.send("CHECKOUT") == "OK"
+    expect sam.send("REMOVE ann") == "ERR on_visit"
+    expect sam.send("HANDOVER 1 ann") == "OK"
+    expect sam.send("VISITS") == with_ann and ann.receive() == ""
+
+    expect sam.send("HANDOVER 1 bob") == "OK"
+    expect ann.receive() == "STATUS off" and bob.receive() == on_visit
+    expect sam.send("HANDOVER 1 bob") == "OK"
+    expect sam.send("HANDOVER 1 ann") == "ERR cannot_take"
+    expect sam.send("REMOVE ann") == "OK"
+    expect north.send("END 1") == "OK"
+    expect bob.receive() == "STATUS free"
+  })
+}
+
+test "the old escort gets the next visitor at once" {
+  with_visit(cast => {
+    sam = cast.sam
+    expect sam.send("CLEARANCES ann labs,servers") == "OK"
+    (kim, _) = (waiting_for("servers", "Kim"), waiting_for("servers", "Ola"))
+    expect sam.send("HANDOVER 1 bob", 100ms) == "OK"
+    expect kim.receive() == "OK 2 ann"
+    expect waiting() == ["north servers Ola"]
+    expect sam.send("VISITS") == "OK 2\n1 bob north labs Lee\n2 ann north servers Kim"
+  })
+}
+
+test "a handover that's refused gets the first reason that applies, and changes nothing" {
+  with_visit(cast => {
+    Cast { ann, bob, sam, north } = cast
+    expect north.send("REQUEST suite Kim") == "OK 2 bob"
+    expect bob.receive() == "STATUS visit 2 north suite Kim"
+    for (request, reason) in [
+      ("HANDOVER 1 bob", "cannot_take"),
+      ("HANDOVER 1 zed", "no_such_escort"),
+      ("HANDOVER 9 zed", "no_such_visit"),
+      ("HANDOVER 1", "bad_arguments"),
+      ("HANDOVER x bob", "bad_arguments"),
+      ("HANDOVER 1 Bob", "bad_arguments"),
+      ("HANDOVER 1 bob now", "bad_arguments"),
+    ] {
+      expect sam.send(request) == "ERR {reason}"
+    }
+
+    for client in [ann, bob, north] { expect client.send("HANDOVER 1 bob") == "ERR forbidden" }
+    expect sam.send("VISITS") == "OK 2\n1 ann north labs Lee\n2 bob north suite Kim"
+  })
+}
+
+test "the new escort has to be cleared for the visit, and then has to stay so" {
+  with_visit(cast => {
+    sam = cast.sam
+    _ = check_in("cy", "suite")
+    expect sam.send("HANDOVER 1 cy") == "ERR cannot_take"
+    expect sam.send("HANDOVER 1 bob") == "OK"
+    for request in ["CLEARANCES bob suite", "REMOVE bob"] {
+      expect sam.send(request) == "ERR on_visit"
+    }
+
+    expect sam.send("CLEARANCES ann suite") == "OK"
+  })
+}
+
+test "a handover does nothing on a full disk, and survives a kill once it's confirmed" {
+  with_visit(cast => {
+    sam = cast.sam
+    set_disk_fault(:full)
+    expect sam.send("HANDOVER 1 bob") == "ERR unavailable"
+    expect sam.send("VISITS") == with_ann
+
+    set_disk_fault(:ok)
+    expect sam.send("HANDOVER 1 bob") == "OK"
+    kill()
+    start([])
+    expect sign_in("security/sam").send("VISITS") == with_bob
+    expect sign_in("kiosk/north").send("REQUEST labs Kim") == "OK 2 ann"
+  })
+}
