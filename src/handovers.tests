@@ -1,6 +1,8 @@
 // Security hands a visit to another escort, against the real main.
-import server/scenarios { kill, set_disk_fault, start }
-import ./clients { Client, check_in, sign_in, waiting, waiting_for, with_server }
+import server/scenarios { kill, set_disk_fault, start, wait }
+import ./clients {
+  Client, Staff, check_in, offer_id, sign_in, waiting, waiting_for, with_offers, with_server,
+}
 
 with scenarios
 
@@ -115,5 +117,103 @@ test "a handover does nothing on a full disk, and survives a kill once it's conf
     start([])
     expect sign_in("security/sam").send("VISITS") == with_bob
     expect sign_in("kiosk/north").send("REQUEST labs Kim") == "OK 2 ann"
+  })
+}
+
+// ## With offers
+
+// Ann has accepted Lee, and Bob has just been offered Kim. The scene gets that offer's id.
+fn with_offer_to_bob(accept_within: Str = "1m", scene: fn(Staff, Text)) {
+  with_offers(["--accept-within", accept_within], staff => {
+    lee = waiting_for("labs", "Lee")
+    of_lee = offer_id(staff.ann.receive(), "labs Lee")
+    expect staff.ann.send("ACCEPT {of_lee}") == "OK 1\n{on_visit}" and lee.receive() == "OK 1 ann"
+    _ = waiting_for("labs", "Kim")
+    scene(staff, offer_id(staff.bob.receive(), "labs Kim"))
+  })
+}
+
+test "an escort who is away can be handed a visit, and is still away afterward" {
+  with_offer_to_bob("2s", (staff, _) => {
+    Staff { ann, bob, sam } = staff
+    expect bob.receive(timeout: 2s) == "STATUS away"
+    expect sam.send("ROSTER") == "OK 2\nann on labs\nbob away labs,suite"
+
+    expect sam.send("HANDOVER 1 bob") == "OK"
+    expect bob.receive() == on_visit
+    _ = offer_id(ann.receive(), "labs Kim")
+    expect bob.send("END 1") == "OK\nSTATUS away"
+  })
+}
+
+test "a handover withdraws the new escort's offer, whose visitor keeps their place" {
+  with_offer_to_bob(scene: (staff, to_bob) => {
+    Staff { ann, bob, sam } = staff
+    _ = waiting_for("labs", "Ola")
+    reply = sam.send("HANDOVER 1 bob\nOFFERS")
+    to_ann = offer_id(ann.receive(), "labs Kim")
+    expect reply == "OK\nOK 1\n{to_ann} ann north labs Kim"
+    expect bob.receive() == on_visit
+    expect bob.send("ACCEPT {to_bob}") == "ERR no_such_offer"
+    expect waiting() == ["north labs Kim", "north labs Ola"]
+    expect bob.send("END 1") == "OK\nSTATUS free"
+  })
+}
+
+test "a handover withdraws an offer even if the visit is handed back in the same save" {
+  with_offer_to_bob(scene: (staff, to_bob) => {
+    Staff { bob, sam, .. } = staff
+    (first, second) = (sign_in("security/sam"), sign_in("security/sam"))
+
+    // Both wait behind another save, and so does the lobby's next look at the roster.
+    set_disk_fault(:slow(1s))
+    for (client, request) in [
+      (sam, "CLEARANCES cy -"),
+      (first, "HANDOVER 1 bob"),
+      (second, "HANDOVER 1 ann"),
+    ] {
+      expect client.send(request, 10ms) == ""
+    }
+
+    wait(5s)
+    expect first.receive() == "OK" and second.receive() == "OK"
+    expect offer_id(bob.receive().trim_prefix("STATUS free\n"), "labs Kim") != to_bob
+  })
+}
+
+test "a handover that does nothing leaves an offer open" {
+  with_offer_to_bob(scene: (staff, to_bob) => {
+    Staff { ann, bob, sam } = staff
+    expect sam.send("HANDOVER 1 ann") == "OK"
+    expect sam.send("HANDOVER 9 bob") == "ERR no_such_visit"
+    set_disk_fault(:full)
+    expect sam.send("HANDOVER 1 bob") == "ERR unavailable"
+    expect sam.send("OFFERS") == "OK 1\n{to_bob} bob north labs Kim"
+    expect ann.receive() == "" and bob.receive() == ""
+  })
+}
+
+test "of a handover and an ACCEPT for the same escort, the one that's saved first wins" {
+  with_offer_to_bob(scene: (staff, to_bob) => {
+    (sam, bob) = (staff.sam, sign_in("escort/bob"))
+    requests: List<(Client, Text)> = [(sam, "HANDOVER 1 bob"), (bob, "ACCEPT {to_bob}")]
+    is_handover_first = each(true, false)
+    set_disk_fault(:slow(1s))
+    for (client, request) in if is_handover_first { requests } else { requests.reversed() } {
+      expect client.send(request, 10ms) == ""
+    }
+
+    wait(5s)
+    if is_handover_first {
+      expect sam.receive() == "OK" and bob.receive() == "ERR no_such_offer"
+      expect sam.send("VISITS") == with_bob
+
+      // Kim's offer was Bob's until his ACCEPT had been refused.
+      ["STATUS free", notice] = staff.ann.receive().lines() else panic("Ann was free first")
+      _ = offer_id(notice, "labs Kim")
+    } else {
+      expect sam.receive() == "ERR cannot_take" and bob.receive() == "OK 2"
+      expect sam.send("VISITS") == "OK 2\n1 ann north labs Lee\n2 bob north labs Kim"
+    }
   })
 }

@@ -254,7 +254,8 @@ fn Desk.note_change(edit self, command: Command) {
     :set_duty(escort, true) => @offers.check_in(escort)
     :set_duty(escort, false) | :remove(escort) => @offers.go_off_duty(escort)
     :set_clearances(escort, clearances) => @offers.set_clearances(escort, clearances)
-    :begin_visit(_, _) | :end_visit(_, _) | :hand_over(_, _) => return
+    :hand_over(_, escort) => @offers.hand_visit_to(escort)
+    :begin_visit(_, _) | :end_visit(_, _) => return
   }
 
   @update_offers()

@@ -26,8 +26,8 @@ pub data Offer {
 pub type Verdict = begun(VisitId) | withdrawn | not_saved | unknown
 
 // The copy of the roster may show an escort as free for a moment after they've stopped being
-// so. An escort whose offer has ended in such a change gets no other until the roster has been read
-// again, and is shown with `status` meanwhile.
+// so. An escort whose offer has ended in such a change, or who was handed a visit, gets no offer
+// until the roster has been read again, and is shown with `status` meanwhile.
 data Hold { status: Status, is_being_read: Bool = false }
 
 pub type Offers {
@@ -288,6 +288,10 @@ pub fn Offers.set_clearances(edit self, name: Name, clearances: Zones) {
     @holds[name] = Hold { status: :free }
   }
 }
+
+// The same for an escort who may have been handed a visit, and even if they have no offer yet.
+// Their handheld isn't shown that visit early, since the copy still has it with the old escort.
+pub fn Offers.hand_visit_to(edit self, name: Name) { @holds[name] = Hold { status: :free } }
 
 // Whether a hold is only waiting for another read to begin.
 pub fn Offers.needs_read(self) -> Bool {

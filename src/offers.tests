@@ -123,3 +123,16 @@ test "going off duty during a save that does nothing ends the offer, though no r
   hall.end_save(:not_saved)
   expect hall.rows() == [] and hall.offers.needs_read()
 }
+
+test "an escort who was handed a visit gets no offer from a read that began too soon" {
+  var hall = Hall {}
+  hall.set_escort("ann", "labs")
+  if each(true, false) { _ = hall.arrive("Lee", "labs") }
+  hall.offers.begin_read()
+  hall.offers.hand_visit_to("ann")
+  _ = hall.arrive("Kim", "-")
+  expect hall.rows() == []
+
+  hall.set_escort("ann", "labs")
+  expect hall.rows() == [] and hall.offers.needs_read()
+}
