@@ -160,6 +160,15 @@ test "a handover withdraws the new escort's offer, whose visitor keeps their pla
   })
 }
 
+test "the old escort is among those to whom a withdrawn offer may pass" {
+  with_offer_to_bob(scene: (staff, _) => {
+    cy = check_in("cy", "labs,suite")
+    expect staff.sam.send("HANDOVER 1 bob") == "OK"
+    _ = offer_id(staff.ann.receive(), "labs Kim")
+    expect cy.send("OFFERS") == "OK 0"
+  })
+}
+
 test "a handover withdraws an offer even if the visit is handed back in the same save" {
   with_offer_to_bob(scene: (staff, to_bob) => {
     Staff { bob, sam, .. } = staff

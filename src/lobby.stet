@@ -47,6 +47,8 @@ pub shared port Lobby = Desk {
   end_save,
   verdict,
   forget_acceptance,
+  shown_offer,
+  end_handover,
 }
 
 // An ACCEPT that's waiting for its reply. The visit is saved by its kiosk's session, as any other
@@ -254,7 +256,7 @@ fn Desk.note_change(edit self, command: Command) {
     :set_duty(escort, true) => @offers.check_in(escort)
     :set_duty(escort, false) | :remove(escort) => @offers.go_off_duty(escort)
     :set_clearances(escort, clearances) => @offers.set_clearances(escort, clearances)
-    :hand_over(_, escort) => @offers.hand_visit_to(escort)
+    :hand_over(_, _) => return  // `end_handover` is told of it.
     :begin_visit(_, _) | :end_visit(_, _) => return
   }
 
@@ -290,6 +292,18 @@ fn Desk.tell_escort(edit self, ticket: Ticket, verdict: Verdict) {
 fn Desk.verdict(self, session: tasks.UnitId) -> Verdict? { (try @acceptances.get(session)).verdict }
 
 fn Desk.forget_acceptance(edit self, session: tasks.UnitId) { @acceptances.swap_remove(session) }
+
+// ## Handovers
+
+fn Desk.shown_offer(self, escort: Name) -> OfferId? {
+  if @offers.status_of(escort) is :offered(id, _) { id } else { none }
+}
+
+fn Desk.end_handover(edit self, escort: Name) {
+  if @accept_within is none { return }
+  @offers.hand_visit_to(escort)
+  @update_offers()
+}
 
 // ## A kiosk's wait
 

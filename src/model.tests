@@ -28,6 +28,7 @@ type Step =
   | set_clearances(Escort, Zones)
   | take_off_duty(Escort)
   | remove(Escort)
+  | hand_over(u8, Escort)
   | wait_two_minutes
   | fill_disk
   | make_room
@@ -166,6 +167,20 @@ fn Model.end(edit self, id: Int, caller: Caller) -> Text {
   "OK"
 }
 
+fn Model.hand_over(edit self, id: Int, escort: Escort) -> Text {
+  if @is_disk_full { return "ERR unavailable" }
+  at = @visits.find_where(visit => visit.id == id) else return "ERR no_such_visit"
+  entry = @roster.first_where(each => each.escort == escort) else return "ERR no_such_escort"
+  if @visits[at].escort == escort { return "OK" }
+  if not @is_free(escort) or not entry.clearances.covers(@visits[at].visitor.zones) {
+    return "ERR cannot_take"
+  }
+
+  @visits[at].escort = escort
+  @offers.retain(offer => offer.escort != escort)
+  "OK"
+}
+
 fn Model.accept(edit self, escort: Escort, id: Str) -> Text {
   at = @offers.find_where(offer => offer.escort == escort and offer.id == id)
     else return "ERR no_such_offer"
@@ -256,6 +271,10 @@ fn Model.take_step(edit self, step: Step) {
       expect reply == @set_clearances(escort, zones)
     }
     :remove(escort) => expect @send(:security, "REMOVE {escort.name}") == @remove(escort)
+    :hand_over(pick, escort) => {
+      id = max(@visit_count - Int(pick) % 3, 0)
+      expect @send(:security, "HANDOVER {id} {escort.name}") == @hand_over(id, escort)
+    }
     :wait_two_minutes if @makes_offers => @let_offers_lapse()
     :wait_two_minutes => {
       wait(2m)
@@ -460,4 +479,38 @@ test "the server agrees with the model when an escort is spare" (moves: Moves) w
     check_ins + spare + [Step.request(:north, :labs), :request(:south, :labs)],
     moves,
   )
+}
+
+// ## With handovers
+
+// Random steps seldom name both a visit that's under way and an escort who can take it.
+type Relief = hand_over(u8, Escort) | other(Move)
+type Reliefs = List<Relief> where it.size <= 12
+
+fn Relief.move(self) -> Move {
+  match self {
+    :hand_over(pick, escort) => :step(:hand_over(pick % 2, escort))
+    :other(move) => move
+  }
+}
+
+// Bob is asked for first. Ann and Cy could both relieve him, until one is given the next visitor.
+const before_relief: List<Step> = [
+  :set_clearances(:cy, :both),
+  :check_in(:cy),
+  :request(:north, :labs),
+  :request(:south, :suite),
+]
+
+test "the server agrees with the model when visits are handed over" (reliefs: Reliefs)
+    with scenarios {
+  steps = reliefs.filter_map(relief => if relief.move() is :step(step) { step } else { none })
+  check_against_model(check_ins + before_relief + steps)
+}
+
+test "the server agrees with the model when visits are handed over among offers" (reliefs: Reliefs)
+    with scenarios {
+  acceptance = Move.answer(Answer { offer: :own(0), accepts: true })
+  moves = [acceptance] + reliefs.map(relief => relief.move())
+  check_offers_against_model(check_ins + before_relief, moves)
 }

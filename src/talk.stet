@@ -7,6 +7,7 @@ import server/listener
 import ./answers
 import ./callers { Caller }
 import ./connections { Connections }
+import ./handovers
 import ./lobby { Assignment, Lobby }
 import ./names { Name }
 import ./protocol { Request }
@@ -170,7 +171,10 @@ fn Session.respond(edit self, edit connection: listener.Connection, request: Req
     :set_clearances(escort, clearances) => confirm(:set_clearances(escort, clearances))
     :take_off_duty(escort) => confirm(:set_duty(escort, false))
     :remove(escort) => confirm(:remove(escort))
-    :hand_over(id, escort) => confirm(:hand_over(id, escort))
+    :hand_over(id, escort) => {
+      handovers.carry_out(escort, () => _ = confirm(:hand_over(id, escort)))
+      "OK"
+    }
     :list_roster => protocol.roster_listing(storage.saved_roster(), Lobby.away())
     :list_waiting => protocol.waiting_listing(Lobby.waiting(), Clock.monotonic())
     :list_visits => {
