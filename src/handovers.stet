@@ -8,13 +8,26 @@ import ./refusal { Refusal }
 // but may not come at all if the disk then fails.
 const max_lag = 100ms
 
+// However a handover ends, even in a panic, the lobby is told unless it certainly did nothing.
+unique type Pending { escort: Name } cleanup Lobby.end_handover(escort)
+
 // Calls `save`, which hands a visit to this escort, and then withdraws any offer that they have.
 pub fn carry_out(escort: Name, save: fn() fails Refusal | error.Error) {
-  save()
+  pending = Pending { escort }
+  save() catch e {
+    did_nothing = match e {
+      Refusal(_) => true
+      error.Error(failure) => failure.had_no_effect()
+    }
+
+    if did_nothing { pending.cancel_cleanup() }
+    fail e
+  }
 
   // It's best for the copy to end the offer, since the old escort may then be offered its visitor.
   wait_for_offer_to_go(escort, max_lag)
   Lobby.end_handover(escort)
+  pending.cancel_cleanup()
 }
 
 fn wait_for_offer_to_go(escort: Name, limit: Duration) {

@@ -1,5 +1,5 @@
 // Security hands a visit to another escort, against the real main.
-import server/scenarios { kill, set_disk_fault, start, wait }
+import server/scenarios { kill, power_loss, set_disk_fault, start, wait }
 import ./clients {
   Client, Staff, check_in, offer_id, sign_in, waiting, waiting_for, with_offers, with_server,
 }
@@ -120,6 +120,34 @@ test "a handover does nothing on a full disk, and survives a kill once it's conf
   })
 }
 
+test "a handover whose outcome is unknown is safe to send again" {
+  with_visit(cast => {
+    Cast { ann, bob, sam, .. } = cast
+    set_disk_fault(:error)
+    expect sam.send("HANDOVER 1 bob", 20s) == "ERR outcome_unknown"
+
+    // This disk keeps what it was given, even if the sync failed.
+    set_disk_fault(:ok)
+    expect bob.receive(timeout: 10s) == on_visit and ann.receive() == "STATUS free"
+    expect sam.send("HANDOVER 1 bob") == "OK"
+    expect sam.send("VISITS") == with_bob
+  })
+}
+
+test "whatever fails, the visit has one escort, and a confirmed handover is kept" {
+  with_visit(cast => {
+    reply = simulate(() => cast.sam.send("HANDOVER 1 bob"))
+    power_loss()
+    start([])
+
+    found = sign_in("security/sam").send("VISITS")
+    expect (found == with_bob and reply != "ERR unavailable")
+      or (found == with_ann and reply != "OK")
+    free = if found == with_bob { "ann" } else { "bob" }
+    expect sign_in("kiosk/north").send("REQUEST labs Kim") == "OK 2 {free}"
+  })
+}
+
 // ## With offers
 
 // Ann has accepted Lee, and Bob has just been offered Kim. The scene gets that offer's id.
@@ -224,5 +252,32 @@ test "of a handover and an ACCEPT for the same escort, the one that's saved firs
       expect sam.receive() == "ERR cannot_take" and bob.receive() == "OK 2"
       expect sam.send("VISITS") == "OK 2\n1 ann north labs Lee\n2 bob north labs Kim"
     }
+  })
+}
+
+test "an escort whose handover has an unknown outcome has no offer until the roster can be read" {
+  with_offer_to_bob(scene: (staff, _) => {
+    Staff { ann, bob, sam } = staff
+    set_disk_fault(:error)
+    expect sam.send("HANDOVER 1 bob", 20s) == "ERR outcome_unknown"
+    _ = waiting_for("suite", "Ola")
+    expect sam.send("OFFERS") == "OK 0" and bob.receive() == "STATUS free"
+
+    // His offer would have lapsed by now, and left him away.
+    wait(1m)
+    set_disk_fault(:ok)
+    expect bob.receive(timeout: 10s) == on_visit
+    _ = offer_id(ann.receive(), "labs Kim")
+    _ = offer_id(bob.send("END 1").trim_prefix("OK\n"), "suite Ola")
+  })
+}
+
+test "an escort gets offers again if a handover with an unknown outcome turns out to be refused" {
+  with_offer_to_bob(scene: (staff, _) => {
+    set_disk_fault(:error)
+    expect staff.sam.send("HANDOVER 9 bob", 20s) == "ERR outcome_unknown"
+    expect staff.bob.receive() == "STATUS free"
+    set_disk_fault(:ok)
+    _ = offer_id(staff.bob.receive(timeout: 10s), "labs Kim")
   })
 }
