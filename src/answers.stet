@@ -28,9 +28,7 @@ pub fn decline(escort: Name, id: Str) {
 // A listing may find a saved visit before the lobby has heard of it. This waits that moment, so
 // that nobody who has been shown a visit is then shown its offer.
 pub fn wait_for_offers_to_end(visits: [(Name, Visit)]) {
-  for (escort, _) in visits {
-    if Lobby.accepted_by(escort) is some(id) { wait_for_save(escort, id) }
-  }
+  for (escort, id) in Lobby.accepted_among(visits) { wait_for_save(escort, id) }
 }
 
 fn wait_for_save(escort: Name, id: Str) {

@@ -13,7 +13,7 @@ import ./line { Line, Ticket, Waiter }
 import ./names { Name }
 import ./offers { Offer, OfferId, Offers, Verdict }
 import ./refusal { Refusal }
-import ./roster { Roster, Status, VisitId, Visitor }
+import ./roster { Roster, Status, Visit, VisitId, Visitor }
 import ./storage { Command }
 
 const retry_delay = 1s
@@ -38,6 +38,7 @@ pub shared port Lobby = Desk {
   makes_offers,
   offers_for,
   accepted_by,
+  accepted_among,
   accept,
   decline,
   note_change,
@@ -48,12 +49,17 @@ pub shared port Lobby = Desk {
   verdict,
   forget_acceptance,
   shown_offer,
+  begin_handover,
+  handovers_of,
   end_handover,
 }
 
 // An ACCEPT that's waiting for its reply. The visit is saved by its kiosk's session, as any other
 // is.
 data Acceptance { escort: Name, ticket: Ticket, verdict: Verdict? = none }
+
+// A HANDOVER that's waiting for its reply.
+data Handover { visit: VisitId, escort: Name }
 
 // `line` decides who is next, unless `accept_within` is set, and then `offers` does. Only the one
 // that decides is given the roster. `queues` holds the sleeping connections, under their zones'
@@ -66,6 +72,8 @@ pub type Desk {
   queues: waiters.Waiters = waiters.Waiters.new(),
   sessions: Map<Ticket, tasks.UnitId> = Map(),  // how `queues` knows each visitor's connection
   acceptances: Map<tasks.UnitId, Acceptance> = Map(),  // by the escort's session
+  handovers: Map<Int, Handover> = Map(),  // by their numbers, which count up
+  handover_count: Int = 0,
 }
   claim every method { @accept_within == old @accept_within }
 
@@ -217,6 +225,10 @@ fn Desk.offers_for(self, caller: Caller) -> List<(Name, Offer)> {
 
 fn Desk.accepted_by(self, escort: Name) -> OfferId? { @offers.accepted_by(escort) }
 
+fn Desk.accepted_among(self, visits: [(Name, Visit)]) -> List<(Name, OfferId)> {
+  @offers.accepted_among(visits)
+}
+
 fn Desk.away(self) -> Set<Name> { @offers.away }
 
 fn Desk.next_deadline(self) -> MonotonicTime? { @offers.next_deadline() }
@@ -299,8 +311,24 @@ fn Desk.shown_offer(self, escort: Name) -> OfferId? {
   if @offers.status_of(escort) is :offered(id, _) { id } else { none }
 }
 
-fn Desk.end_handover(edit self, escort: Name) {
-  if @accept_within is none { return }
+// Returns its number. It's only kept if there are offers, which it may affect.
+fn Desk.begin_handover(edit self, visit: VisitId, escort: Name) -> Int {
+  @handover_count += 1
+  if @accept_within is not none { @handovers[@handover_count] = Handover { visit, escort } }
+  @handover_count
+}
+
+fn Desk.handovers_of(self, visit: VisitId, escort: Name) -> List<Int> {
+  @handovers.filter_map((number, handover) => {
+    if handover.visit == visit and handover.escort == escort { number } else { none }
+  })
+}
+
+fn Desk.end_handover(edit self, number: Int, may_be_saved: Bool) {
+  Handover { escort, .. } = @handovers.swap_remove(number) else return
+  on_save_end(escort).wake_all()
+  if not may_be_saved { return }
+
   @offers.hand_visit_to(escort)
   @update_offers()
 }

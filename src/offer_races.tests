@@ -1,7 +1,7 @@
 // Escorts who answer offers while kiosks and security act too, against the real main.
 import sim
 import tasks
-import server/scenarios { close, wait, write_bytes_until }
+import server/scenarios { close, set_disk_fault, wait, write_bytes_until }
 import ./clients { Client, check_in, sign_in, waiting, waiting_for, with_server }
 
 with scenarios
@@ -168,5 +168,95 @@ test "an ACCEPT that meets a close or a timeout keeps no escort for a visitor wh
 
     expect ann.send("WATCH")
       == if has_visit { "OK\nSTATUS visit 1 north labs Lee" } else { "OK\nSTATUS free" }
+  })
+}
+
+// ## Handovers
+
+// Only Bob could have an offer. The handover is refused if he has accepted it in time.
+fn hand_over_and_expect_no_offer(sam: Client) {
+  replies = ask(sam, ["HANDOVER 1 bob", "OFFERS"])
+  expect replies == "OK\nOK 0" or replies.starts_with("ERR cannot_take\n")
+}
+
+test "nobody who has learned of a handover is then shown an offer to its new escort" {
+  with_server(flags: ["--accept-within", "1m"], () => {
+    (ann, bob) = (check_in("ann", "labs"), check_in("bob", "labs,suite"))
+    _ = waiting_for("labs", "Lee")
+    [[of_lee]] = list(ann, ["OFFERS"]) else panic("Ann has an offer")
+    expect ask(ann, ["ACCEPT {of_lee.id}"]) == "OK 1"
+    (sam, onlooker) = (sign_in("security/sam"), sign_in("security/sam"))
+    (kiosk, other) = (sign_in("kiosk/north"), sign_in("security/sam"))
+
+    // Only Bob could take Ola, who comes either before the handover or during it.
+    is_early = each(true, false)
+    if is_early { expect kiosk.send("REQUEST suite Ola") == "" }
+    offers = list(bob, ["OFFERS"])[0]
+
+    simulate(
+      only: [],
+      () => tasks.all(
+        () => {
+          wait(1ms * Sim.below(10))
+          hand_over_and_expect_no_offer(sam)
+        },
+        () => for _ in 0..3 { expect_no_clash(onlooker) },
+        () => {
+          wait(1ms * Sim.below(20))
+          if not is_early { _ = kiosk.send("REQUEST suite Ola", 1ms) }
+          if offers is [offer] and sim.one_of([true, false]) { _ = ask(bob, ["ACCEPT {offer.id}"]) }
+        },
+        () => _ = ask(other, ["CLEARANCES cy -"]),  // This save may put the lobby's copy behind.
+      ),
+    )
+
+    // Ola has kept her place, unless Bob took her first.
+    [visits] = list(onlooker, ["VISITS"]) else panic("the visits are listed")
+    rows = visits.map(visit => "{visit.id} {visit.escort} {visit.visitor}")
+    expect (rows == ["1 bob Lee"] and waiting() == ["north suite Ola"])
+      or (rows == ["1 ann Lee", "2 bob Ola"] and waiting() == [])
+  })
+}
+
+test "a visit that's handed over just as it begins is never listed before its own offer" {
+  with_server(flags: ["--accept-within", "1m"], () => {
+    (ann, _) = (check_in("ann", "labs"), check_in("bob", "labs,suite"))
+    lee = waiting_for("labs", "Lee")
+    [[offer]] = list(ann, ["OFFERS"]) else panic("Ann has an offer")
+    (sam, onlooker) = (sign_in("security/sam"), sign_in("security/sam"))
+    _ = simulate(
+      only: [],
+      () => tasks.all(
+        () => expect ask(ann, ["ACCEPT {offer.id}"]) == "OK 1",
+        () => while ask(sam, ["HANDOVER 1 bob"]) == "ERR no_such_visit" {},
+        () => for _ in 0..4 { expect_no_clash(onlooker) },
+      ),
+    )
+
+    expect lee.receive() == "OK 1 ann"
+    expect lee.send("VISITS\nOFFERS") == "OK 1\n1 bob north labs Lee\nOK 0"
+  })
+}
+
+test "an offer that's accepted just behind a handover isn't listed after the handover's OK" {
+  with_server(flags: ["--accept-within", "1m"], () => {
+    (ann, bob) = (check_in("ann", "labs"), check_in("bob", "labs,suite"))
+    _ = (waiting_for("labs", "Lee"), waiting_for("suite", "Ola"))
+    [[of_lee, of_ola]] = list(sign_in("kiosk/north"), ["OFFERS"]) else panic("both have offers")
+    expect ask(ann, ["ACCEPT {of_lee.id}"]) == "OK 1"
+    sam = sign_in("security/sam")
+
+    // If the lobby's read comes behind the ACCEPT, its copy is a whole save late.
+    set_disk_fault(:slow(1s))
+    _ = simulate(
+      only: [],
+      () => tasks.all(
+        () => hand_over_and_expect_no_offer(sam),
+        () => {
+          wait(1ms * Sim.below(10))
+          _ = ask(bob, ["ACCEPT {of_ola.id}"])
+        },
+      ),
+    )
   })
 }

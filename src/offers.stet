@@ -212,6 +212,19 @@ pub fn Offers.accepted_by(self, name: Name) -> OfferId? {
   if offer.is_accepted { offer.id } else { none }
 }
 
+// Returns the accepted offers that have the escort or the visitor of one of these visits. The
+// escort isn't enough, since a visit may be handed over as soon as it begins.
+pub fn Offers.accepted_among(self, visits: [(Name, Visit)]) -> List<(Name, OfferId)> {
+  if not @by_escort.any((_, offer) => offer.is_accepted) { return [] }
+
+  escorts = Set.of(visits.map(((name, _)) => name))
+  visitors = Set.of(visits.map(((_, visit)) => visit.visitor))
+  @by_escort.filter_map((name, offer) => {
+    is_among = offer.is_accepted and (escorts.has(name) or visitors.has(offer.visitor))
+    if is_among { (name, offer.id) } else { none }
+  })
+}
+
 // Returns the escort who has accepted this visitor.
 pub fn Offers.escort_for(self, ticket: Ticket) -> Name? {
   claim every name: Name {

@@ -172,13 +172,14 @@ fn Session.respond(edit self, edit connection: listener.Connection, request: Req
     :take_off_duty(escort) => confirm(:set_duty(escort, false))
     :remove(escort) => confirm(:remove(escort))
     :hand_over(id, escort) => {
-      handovers.carry_out(escort, () => _ = confirm(:hand_over(id, escort)))
+      handovers.carry_out(id, escort, () => _ = confirm(:hand_over(id, escort)))
       "OK"
     }
     :list_roster => protocol.roster_listing(storage.saved_roster(), Lobby.away())
     :list_waiting => protocol.waiting_listing(Lobby.waiting(), Clock.monotonic())
     :list_visits => {
       visits = storage.saved_visits(@caller)
+      handovers.wait_for_lobby(visits)
       answers.wait_for_offers_to_end(visits)
       protocol.visits_listing(visits)
     }
