@@ -304,7 +304,9 @@ pub fn Offers.set_clearances(edit self, name: Name, clearances: Zones) {
 
 // The same for an escort who may have been handed a visit, and even if they have no offer yet.
 // Their handheld isn't shown that visit early, since the copy still has it with the old escort.
-pub fn Offers.hand_visit_to(edit self, name: Name) { @holds[name] = Hold { status: :free } }
+pub fn Offers.hand_visit_to(edit self, name: Name) {
+  @holds[name] = Hold { status: @holds.get(name)?.status else :free }
+}
 
 // Whether a hold is only waiting for another read to begin.
 pub fn Offers.needs_read(self) -> Bool {

@@ -136,3 +136,10 @@ test "an escort who was handed a visit gets no offer from a read that began too 
   hall.set_escort("ann", "labs")
   expect hall.rows() == [] and hall.offers.needs_read()
 }
+
+test "an escort who is handed the visit that they've just accepted isn't shown as free" {
+  var hall = with_acceptance()
+  hall.end_save(:begun(VisitId(1)))
+  hall.offers.hand_visit_to("ann")
+  expect hall.offers.status_of("ann") is :on_visit(_)
+}
