@@ -27,6 +27,8 @@ type Step =
   | give_up(visitor: Int)  // by a close or a timeout
   | begin_closing(visitor: Int, zones: Text)
   | finish_closing(visitor: Int)
+  | hand_over(visit: Text, escort: Text)
+  | end_own(visit: Text, escort: Text)  // by an escort who may not have it
 
 data Model {
   clearances: Map<Text, Set<Text>>,
@@ -104,6 +106,20 @@ fn Model.fits(edit self, call: Call<Step, List<Text>>) -> Bool {
       true
     }
     :finish_closing(visitor) => @closing.swap_remove(visitor) is not none
+    :hand_over(id, escort) => {
+      (old_escort, zones) = copy (@visits.get(id) else return reply == ["ERR", "no_such_visit"])
+      if old_escort != escort and not @can_take(escort, zones) {
+        return reply == ["ERR", "cannot_take"]
+      }
+
+      @visits[id] = (escort, zones)
+      reply == ["OK"]
+    }
+    :end_own(id, escort) => {
+      if @visits.get(id)?.0 != escort { return reply == ["ERR", "no_such_visit"] }
+      @visits.swap_remove(id)
+      reply == ["OK"]
+    }
   }
 }
 
@@ -274,6 +290,47 @@ test "concurrent cancels, timeouts, changes of duty and removals fit some sequen
     expect find_violation(calls) is none
     sam = sign_in("security/sam")
     expect sam.send("WAITING") == "OK 0" and sam.send("VISITS") == "OK 0"
+  })
+}
+
+// ## The same, while visits are handed over
+
+fn run_handovers() -> List<Call<Step, List<Text>>> {
+  sam = sign_in("security/sam")
+  List.filled_by(3, _ => {
+    (id, escort) = (sim.one_of(["1", "1", "2"]), sim.one_of(["ann", "bob"]))
+    make_call(sam, :hand_over(id, escort), "HANDOVER {id} {escort}")
+  })
+}
+
+// The escort whom the kiosk was told of reports the end, and then the kiosk does.
+fn run_relieved_visit(visitor: Int) -> List<Call<Step, List<Text>>> {
+  kiosk = sign_in("kiosk/north")
+  scenarios.wait(700ms * visitor)
+  var calls = request_escort(kiosk, visitor, sim.one_of(["labs", "labs", "labs,servers"]))
+  reply = calls.last()?.result else []
+  ["OK", id, escort] = reply else panic("Ann can take every visitor in time")
+
+  scenarios.wait(1s)
+  calls.push(make_call(sign_in("escort/{escort}"), :end_own(id, escort), "END {id}"))
+  calls.push(make_call(kiosk, :end(id), "END {id}"))
+  calls
+}
+
+test "concurrent handovers, waits and returns fit some sequential order" with scenarios {
+  with_server(() => {
+    _ = check_in("ann", "labs,servers")
+    _ = check_in("bob", "labs")
+    calls = simulate(only: [], () => {
+      concurrency_check.merge(tasks.map_index(5, i => if i < 3 {
+        run_relieved_visit(i)
+      } else {
+        run_handovers()
+      }))
+    })
+
+    expect find_violation(calls) is none
+    expect sign_in("security/sam").send("VISITS") == "OK 0"
   })
 }
 
