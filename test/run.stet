@@ -108,6 +108,17 @@ fn check_speed_in_crowded_lobby(port: net.Port, zones: Str) {
     kiosk.end_visit()
   })
 
+  kiosk.send("REQUEST {zones} Lee")
+  reply = kiosk.receive()
+  ["OK", visit, _] = reply.words().list() else panic("a kiosk got {reply}")
+  expect_quick("a handover, there and back", () => {
+    for escort in [escort_name(limit - 1), name] {
+      sam.expect_reply("HANDOVER {visit} {escort}", "OK")
+    }
+  })
+
+  kiosk.expect_reply("END {visit}", "OK")
+
   expect_quick("a check-out and a check-in", () => {
     for request in ["CHECKOUT", "CHECKIN"] { handheld.expect_reply(request, "OK") }
   })
@@ -149,13 +160,13 @@ fn check_speed_of_offers(port: net.Port, zones: Str) {
   var handheld = sign_in(port, "escort/{name}")
 
   // Any escort can take these, and they're ahead of the crowd.
-  var early = List.filled_by(rounds, _ => sign_in(port, "kiosk/north"))
+  var early = List.filled_by(rounds + 1, _ => sign_in(port, "kiosk/north"))
   for at, edit kiosk in early {
     kiosk.send("REQUEST {zones} Lee")
     while sam.list("WAITING").size <= at {}
   }
 
-  var crowd = List.filled_by(limit - rounds, _ => sign_in(port, "kiosk/north"))
+  var crowd = List.filled_by(limit - early.size, _ => sign_in(port, "kiosk/north"))
   for at, edit kiosk in crowd { kiosk.send("REQUEST {zones.cut_last(',').0},rare{at} Vi") }
   while sam.list("WAITING").size < limit {}
 
@@ -166,6 +177,19 @@ fn check_speed_of_offers(port: net.Port, zones: Str) {
     handheld.expect_reply("CHECKIN", "OK")
     for request in ["CHECKOUT", "CHECKIN"] { second.expect_reply(request, "OK") }
   })
+
+  // The first visitor has a visit, and the next one's offer goes back and forth the other way.
+  handheld.send("ACCEPT {handheld.offer_id()}")
+  visit = Text(handheld.receive().trim_prefix("OK "))
+  expect_quick("a handover to an escort who has an offer, there and back", () => {
+    _ = second.offer_id()
+    sam.expect_reply("HANDOVER {visit} {escort_name(1)}", "OK")
+    _ = handheld.offer_id()
+    sam.expect_reply("HANDOVER {visit} {name}", "OK")
+  })
+
+  var relieved = early.remove(0)
+  relieved.end_visit()
 
   expect_quick("an accepted offer", () => {
     // The next visitor is offered to another escort during each visit.
@@ -211,6 +235,16 @@ fn check_full_lobby_of_offers(port: net.Port, zones: Str) {
   }
 
   sam.expect_reply("OFFERS", "OK 0")
+
+  // With one escort free, every other visit in turn moves along by one.
+  var free: Text? = none
+  for row in sam.list("VISITS") {
+    [id, escort, ..] = row.words().list() else panic("{row} isn't a visit")
+    sam.expect_reply(if free is some(name) { "HANDOVER {id} {name}" } else { "END {id}" }, "OK")
+    free = Text(escort)
+  }
+
+  if sam.list("VISITS").size != limit - 1 { panic("a handover lost a visit") }
 }
 
 fn main() {
