@@ -325,6 +325,14 @@ fn Desk.handovers_of(self, visit: VisitId, escort: Name) -> List<Int> {
 }
 
 fn Desk.end_handover(edit self, number: Int, may_be_saved: Bool) {
+  // An escort who may have been handed a visit has no offer that's still open.
+  claim if may_be_saved and @makes_offers() and old @handovers.get(number) is some(handover) {
+    if @offers.by_escort.get(handover.escort) is some(offer) { offer.is_accepted }
+  }
+
+  // A handover that did nothing leaves the offers alone.
+  claim if not may_be_saved { identical(@offers, old @offers) }
+
   Handover { escort, .. } = @handovers.swap_remove(number) else return
   on_save_end(escort).wake_all()
   if not may_be_saved { return }

@@ -13,6 +13,7 @@ import server/state_machine
 import ./answers
 import ./callers
 import ./connections { Connections }
+import ./handovers
 import ./lobby { Lobby }
 import ./storage { Storage }
 import ./talk
@@ -41,6 +42,10 @@ claim never uses answers.accept except [talk.handle_connection]
 claim never uses lobby.Lobby.decline except [talk.handle_connection]
 claim never uses lobby.Lobby.end_save except [lobby.try_to_begin]
 claim never uses lobby.Lobby.leave except [lobby.wait_for_escort]
+
+// An escort is only held back from offers for a handover that a connection asked for.
+claim never uses lobby.Lobby.begin_handover except [handovers.carry_out]
+claim never uses handovers.carry_out except [talk.handle_connection]
 
 // The roster isn't read by any other route.
 claim never uses state_machine.look_up except [storage.saved_roster, storage.saved_visits]

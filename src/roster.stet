@@ -263,6 +263,29 @@ fn Roster.escort_to_release(self, id: VisitId, caller: Caller) -> Name? {
 
 // Moves a visit to this escort. It does nothing if they already have it.
 pub fn Roster.hand_over(edit self, id: VisitId, name: Name) {
+  claim if not any _, was in old @escorts { was.visit?.id == id } { fails :no_such_visit }
+  claim every old_name, was in old @escorts {
+    if was.visit is some(visit) and visit.id == id {
+      match old @escorts.get(name) {
+        none => fails :no_such_escort
+        some(_) if name == old_name => succeeds and identical(self, old self)
+        some(taker) if not taker.can_take(visit.visitor.zones) => fails :cannot_take
+        some(taker) => succeeds
+          and @escorts.get(name) == Escort { ..taker, visit }
+          and @escorts.get(old_name) == Escort { ..was, visit: none }
+      }
+    }
+  }
+
+  // Nobody else changes, and no id is used up.
+  claim every other: Name {
+    other == name
+      or (old self).visit_of(other)?.id == id
+      or @escorts.get(other) == old @escorts.get(other)
+  }
+
+  claim @last_visit_id == old @last_visit_id
+
   (old_name, visit) = @find_visit(id) else fail Refusal.no_such_visit
   if old_name == name { return }
 

@@ -94,6 +94,11 @@ pub fn follow(begin_read: fn(), receive: fn(take Roster)) {
 // Makes `follow` read the roster once more.
 pub fn read_again() { state_machine.on_change().wake_all() }
 
+// Whether an escort has this very visit. Roster's own claims say that no two do.
+spec fn is_under_way(roster: Roster, visit: Visit) -> Bool {
+  any _, escort in roster.escorts { escort.visit == visit }
+}
+
 // Every change to the saved roster is made here, so these claims cover commands added later too.
 fn apply(edit roster: Roster, command: Command) -> Answer {
   claim if fails { identical(roster, old roster) }
@@ -105,26 +110,35 @@ fn apply(edit roster: Roster, command: Command) -> Answer {
   }
 
   // An escort only gets a visit when they're on duty and have no other, and it's the one asked for.
+  // It either begins now, or was under way and is handed to them.
   claim every name, escort in roster.escorts {
     if escort.visit is some(visit) and (old roster).visit_of(name) != visit {
       old roster.escorts.get(name) is some(was)
         and was.is_on_duty
         and was.visit is none
-        and command == :begin_visit(name, visit.visitor)
         and succeeds
-        and result == :begun(visit.id)
+        and ((command == :begin_visit(name, visit.visitor) and result == :begun(visit.id))
+          or (command == :hand_over(visit.id, name) and is_under_way(old roster, visit)))
     }
   }
 
   // A visit lasts until its kiosk, its escort or security ends it, and any of them can.
   claim every name, was in old roster.escorts {
     if was.visit is some(visit) {
-      (roster.visit_of(name) != visit)
+      (not is_under_way(roster, visit))
         == (command is :end_visit(id, caller)
           and id == visit.id
           and (caller.role is :security
             or caller == Caller { role: :kiosk, name: visit.visitor.kiosk }
             or caller == Caller { role: :escort, name }))
+    }
+  }
+
+  // While it lasts, it only leaves its escort by being handed to another.
+  claim every name, was in old roster.escorts {
+    if was.visit is some(visit) and roster.visit_of(name) != visit {
+      (command is :end_visit(id, _) and id == visit.id and not is_under_way(roster, visit))
+        or (command is :hand_over(id, other) and id == visit.id and roster.visit_of(other) == visit)
     }
   }
 

@@ -62,6 +62,8 @@ pub fn handle_connection(
     last callers.sign_in returned Caller { role: :kiosk, name: visitor.kiosk }
   }
 
+  claim before handovers.carry_out(_, _, _) { is_security_signed_in() }
+
   // Only an escort answers an offer, and in their own name.
   claim before Lobby.accept(name, _, _) {
     last callers.sign_in returned Caller { role: :escort, name }
