@@ -58,6 +58,7 @@
 - An answer to an offer whose `ACCEPT` is being saved waits for that save. It then gets `ERR no_such_offer`, unless the save did nothing.
 - After an `ACCEPT` gets `ERR outcome_unknown`, its escort gets no offer until the saved roster can be read, despite rule 6, since they may have a visit. Their handheld shows `STATUS free` until then.
 - A handover begins no visit, so it needs no offer. An escort who is away, or who declined that visitor, can be handed the visit, and stays away if they were.
+- If the new escort has accepted an offer, whichever is saved first wins, and the other gets `ERR cannot_take` or `ERR no_such_offer`. The handover's `OK` may wait for that `ACCEPT`'s save.
 - After a `HANDOVER` gets `ERR outcome_unknown`, the escort that it named may have a visit. So their offer is withdrawn, and they get no other until the saved roster can be read, despite rule 6.
 - A `CHECKIN` has to be saved to count, so after `ERR unavailable` its escort is still away, and their declines stand.
 - A restart forgets offers, declines and who is away.

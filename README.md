@@ -46,12 +46,15 @@ A request is one line of words, and the first has to be `AUTH token`. Each gets 
 | The offer's escort | `DECLINE id` | `OK`, and the visitor is offered to the next escort |
 | Security | `CLEARANCES escort zones` | `OK`. It replaces their clearances, or adds a new escort, who is off duty |
 | Security | `OFFDUTY escort`, `REMOVE escort` | `OK` |
+| Security | `HANDOVER visit escort` | `OK`, once it's saved, and that escort has the visit. Or else the first that applies of `ERR no_such_visit`, `ERR no_such_escort` and `ERR cannot_take` |
 | Security | `WAITING` | Lines of `seconds kiosk zones name`, longest wait first |
 | Security | `ROSTER` | Lines of `escort on zones`, `escort away zones` or `escort off zones`, by name |
 | Anyone | `VISITS` | Lines of `visit escort kiosk zones name`, oldest first. A kiosk or an escort sees only their own |
 | Anyone | `OFFERS` | Lines of `id escort kiosk zones name`, oldest first. A kiosk or an escort sees only their own |
 
 There are only offers with `--accept-within`. An escort who doesn't answer one in time is away, and gets no more until they send `CHECKIN`. An offer's id is one word, and any but that of the escort's own open offer gets `ERR no_such_offer`. NOTES.md has the rules for offers.
+
+A visit that's handed over keeps its id, kiosk, zones and name. Neither escort is asked, and the kiosk is sent nothing. The new escort has to be on duty, be cleared for the visit and have no other, and any offer that they have is withdrawn. Naming the escort who already has the visit changes nothing, so it's safe to send again.
 
 `zones` is names with commas between them, or `-` for none. Replies give them sorted and without repeats, which is also the key of their queue. A zone's, an escort's or a kiosk's name is 1 to 32 of `a-z`, `0-9`, `_` and `-`, and doesn't begin with `-`. A visitor's name is up to 200 bytes of UTF-8 with no control characters. There's room for 100 zones in a list, 1,000 escorts, 1,000 waiting visitors and 8 KB in a line.
 
@@ -60,14 +63,16 @@ src/refusal.stet explains most reasons. The others are `line_too_long`, `server_
 ## What's proved
 **The roster,** for every command that's saved:
 - An escort on a visit is cleared for every one of its zones.
-- A visit only begins with an escort who is on duty and has no other. They keep it until its kiosk, they or security end it by its id, and any of those can.
+- A visit only begins with, or is handed to, an escort who is on duty and has no other. It lasts until its kiosk, its escort or security ends it by its id, and any of those can.
+- While a visit lasts, it keeps its id, kiosk, zones and name, and has exactly one escort. That escort only changes by a handover of that visit.
+- A handover moves the visit and changes nothing else, or nothing at all if that escort already has it. It's refused just when the visit isn't under way, the escort isn't on the roster or they can't take it, and for the first of those reasons.
 - An escort's clearances, duty and place on the roster only change by a command that says so. A command that's accepted has been carried out, and one that's refused has changed nothing.
 - Each visit's id is higher than all before it.
 
 These stop at the roster in memory. Getting a command to it and bringing it back after a restart are only tested.
 
 **Who may do what,** for whoever signed in on a connection:
-- Only security changes clearances, removes an escort, or lists the roster or the line. Only an escort checks themselves in, and only they or security take them off duty.
+- Only security changes clearances, removes an escort, hands a visit over, or lists the roster or the line. Only an escort checks themselves in, and only they or security take them off duty.
 - A request for an escort comes from a kiosk, and is made in that kiosk's name. An `END` is made in its sender's name.
 - Only an escort accepts or declines an offer, and only their own.
 - A kiosk's or an escort's list of visits or of offers has all of their own and no others, and only an escort watches their own status. Ending someone else's visit gets the same refusal as ending one that doesn't exist.
@@ -93,10 +98,11 @@ That the limit is the one that was set, and that a connection is taken off the c
 - Making, declining, lapsing or withdrawing an offer leaves the line as it was. The end of an `ACCEPT`'s save takes nobody out of it but that visitor, and them only if their visit began or may have.
 - No escort and no visitor has two offers. Each is of a visitor who is waiting, and is the first with their zones.
 - Until it's accepted, an offer's escort is on duty, is cleared for it and has no visit. No offer is listed for an escort who has a visit.
+- Once the lobby is told that an escort may have been handed a visit, they have no offer but one that they've already accepted. Being told that a handover did nothing leaves the offers alone.
 - No offer is made to an escort who is away or has declined that visitor. Only a lapse makes anyone away, and an offer doesn't lapse before its deadline or while it's being saved.
 - A visitor who is first with their zones has an offer, unless every free escort who could take them has another, is away, has declined them or is being held back until the roster is read again.
 
-The copy may be a moment behind. That an escort is held back for that moment and no longer, and so never has an offer beside a visit that the copy lacks, is only tested. So are which visitor and which escort go first, that an offer doesn't move, that its deadline is the one that was set and is kept, what `CHECKIN` forgets, that no id comes twice, and what the escort is told.
+The copy may be a moment behind. That an escort is held back for that moment and no longer, and so never has an offer beside a visit that the copy lacks, is only tested. So are what the lobby is told of a handover and when, which visitor and which escort go first, that an offer doesn't move, that its deadline is the one that was set and is kept, what `CHECKIN` forgets, that no id comes twice, and what the escort is told.
 
 **Zones:**
 - A list that's accepted has exactly the zones that were written.
@@ -112,8 +118,9 @@ The rest is tested, mostly by running the whole server on a simulated network, d
 - That kiosks are served in those turns without delay, that the line's copy of the roster keeps up, even with a change that's saved late, and that a wait ends on a close, a timeout or a shutdown.
 - That a kiosk which closes while its visit is being saved doesn't keep the escort, even if the disk is full for a while.
 - That an `ACCEPT` gets the right reply on a slow, full or failing disk, and when it meets another answer, a change of the roster, a close, a timeout or a shutdown.
+- That a visit has one escort after a kill, a power failure or a bad disk during its handover, and that nobody who has been told of a handover is then shown an offer to its new escort.
 - That nothing was done after `ERR unavailable`, for each kind of change, on a full disk and when syncs fail.
 - That confirmed changes survive a kill, a power failure and a bad disk, and that a visit's id isn't given again after one.
-- That kiosks, escorts and security acting at once get replies that some sequential order explains, with cancels, timeouts, changes of duty and removals among them. No two kiosks are ever holding the same escort, and a burst of such events leaves nobody waiting beside a free one.
+- That kiosks, escorts and security acting at once get replies that some sequential order explains, with cancels, timeouts, changes of duty, removals and handovers among them. No two kiosks are ever holding the same escort, and a burst of such events leaves nobody waiting beside a free one.
 
-test/run.stet runs the built server with a full roster and a full lobby, with and without offers, which takes about 30 s. It also checks that each kind of change is quick while 1,000 escorts are free and about as many visitors wait for a zone that they lack. test/leaky_kiosk.stet checks that a kiosk which never closes its connections locks nobody else out of a server with 1,024 file descriptors.
+test/run.stet runs the built server with a full roster and a full lobby, with and without offers, which takes about 40 s. It also checks that each kind of change is quick while 1,000 escorts are free and about as many visitors wait for a zone that they lack. test/leaky_kiosk.stet checks that a kiosk which never closes its connections locks nobody else out of a server with 1,024 file descriptors.
