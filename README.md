@@ -75,8 +75,9 @@ These stop at the roster in memory. Getting a command to it and bringing it back
 - Only security changes clearances, removes an escort, hands a visit over, or lists the roster or the line. Only an escort checks themselves in, and only they or security take them off duty.
 - A request for an escort comes from a kiosk, and is made in that kiosk's name. An `END` is made in its sender's name.
 - Only an escort accepts or declines an offer, and only their own.
-- A kiosk's or an escort's list of visits or of offers has all of their own and no others, and only an escort watches their own status. Ending someone else's visit gets the same refusal as ending one that doesn't exist.
-- The only other change ends a visit in a kiosk's name, and is only given up on if the server has to stop. That it's the visit of a kiosk that closed before its reply, and telling when to stop, are only tested.
+- A kiosk's or an escort's list of visits or of offers has all of their own and no others. Only an escort can `WATCH`, and they only see their own status.
+- Ending someone else's visit gets the same refusal as ending one that doesn't exist.
+- The only change that the server makes unasked is to end a visit in a kiosk's name. It keeps trying until that's done or it has to stop. That it only does so when the kiosk closed before its reply, and doesn't stop too soon, is only tested.
 
 These don't cover which caller a token belongs to, reading a request's words or wording its reply. Nor do they say that a request which is allowed gets through.
 
@@ -86,23 +87,30 @@ These don't cover which caller a token belongs to, reading a request's words or 
 
 That the limit is the one that was set, and that a connection is taken off the count when it ends and no sooner, are only tested.
 
-**The line,** going by its copy of the roster. With `--accept-within`, the rules for offers take the place of those about turns:
-- The turn never goes to a visitor while an earlier one needs the same zones, or could be taken by a free escort. It's somebody's turn whenever a free escort could take anybody.
-- A visit is only asked for when the line has said that it's that visitor's turn, and with the escort that it named. That's the one with the fewest clearances who can take them, and then the first by name.
-- A wait never ends with the error of a save that did nothing, and every try is made from the place that the visitor first took. That the server does try again, and doesn't time them out early, is only tested.
-- A visit isn't tried again once it has been saved, or may have been.
-- Whenever a visitor leaves or the copy changes, the queue of the visitor whose turn it is gets woken. That the wake reaches that kiosk is only tested.
+**The line and offers** work from a copy of the roster, so "free", "on duty" and "cleared" in the next two lists mean as that copy shows them. The copy can be a moment behind, even after a change has got its `OK`. In that moment an escort may go to a later visitor with other zones, a worse-suited escort may be chosen, or an offer may go to one who can't take it (see REVIEWS.md). The roster's own rules above still hold, and so does the order of visitors with the same zones. That the copy catches up is only tested.
 
-**Offers,** going by the same copy:
-- With `--accept-within`, a visit is only asked for with an escort who has accepted an offer of that visitor's place in the line. Nothing but that escort's `ACCEPT`, with that offer's id, makes an offer an accepted one.
-- Making, declining, lapsing or withdrawing an offer leaves the line as it was. The end of an `ACCEPT`'s save takes nobody out of it but that visitor, and them only if their visit began or may have.
+**The line.** With `--accept-within`, the rules for offers take the place of those about turns:
+- The turn never goes to a visitor while an earlier one needs the same zones, or could be taken by a free escort. It's somebody's turn whenever a free escort could take anybody.
+- A visit only begins at its visitor's turn. Of the escorts who can take them, it goes to the one with the fewest clearances, and then the first by name.
+- A save that did nothing never ends a wait with an error, or moves the visitor back in the line. That the server does try again, and doesn't time them out early, is only tested.
+- A visit isn't tried again once it has been saved, or may have been.
+- Whenever a visitor leaves or the copy changes, the line signals the queue of the visitor whose turn it is. That the signal reaches their kiosk is only tested.
+
+**Offers,** with `--accept-within`:
+- A visit only begins with an escort who has accepted an offer of that visitor. Only that escort's `ACCEPT`, with that offer's id, accepts it.
+- Making, declining, lapsing or withdrawing an offer leaves the line as it was. An `ACCEPT` takes only its own visitor out of the line, and only if their visit began or may have.
 - No escort and no visitor has two offers. Each is of a visitor who is waiting, and is the first with their zones.
 - Until it's accepted, an offer's escort is on duty, is cleared for it and has no visit. No offer is listed for an escort who has a visit.
-- Once the lobby is told that an escort may have been handed a visit, they have no offer but one that they've already accepted. Being told that a handover did nothing leaves the offers alone.
-- No offer is made to an escort who is away or has declined that visitor. Only a lapse makes anyone away, and an offer doesn't lapse before its deadline or while it's being saved.
-- A visitor who is first with their zones has an offer, unless every free escort who could take them has another, is away, has declined them or is being held back until the roster is read again.
+- A handover that may have been saved withdraws the new escort's offer, unless they've already accepted it. One that did nothing leaves the offers alone. Telling those two apart, and withdrawing the offer before the `OK`, are only tested.
+- No offer is made to an escort who is away or has declined that visitor. That being away and declines last until a `CHECKIN` or going off duty, and then end, is only tested.
+- Only a lapse makes anyone away, and an offer doesn't lapse before its deadline or while it's being saved.
+- A visitor who is first with their zones has an offer, unless every free escort who could take them has another, is away, has declined them or is held back.
 
-The copy may be a moment behind. That an escort is held back for that moment and no longer, and so never has an offer beside a visit that the copy lacks, is only tested. So are what the lobby is told of a handover and when, which visitor and which escort go first, that an offer doesn't move, that its deadline is the one that was set and is kept, what `CHECKIN` forgets, that no id comes twice, and what the escort is told.
+An escort who may have just been given a visit, or who lost an offer through a change to the roster, is held back from offers until the copy catches up. That they're held back for just that long, and so never have both an offer and a visit, is only tested. So are:
+- which visitor and which escort go first, and that an offer doesn't move to another escort without cause
+- that an offer lapses after the time that was set
+- that no offer's id comes twice
+- what the escort is told.
 
 **Zones:**
 - A list that's accepted has exactly the zones that were written.
