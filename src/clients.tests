@@ -10,12 +10,13 @@ const owners: List<Text> = [
   "escort/cy",
   "escort/north",
   "security/sam",
+  "security/sue",
 ]
 
 fn token_of(owner: Str) -> Text { "secret-token-of-{owner}" }
 
-pub fn with_server(flags: [Str] = [], scene: fn()) {
-  tokens = owners.map(owner => "{owner}:{token_of(owner)}").join(",")
+pub fn with_server(flags: [Str] = [], more_owners: [Text] = [], scene: fn()) {
+  tokens = (owners + more_owners).map(owner => "{owner}:{token_of(owner)}").join(",")
   tokens_setting = "TOKENS={tokens}"
   settings: List<Str> = [tokens_setting, "--listen", "127.0.0.1:8090"]
   scenarios.run(main.main, settings: settings + flags, scene)
