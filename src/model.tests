@@ -1,6 +1,7 @@
 // The real main against a plain model of README.md and NOTES.md, one request at a time. After each
 // step, every client has to have been told exactly what the model says, and nothing else. The model
 // calls none of the server's code.
+import sim
 import server/scenarios { close, kill, power_loss, send_sigterm, set_disk_fault, start, wait }
 import ./clients { Client, sign_in, with_server }
 
@@ -86,6 +87,7 @@ type Model {
   visitor_count: Int = 0,
   visit_count: Int = 0,
   is_disk_full: Bool = false,
+  patience: Duration = 500ms,           // for a reply
   clients: List<Client> = [],           // one for each of `callers`
   watchers: List<(Client, Text)> = [],  // each escort's handheld, and the status that it shows
 }
@@ -100,7 +102,7 @@ fn Model.connect(edit self) {
 }
 
 fn Model.send(self, caller: Caller, request: Str) -> Text {
-  @clients[callers.find(caller) else panic("it's a caller")].send(request)
+  @clients[callers.find(caller) else panic("it's a caller")].send(request, @patience)
 }
 
 fn Model.visit_of(self, escort: Escort) -> Visit? {
@@ -206,6 +208,7 @@ fn Model.decline(edit self, escort: Escort, id: Str) -> Text {
 }
 
 fn Model.make_offers(edit self) {
+  if not @makes_offers { return }
   for at, visitor in @line {
     if @line[..at].any(earlier => earlier.zones == visitor.zones) { continue }
     if @offers.any(offer => offer.visitor.name == visitor.name) { continue }
@@ -246,6 +249,24 @@ fn Model.make_room(edit self) {
 }
 
 fn Model.take_step(edit self, step: Step) {
+  @act(step)
+  expect_told(@begin_visits())
+}
+
+fn Model.begin_visits(edit self) -> List<Visit> {
+  var begun = List<Visit>()
+  while @begin_next_visit() is some(visit) { begun.push(visit) }
+
+  begun
+}
+
+fn expect_told(visits: [Visit]) {
+  for visit in visits {
+    expect visit.visitor.client.receive() == "OK {visit.id} {visit.escort.name}"
+  }
+}
+
+fn Model.act(edit self, step: Step) {
   match step {
     :request(kiosk, zones) => {
       @visitor_count += 1
@@ -308,10 +329,6 @@ fn Model.take_step(edit self, step: Step) {
       @connect()
     }
   }
-
-  while @begin_next_visit() is some(visit) {
-    expect visit.visitor.client.receive() == "OK {visit.id} {visit.escort.name}"
-  }
 }
 
 // Waits for long enough that every escort in turn can let an offer lapse.
@@ -360,6 +377,11 @@ fn Model.learn_offer_ids(edit self) {
 
 fn listing(rows: [Text]) -> Text { (["OK {rows.size}"] + rows).join("\n") }
 
+fn Model.offers_for(self, caller: Caller) -> Text {
+  own = @offers.filter(offer => caller.sees(offer.visitor, offer.escort))
+  listing(own.map(offer => "{offer.id else "?"} {offer.escort.name} {offer.visitor.row()}"))
+}
+
 fn Model.check_what_clients_see(edit self) {
   roster = @roster.map(entry => {
     duty = if entry.is_away { "away" } else if entry.is_on_duty { "on" } else { "off" }
@@ -375,10 +397,7 @@ fn Model.check_what_clients_see(edit self) {
   for caller in callers {
     own = @visits.filter(visit => caller.sees(visit.visitor, visit.escort))
     rows = own.map(visit => "{visit.id} {visit.escort.name} {visit.visitor.row()}")
-    offers = @offers
-      .filter(offer => caller.sees(offer.visitor, offer.escort))
-      .map(offer => "{offer.id else "?"} {offer.escort.name} {offer.visitor.row()}")
-    expect @send(caller, "VISITS\nOFFERS") == "{listing(rows)}\n{listing(offers)}"
+    expect @send(caller, "VISITS\nOFFERS") == "{listing(rows)}\n{@offers_for(caller)}"
   }
 
   for at, escort in Escort.all {
@@ -513,4 +532,83 @@ test "the server agrees with the model when visits are handed over among offers"
   acceptance = Move.answer(Answer { offer: :own(0), accepts: true })
   moves = [acceptance] + reliefs.map(relief => relief.move())
   check_offers_against_model(check_ins + before_relief, moves)
+}
+
+// ## With no pause after a change's OK
+
+type Change =
+  | end(u8)
+  | check_in(Escort)
+  | check_out(Escort)
+  | set_clearances(Escort, Zones)
+  | take_off_duty(Escort)
+  | remove(Escort)
+  | hand_over(u8, Escort)
+  | accept(u8)
+
+data Rush { change: Change, newcomer: Zones }
+type Rushes = List<Rush> where it.size <= 6
+
+fn Model.make(edit self, change: Change) {
+  match change {
+    :end(pick) => @act(:end(:security, pick))
+    :check_in(escort) => @act(:check_in(escort))
+    :check_out(escort) => @act(:check_out(escort))
+    :set_clearances(escort, zones) => @act(:set_clearances(escort, zones))
+    :take_off_duty(escort) => @act(:take_off_duty(escort))
+    :remove(escort) => @act(:remove(escort))
+    :hand_over(pick, escort) => @act(:hand_over(pick, escort))
+    :accept(pick) => @answer(Answer { offer: :own(pick), accepts: true })
+  }
+}
+
+// Sue's requests are refused, but each takes a save. All that follows the change's reply is asked
+// before another save has ended.
+fn Model.rush(edit self, rush: Rush, sue: Client) {
+  set_disk_fault(:slow(2s))
+  expect sue.send(List.filled(4, "REMOVE nobody").join("\n"), 100ms) == ""
+  @make(rush.change)
+
+  @make_offers()
+  @learn_offer_ids()
+  expect @send(:security, "OFFERS") == @offers_for(:security)
+  for at, escort in Escort.all {
+    handheld = Caller.escort(escort).sign_in()
+    expect handheld.send("WATCH") == "OK\n{@status_of(escort)}"
+    close(handheld.connection)
+    _ = @watchers[at].0.receive(timeout: 1ms)
+    @watchers[at].1 = @status_of(escort)
+  }
+
+  for_earlier = @begin_visits()
+  @act(:request(:north, rush.newcomer))
+  set_disk_fault(:ok)
+  expect sue.receive(timeout: 10s) == List.filled(4, "ERR no_such_escort").join("\n")
+  wait(3s)
+  expect_told(for_earlier + @begin_visits())
+  @make_offers()
+  @learn_offer_ids()
+  @check_what_clients_see()
+}
+
+test "on a busy disk, each choice, status and listing counts every change that has its OK" (
+  rushes: Rushes,
+) with scenarios {
+  makes_offers = each(false, true)
+  flags: List<Str> = if makes_offers { ["--accept-within", "1h"] } else { [] }
+  with_server(flags, () => {
+    var model = Model { makes_offers, patience: 10s }
+    model.connect()
+    for step in check_ins + before_relief {
+      model.take_step(step)
+      model.make_offers()
+      model.learn_offer_ids()
+    }
+
+    sue = sign_in("security/sue")
+    simulate(only: [], () => {
+      sim.set_max_delay(0s)
+      for rush in rushes { model.rush(rush, sue) }
+    })
+  })
 }
