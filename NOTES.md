@@ -9,7 +9,7 @@
 3. Nobody who came after me, and needs the same zones, gets an escort while I'm still waiting.
 4. The same zones name the same queue, in any order and with any repeats, and different zones never do.
 5. A change to the roster or to clearances that the server has confirmed survives a restart.
-6. I'm not kept waiting while an escort who could take me is free, unless my visit, or the one whose turn it is, can't be saved yet. With `--accept-within`, I may also wait beside one, but only while my own offer is open, that escort is away or has declined me, or an earlier visitor with the same zones still waits. Once I've left, no escort is kept for me.
+6. I'm not kept waiting while an escort who could take me is free, unless my visit, or the one whose turn it is, can't be saved yet. With `--accept-within`, I may also wait beside one, but only while my own offer is open, that escort is away or has declined me, an earlier visitor with the same zones still waits, or an `ACCEPT` that a change has overtaken is still being saved. Once I've left, no escort is kept for me.
 7. Only security changes clearances, and only my kiosk, my escort or security ends my visit.
 8. No caller has more connections signed in than the limit, and none is refused as over it while they're under it. A connection that closes during a save counts until that save ends.
 9. A save that did nothing never costs me my place in the line.
@@ -19,8 +19,10 @@
 13. No escort has two offers at once, or an offer and a visit.
 14. My visit keeps its id, and has exactly one escort at every moment of a handover, even if the server is killed partway.
 15. Only security hands a visit over.
+16. Once a change has its `OK`, nothing that's asked afterwards is served as if it hadn't happened, however busy or broken the disk is. Every later offer, status, listing and choice of visitor and escort counts it.
 
 ## Other rules
+- A change that's been saved gets its `OK` without waiting for a failing disk to recover.
 - A free escort goes to the longest-waiting visitor whom they're cleared for.
 - Among the free escorts who could take a visitor, the one with the fewest clearances goes, and then the first by name.
 - One kiosk's visitors may have all of the escorts.
@@ -55,10 +57,11 @@
 - `CHECKIN` ends being away and forgets that escort's declines, even if they're already on duty. It leaves an open offer as it is.
 - An offer is withdrawn when its visitor's wait ends, or its escort goes off duty, is removed, is handed a visit or loses a zone that the visitor needs. It never gets those requests refused, and a withdrawal makes nobody away.
 - After a decline, a lapse or a withdrawal, a visitor who still waits is offered at once to the next escort who can take them.
+- If a change that withdraws an offer is saved ahead of its `ACCEPT`, the offer is no longer shown. Nobody gets a new offer until that `ACCEPT`'s save has ended, so that its visitor isn't passed over.
 - An answer to an offer whose `ACCEPT` is being saved waits for that save. It then gets `ERR no_such_offer`, unless the save did nothing.
 - After an `ACCEPT` gets `ERR outcome_unknown`, its escort gets no offer until the saved roster can be read, despite rule 6, since they may have a visit. Their handheld shows `STATUS free` until then.
 - A handover begins no visit, so it needs no offer. An escort who is away, or who declined that visitor, can be handed the visit, and stays away if they were.
-- If the new escort has accepted an offer, whichever is saved first wins, and the other gets `ERR cannot_take` or `ERR no_such_offer`. The handover's `OK` may wait for that `ACCEPT`'s save.
+- If the new escort has accepted an offer, whichever is saved first wins, and the other gets `ERR cannot_take` or `ERR no_such_offer`.
 - After a `HANDOVER` gets `ERR outcome_unknown`, the escort that it named may have a visit. So their offer is withdrawn, and they get no other until the saved roster can be read, despite rule 6.
 - A `CHECKIN` has to be saved to count, so after `ERR unavailable` its escort is still away, and their declines stand.
 - A restart forgets offers, declines and who is away.

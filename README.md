@@ -75,7 +75,7 @@ These stop at the roster in memory. Getting a command to it and bringing it back
 - Only security changes clearances, removes an escort, hands a visit over, or lists the roster or the line. Only an escort checks themselves in, and only they or security take them off duty.
 - A request for an escort comes from a kiosk, and is made in that kiosk's name. An `END` is made in its sender's name.
 - Only an escort accepts or declines an offer, and only their own.
-- A kiosk's or an escort's list of visits or of offers has all of their own and no others. Only an escort can `WATCH`, and they only see their own status.
+- A kiosk's or an escort's list of visits or of offers has all of their own and no others, leaving out an offer that a change has ended. Only an escort can `WATCH`, and they only see their own status.
 - Ending someone else's visit gets the same refusal as ending one that doesn't exist.
 - The only change that the server makes unasked is to end a visit in a kiosk's name. It keeps trying until that's done or it has to stop. That it only does so when the kiosk closed before its reply, and doesn't stop too soon, is only tested.
 
@@ -87,7 +87,7 @@ These don't cover which caller a token belongs to, reading a request's words or 
 
 That the limit is the one that was set, and that a connection is taken off the count when it ends and no sooner, are only tested.
 
-**The line and offers** work from a copy of the roster, so "free", "on duty" and "cleared" in the next two lists mean as that copy shows them. The copy can be a moment behind, even after a change has got its `OK`. In that moment an escort may go to a later visitor with other zones, a worse-suited escort may be chosen, or an offer may go to one who can't take it (see REVIEWS.md). The roster's own rules above still hold, and so does the order of visitors with the same zones. That the copy catches up is only tested.
+**The line and offers** work from a copy of the roster, so "free", "on duty" and "cleared" in the next two lists mean as that copy shows them. The copy is read in the same save as each change. It's proved that a change is only answered if that read worked, and that the line takes the roster that it's given. That the line is given it before the `OK` is sent, so that whatever is asked afterwards counts the change, is only tested.
 
 **The line.** With `--accept-within`, the rules for offers take the place of those about turns:
 - The turn never goes to a visitor while an earlier one needs the same zones, or could be taken by a free escort. It's somebody's turn whenever a free escort could take anybody.
@@ -100,13 +100,13 @@ That the limit is the one that was set, and that a connection is taken off the c
 - A visit only begins with an escort who has accepted an offer of that visitor. Only that escort's `ACCEPT`, with that offer's id, accepts it.
 - Making, declining, lapsing or withdrawing an offer leaves the line as it was. An `ACCEPT` takes only its own visitor out of the line, and only if their visit began or may have.
 - No escort and no visitor has two offers. Each is of a visitor who is waiting, and is the first with their zones.
-- Until it's accepted, an offer's escort is on duty, is cleared for it and has no visit. No offer is listed for an escort who has a visit.
-- A handover that may have been saved withdraws the new escort's offer, unless they've already accepted it. One that did nothing leaves the offers alone. Telling those two apart, and withdrawing the offer before the `OK`, are only tested.
+- Until it's accepted, an offer's escort is on duty, is cleared for it and has no visit. No offer is listed for, or shown to, an escort who is off duty, isn't cleared for it or has a visit.
+- A handover with an unknown outcome withdraws the new escort's offer, unless they've already accepted it. Telling that from one that did nothing, which leaves the offers alone, is only tested.
 - No offer is made to an escort who is away or has declined that visitor. That being away and declines last until a `CHECKIN` or going off duty, and then end, is only tested.
 - Only a lapse makes anyone away, and an offer doesn't lapse before its deadline or while it's being saved.
-- A visitor who is first with their zones has an offer, unless every free escort who could take them has another, is away, has declined them or is held back.
+- A visitor who is first with their zones has an offer, unless every free escort who could take them has another, is away, has declined them or is held back, or an `ACCEPT` whose offer has ended is still being saved.
 
-An escort who may have just been given a visit, or who lost an offer through a change to the roster, is held back from offers until the copy catches up. That they're held back for just that long, and so never have both an offer and a visit, is only tested. So are:
+An escort who may have been given a visit, by a save with an unknown outcome, is held back from offers until the roster can be read. That they're held back for just that long is only tested. So are:
 - which visitor and which escort go first, and that an offer doesn't move to another escort without cause
 - that an offer lapses after the time that was set
 - that no offer's id comes twice
@@ -124,6 +124,7 @@ The rest is tested, mostly by running the whole server on a simulated network, d
 - Reading requests, writing replies and signing in, and that no token is logged or saved.
 - That each client is told just what a plain model of this page and NOTES.md says, through generated changes, cancels, timeouts, restarts and a full disk. With offers, those runs have answers and lapses in place of timeouts.
 - That kiosks are served in those turns without delay, that the line's copy of the roster keeps up, even with a change that's saved late, and that a wait ends on a close, a timeout or a shutdown.
+- That on a busy disk, the offers, statuses and choices straight after each kind of change are the model's, and that a removal counts whichever sync is the first to fail.
 - That a kiosk which closes while its visit is being saved doesn't keep the escort, even if the disk is full for a while.
 - That an `ACCEPT` gets the right reply on a slow, full or failing disk, and when it meets another answer, a change of the roster, a close, a timeout or a shutdown.
 - That a visit has one escort after a kill, a power failure or a bad disk during its handover, and that nobody who has been told of a handover is then shown an offer to its new escort.

@@ -4,7 +4,6 @@ import tasks
 import ./lobby { Lobby }
 import ./names { Name }
 import ./offers { Verdict }
-import ./roster { Visit }
 
 unique type PendingAcceptance { session: tasks.UnitId } cleanup Lobby.forget_acceptance(session)
 
@@ -23,12 +22,6 @@ pub fn accept(escort: Name, id: Str) -> Verdict {
 pub fn decline(escort: Name, id: Str) {
   wait_for_save(escort, id)
   Lobby.decline(escort, id)
-}
-
-// A listing may find a saved visit before the lobby has heard of it. This waits that moment, so
-// that nobody who has been shown a visit is then shown its offer.
-pub fn wait_for_offers_to_end(visits: [(Name, Visit)]) {
-  for (escort, id) in Lobby.accepted_among(visits) { wait_for_save(escort, id) }
 }
 
 fn wait_for_save(escort: Name, id: Str) {

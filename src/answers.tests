@@ -196,7 +196,7 @@ test "an offer passes on when its escort goes off duty, is removed or loses a zo
       (sign_in("escort/ann"), "CHECKOUT", "off"),
     )
 
-    // The listing is asked for as soon as it can be, so that it can't wait for the line's roster.
+    // The listing is asked for as soon as it can be.
     reply = client.send("{request}\nOFFERS")
     of_bob = offer_id(bob.receive(), "labs Lee")
     expect reply == if client == sam { "OK\nOK 1\n{of_bob} bob north labs Lee" } else { "OK\nOK 0" }
@@ -217,7 +217,7 @@ test "an offer is withdrawn by a change that's undone in the same save" {
     )
     (first, second) = (sign_in("security/sam"), sign_in(undoer))
 
-    // Both wait behind another save, and so does the line's next look at the roster.
+    // Both wait behind another save, so they're saved together.
     set_disk_fault(:slow(1s))
     for (client, request) in [(sam, "CLEARANCES cy -"), (first, change), (second, undoing)] {
       expect client.send(request, 10ms) == ""

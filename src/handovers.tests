@@ -202,7 +202,7 @@ test "a handover withdraws an offer even if the visit is handed back in the same
     Staff { bob, sam, .. } = staff
     (first, second) = (sign_in("security/sam"), sign_in("security/sam"))
 
-    // Both wait behind another save, and so does the lobby's next look at the roster.
+    // Both wait behind another save, so they're saved together.
     set_disk_fault(:slow(1s))
     for (client, request) in [
       (sam, "CLEARANCES cy -"),

@@ -21,7 +21,7 @@ pub type Ticket = Int
 pub data Waiter { ticket: Ticket, visitor: Visitor, since: MonotonicTime }
 
 pub type Line {
-  pub readonly roster: Roster,  // a copy of the saved one, which may be a moment behind it
+  pub readonly roster: Roster,  // a copy of the saved one, with every confirmed change
   pub readonly waiters: List<Waiter> = [],
   picks: Map<Name, Ticket> = Map(),  // the first visitor whom each escort can take, if there's one
   last_ticket: Ticket = 0,

@@ -1,8 +1,8 @@
 // Makes a kiosk wait until it's its visitor's turn, and then saves the visit. With
 // --accept-within, their turn comes when an escort accepts an offer of them.
 //
-// The line only proposes an escort, from its copy of the roster. The saved roster decides, so a
-// copy that's out of date can't give anyone the wrong escort.
+// The line only proposes an escort, from its copy of the roster. That has every confirmed change,
+// but not those that are still being saved, so the saved roster decides.
 import codec
 import error
 import tasks
@@ -13,8 +13,8 @@ import ./line { Line, Ticket, Waiter }
 import ./names { Name }
 import ./offers { Offer, OfferId, Offers, Verdict }
 import ./refusal { Refusal }
-import ./roster { Roster, Status, Visit, VisitId, Visitor }
-import ./storage { Command }
+import ./roster { Roster, Status, VisitId, Visitor }
+import ./storage { Command, News }
 
 const retry_delay = 1s
 
@@ -29,8 +29,7 @@ pub fn on_save_end(escort: Name) -> tasks.Notify { save_ended.derive_from_text(e
 pub shared port Lobby = Desk {
   join,
   leave,
-  begin_read,
-  update_roster,
+  hear,
   escort_for,
   answer_waiter,
   waiting,
@@ -38,28 +37,19 @@ pub shared port Lobby = Desk {
   makes_offers,
   offers_for,
   accepted_by,
-  accepted_among,
   accept,
   decline,
-  note_change,
   next_deadline,
   lapse,
   away,
   end_save,
   verdict,
   forget_acceptance,
-  shown_offer,
-  begin_handover,
-  handovers_of,
-  end_handover,
 }
 
 // An ACCEPT that's waiting for its reply. The visit is saved by its kiosk's session, as any other
 // is.
 data Acceptance { escort: Name, ticket: Ticket, verdict: Verdict? = none }
-
-// A HANDOVER that's waiting for its reply.
-data Handover { visit: VisitId, escort: Name }
 
 // `line` decides who is next, unless `accept_within` is set, and then `offers` does. Only the one
 // that decides is given the roster. `queues` holds the sleeping connections, under their zones'
@@ -72,8 +62,6 @@ pub type Desk {
   queues: waiters.Waiters = waiters.Waiters.new(),
   sessions: Map<Ticket, tasks.UnitId> = Map(),  // how `queues` knows each visitor's connection
   acceptances: Map<tasks.UnitId, Acceptance> = Map(),  // by the escort's session
-  handovers: Map<Int, Handover> = Map(),  // by their numbers, which count up
-  handover_count: Int = 0,
 }
   claim every method { @accept_within == old @accept_within }
 
@@ -140,29 +128,63 @@ fn Desk.leave(edit self, ticket: Ticket) {
   @wake_next()
 }
 
-fn Desk.begin_read(edit self) { @offers.begin_read() }
-
-fn Desk.update_roster(edit self, take roster: Roster) {
-  claim identical(@roster(), old roster)
+fn Desk.hear(edit self, take news: News) {
+  claim if old news.roster is some(roster) { identical(@roster(), roster) }
   claim @line.waiters == old @line.waiters
   claim has_woken_next(@line)
 
-  for name in Set.of(@roster().escorts.keys() + roster.escorts.keys()) {
-    if roster.status_of(name) != @roster().status_of(name) { on_status_change(name).wake_all() }
+  // An escort who may have been handed a visit has no offer that's still open.
+  claim if @makes_offers() {
+    every command in old news.in_doubt {
+      if command is :hand_over(_, escort) and @offers.by_escort.get(escort) is some(offer) {
+        offer.is_accepted
+      }
+    }
   }
 
-  if @accept_within is none { @line.update_roster(roster) } else { @offers.end_read(roster) }
+  News { roster, saved, in_doubt } = take news
+  if take roster is some(latest) {
+    for name in Set.of(@roster().escorts.keys() + latest.escorts.keys()) {
+      if latest.status_of(name) != @roster().status_of(name) { on_status_change(name).wake_all() }
+    }
+
+    if @makes_offers() { @offers.update_roster(latest) } else { @line.update_roster(latest) }
+  }
+
+  if @makes_offers() {
+    for command in saved { note_change(edit @offers, command) }
+    for at, command in in_doubt {
+      invariant every earlier in in_doubt[..at] {
+        if earlier is :hand_over(_, escort) { @offers.held.has(escort) }
+      }
+
+      if command is :begin_visit(escort, _) | :hand_over(_, escort) { @offers.hold(escort) }
+    }
+  }
+
   @update_offers()
   @wake_next()
 }
 
+// The copy of the roster wouldn't do for this. It misses a change that's undone in the same save,
+// and a CHECKIN may not show in it at all.
+fn note_change(edit offers: Offers, command: Command) {
+  match command {
+    :set_duty(escort, true) => offers.check_in(escort)
+    :set_clearances(escort, clearances) => offers.set_clearances(escort, clearances)
+    :set_duty(escort, false) | :remove(escort) => offers.recall(escort)
+    :begin_visit(escort, _) | :hand_over(_, escort) => offers.recall(escort)
+    :end_visit(_, _) => {}
+  }
+}
+
 fn Desk.update_offers(edit self) {
   claim @has_fit_offers()
+  claim identical(@offers.held, old @offers.held)
 
   accept_within = @accept_within else return
   @offers.update(@line.waiters, Clock.monotonic() + accept_within)
   offers_changed.wake_all()
-  if @offers.needs_read() { storage.read_again() }
 
   statuses = Map.of(@offers.roster.escorts.keys(), name => (name, @offers.status_of(name)))
   for name, status in statuses {
@@ -198,6 +220,11 @@ fn Desk.status_of(self, escort: Name) -> Status {
   claim if @accept_within is none { result == @line.roster.status_of(escort) }
   claim if @accept_within is not none { result == @offers.status_of(escort) }
 
+  // An escort is only shown an offer that they can take.
+  claim if @has_fit_offers() and result is :offered(_, visitor) {
+    @roster().escorts.get(escort) is some(shown) and shown.can_take(visitor.zones)
+  }
+
   if @accept_within is none { @line.roster.status_of(escort) } else { @offers.status_of(escort) }
 }
 
@@ -220,14 +247,15 @@ fn Desk.makes_offers(self) -> Bool { @accept_within is not none }
 fn Desk.offers_for(self, caller: Caller) -> List<(Name, Offer)> {
   claim result == @offers.visible_to(caller)
 
+  // No offer is listed for an escort who is off duty, isn't cleared for it or has a visit.
+  claim if @makes_offers() and @has_fit_offers() {
+    every (name, offer) in result { @offers.can_take(name, offer) }
+  }
+
   @offers.visible_to(caller)
 }
 
 fn Desk.accepted_by(self, escort: Name) -> OfferId? { @offers.accepted_by(escort) }
-
-fn Desk.accepted_among(self, visits: [(Name, Visit)]) -> List<(Name, OfferId)> {
-  @offers.accepted_among(visits)
-}
 
 fn Desk.away(self) -> Set<Name> { @offers.away }
 
@@ -260,21 +288,6 @@ fn Desk.decline(edit self, escort: Name, id: Str) fails Refusal {
   @update_offers()
 }
 
-// This is told of each change before it's confirmed. The copy of the roster wouldn't do: it
-// may be late, it misses a change that's soon undone, and a CHECKIN may not show in it at all.
-fn Desk.note_change(edit self, command: Command) {
-  if @accept_within is none { return }
-  match command {
-    :set_duty(escort, true) => @offers.check_in(escort)
-    :set_duty(escort, false) | :remove(escort) => @offers.go_off_duty(escort)
-    :set_clearances(escort, clearances) => @offers.set_clearances(escort, clearances)
-    :hand_over(_, _) => return  // `end_handover` is told of it.
-    :begin_visit(_, _) | :end_visit(_, _) => return
-  }
-
-  @update_offers()
-}
-
 // Does nothing unless the visit came from an offer.
 fn Desk.end_save(edit self, ticket: Ticket, verdict: Verdict) {
   claim every waiter in old @line.waiters {
@@ -284,7 +297,7 @@ fn Desk.end_save(edit self, ticket: Ticket, verdict: Verdict) {
   accept_within = @accept_within else return
   escort = @offers.escort_for(ticket) else return
   @tell_escort(ticket, verdict)
-  @offers.end_save(escort, verdict, Clock.monotonic() + accept_within)
+  @offers.end_save(escort, Clock.monotonic() + accept_within)
 
   // A visitor who may have a visit leaves now, or they'd be offered to the next escort.
   if verdict is :begun(_) | :unknown { @line.leave(ticket) }
@@ -304,42 +317,6 @@ fn Desk.tell_escort(edit self, ticket: Ticket, verdict: Verdict) {
 fn Desk.verdict(self, session: tasks.UnitId) -> Verdict? { (try @acceptances.get(session)).verdict }
 
 fn Desk.forget_acceptance(edit self, session: tasks.UnitId) { @acceptances.swap_remove(session) }
-
-// ## Handovers
-
-fn Desk.shown_offer(self, escort: Name) -> OfferId? {
-  if @offers.status_of(escort) is :offered(id, _) { id } else { none }
-}
-
-// Returns its number. It's only kept if there are offers, which it may affect.
-fn Desk.begin_handover(edit self, visit: VisitId, escort: Name) -> Int {
-  @handover_count += 1
-  if @accept_within is not none { @handovers[@handover_count] = Handover { visit, escort } }
-  @handover_count
-}
-
-fn Desk.handovers_of(self, visit: VisitId, escort: Name) -> List<Int> {
-  @handovers.filter_map((number, handover) => {
-    if handover.visit == visit and handover.escort == escort { number } else { none }
-  })
-}
-
-fn Desk.end_handover(edit self, number: Int, may_be_saved: Bool) {
-  // An escort who may have been handed a visit has no offer that's still open.
-  claim if may_be_saved and @makes_offers() and old @handovers.get(number) is some(handover) {
-    if @offers.by_escort.get(handover.escort) is some(offer) { offer.is_accepted }
-  }
-
-  // A handover that did nothing leaves the offers alone.
-  claim if not may_be_saved { identical(@offers, old @offers) }
-
-  Handover { escort, .. } = @handovers.swap_remove(number) else return
-  on_save_end(escort).wake_all()
-  if not may_be_saved { return }
-
-  @offers.hand_visit_to(escort)
-  @update_offers()
-}
 
 // ## A kiosk's wait
 
@@ -457,10 +434,8 @@ fn try_to_begin(ticket: Ticket, visitor: Visitor) -> Outcome? {
   :assigned(Assignment { visit: try visit, escort })
 }
 
-// Keeps the line's copy of the roster up to date, until it's canceled.
-pub fn follow_roster() {
-  storage.follow(() => Lobby.begin_read(), roster => Lobby.update_roster(roster))
-}
+// Saves each change and keeps the line's copy of the roster up to date, until it's canceled.
+pub fn follow_roster() { storage.relay(news => Lobby.hear(news)) }
 
 // Lapses each offer when its time is up, until it's canceled.
 pub fn lapse_offers() {

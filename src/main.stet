@@ -9,13 +9,13 @@ import system
 import tasks
 import server/config
 import server/listener
+import server/mailbox
 import server/state_machine
 import ./answers
 import ./callers
 import ./connections { Connections }
-import ./handovers
 import ./lobby { Lobby }
-import ./storage { Storage }
+import ./storage { Calls, Storage }
 import ./talk
 
 data Options is cli.Cli {
@@ -28,7 +28,8 @@ data Options is cli.Cli {
 
 // The roster only changes for a connection, by the routes that talk.stet and lobby.stet have claims
 // about.
-claim never uses state_machine.call_all except [storage.execute, state_machine.look_up]
+claim never uses state_machine.call_all except [storage.relay, state_machine.look_up]
+claim never uses mailbox.call except [storage.execute, storage.ask, state_machine.call_all]
 claim never uses storage.execute except [talk.confirm, talk.abandon, storage.begin_visit]
 claim never uses storage.begin_visit except [lobby.try_to_begin]
 claim never uses lobby.try_to_begin except [lobby.wait_for_escort]
@@ -43,13 +44,13 @@ claim never uses lobby.Lobby.decline except [talk.handle_connection]
 claim never uses lobby.Lobby.end_save except [lobby.try_to_begin]
 claim never uses lobby.Lobby.leave except [lobby.wait_for_escort]
 
-// An escort is only held back from offers for a handover that a connection asked for.
-claim never uses lobby.Lobby.begin_handover except [handovers.carry_out]
-claim never uses handovers.carry_out except [talk.handle_connection]
+// The lobby's copy of the roster only changes by what the log says.
+claim never uses lobby.Lobby.hear except [lobby.follow_roster]
 
 // The roster isn't read by any other route.
-claim never uses state_machine.look_up except [storage.saved_roster, storage.saved_visits]
-claim never uses storage.follow except [lobby.follow_roster]
+claim never uses state_machine.look_up except [storage.first_roster]
+claim never uses storage.ask except [storage.saved_roster, storage.saved_visits]
+claim never uses storage.relay except [lobby.follow_roster]
 
 fn serve(address: net.Address, tokens: config.Tokens, max_wait: Duration) {
   has_listened = listener.serve(
@@ -79,9 +80,9 @@ fn main() {
 
   tokens = callers.read_tokens()
   folder: Path = options.data?.path() else "data"
-  with Storage = state_machine.new() {
+  with Storage = state_machine.new(), Calls = mailbox.new() {
     storage.run(folder, () => {
-      with Lobby = lobby.new(storage.saved_roster(), options.accept_within),
+      with Lobby = lobby.new(storage.first_roster(), options.accept_within),
           Connections = connections.new(options.max_per_caller) {
         serve(options.listen, tokens, options.max_wait)
       }

@@ -206,7 +206,7 @@ test "nobody who has learned of a handover is then shown an offer to its new esc
           if not is_early { _ = kiosk.send("REQUEST suite Ola", 1ms) }
           if offers is [offer] and sim.one_of([true, false]) { _ = ask(bob, ["ACCEPT {offer.id}"]) }
         },
-        () => _ = ask(other, ["CLEARANCES cy -"]),  // This save may put the lobby's copy behind.
+        () => _ = ask(other, ["CLEARANCES cy -"]),  // This keeps the disk busy.
       ),
     )
 
@@ -246,7 +246,7 @@ test "an offer that's accepted just behind a handover isn't listed after the han
     expect ask(ann, ["ACCEPT {of_lee.id}"]) == "OK 1"
     sam = sign_in("security/sam")
 
-    // If the lobby's read comes behind the ACCEPT, its copy is a whole save late.
+    // The ACCEPT may be refused a whole save after the handover's OK.
     set_disk_fault(:slow(1s))
     _ = simulate(
       only: [],

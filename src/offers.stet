@@ -8,7 +8,7 @@ import ./callers { Caller }
 import ./line { Ticket, Waiter }
 import ./names { Name }
 import ./refusal { Refusal }
-import ./roster { Roster, Status, Visit, VisitId, Visitor }
+import ./roster { Roster, Status, VisitId, Visitor }
 import ./zones { Zones }
 
 pub type OfferId = Text
@@ -25,19 +25,20 @@ pub data Offer {
 // refused the escort.
 pub type Verdict = begun(VisitId) | withdrawn | not_saved | unknown
 
-// The copy of the roster may show an escort as free for a moment after they've stopped being
-// so. An escort whose offer has ended in such a change, or who was handed a visit, gets no offer
-// until the roster has been read again, and is shown with `status` meanwhile.
-data Hold { status: Status, is_being_read: Bool = false }
-
 pub type Offers {
-  pub readonly roster: Roster,  // a copy of the saved one, which may be a moment behind it
+  pub readonly roster: Roster,  // a copy of the saved one, with every confirmed change
   id_prefix: Text,
   count: Int = 0,
   pub readonly by_escort: Map<Name, Offer> = Map(),  // oldest first
   pub readonly away: Set<Name> = Set(),
   declines: Map<Name, Set<Ticket>> = Map(),
-  holds: Map<Name, Hold> = Map(),
+
+  // These escorts may have a visit that the copy lacks, so they get no offer until it's read again.
+  pub readonly held: Set<Name> = Set(),
+
+  // These escorts' offers are over. One that's been accepted is kept until its save has ended, but
+  // nobody is shown it. Its visitor may then be the next to need an escort, so no offers are made.
+  pub readonly recalled: Set<Name> = Set(),
 
   // Comparing every visitor with every escort can take a second. These were left over the last time
   // that offers were made, so none of the escorts suits any of the visitors.
@@ -79,7 +80,7 @@ spec fn Offers.is_ready_for(self, name: Name, waiter: Waiter) -> Bool {
     and escort.is_on_duty
     and escort.visit is none
     and @suits(name, escort.clearances, waiter.ticket, waiter.visitor.zones)
-    and not (@by_escort.has(name) or @away.has(name) or @holds.has(name))
+    and not (@by_escort.has(name) or @away.has(name) or @held.has(name) or @recalled.has(name))
 }
 
 spec fn is_first_at(waiters: [Waiter], at: Int) -> Bool {
@@ -90,7 +91,9 @@ spec fn is_first_at(waiters: [Waiter], at: Int) -> Bool {
 // Whether the offers are as they should be for this line.
 pub spec fn Offers.fit(self, waiters: [Waiter]) -> Bool {
   @are_of_firsts(waiters) and @have_able_escorts() and every at, waiter in waiters {
-    if is_first_at(waiters, at) { @has_offered(waiter.ticket) or @has_nobody_for(waiter) }
+    if is_first_at(waiters, at) {
+      @has_offered(waiter.ticket) or @has_nobody_for(waiter) or @awaits_recalled_save()
+    }
   }
 }
 
@@ -103,12 +106,24 @@ spec fn Offers.are_of_firsts(self, waiters: [Waiter]) -> Bool {
   }
 }
 
-// Whether each open offer's escort is on duty, is cleared for it, and has no visit.
+// Whether each offer's escort is on duty, is cleared for it, and has no visit, unless it's one that
+// was recalled after it had been accepted.
 spec fn Offers.have_able_escorts(self) -> Bool {
   every name, offer in @by_escort {
-    offer.is_accepted
-      or (@roster.escorts.get(name) is some(escort) and escort.can_take(offer.visitor.zones))
+    if @recalled.has(name) {
+      offer.is_accepted
+    } else {
+      @can_take(name, offer) and not @held.has(name)
+    }
   }
+}
+
+spec fn Offers.awaits_recalled_save(self) -> Bool {
+  any name, offer in @by_escort { offer.is_accepted and @recalled.has(name) }
+}
+
+pub fn Offers.can_take(self, name: Name, offer: Offer) -> Bool {
+  @roster.escorts.get(name) is some(escort) and escort.can_take(offer.visitor.zones)
 }
 
 spec fn Offers.has_offered(self, ticket: Ticket) -> Bool {
@@ -125,9 +140,11 @@ pub fn Offers.new(take roster: Roster, id_prefix: Str) -> Offers { Offers { rost
 pub fn Offers.status_of(self, name: Name) -> Status {
   status = @roster.status_of(name)
   if status is not :free { return status }
-  if @by_escort.get(name) is some(offer) { return :offered(offer.id, offer.visitor) }
-  if @away.has(name) { return :away }
-  @holds.get(name)?.status else :free
+  if @by_escort.get(name) is some(offer) and not @recalled.has(name) {
+    return :offered(offer.id, offer.visitor)
+  }
+
+  if @away.has(name) { :away } else { :free }
 }
 
 // Returns the offers that the caller may see, each with its escort, oldest first.
@@ -136,16 +153,15 @@ pub fn Offers.visible_to(self, caller: Caller) -> List<(Name, Offer)> {
     @by_escort.get(name) == offer and offer.visitor.concerns(name, caller)
   }
 
-  claim every (name, _) in result { @roster.visit_of(name) is none }
+  claim every (name, _) in result { not @recalled.has(name) }
   claim every name, offer in @by_escort {
-    if offer.visitor.concerns(name, caller) and @roster.visit_of(name) is none {
+    if offer.visitor.concerns(name, caller) and not @recalled.has(name) {
       result.has((name, offer))
     }
   }
 
   @by_escort.filter_map((name, offer) => {
-    // The roster may have an accepted offer's visit before `end_save` hears of it.
-    is_visible = offer.visitor.concerns(name, caller) and @roster.visit_of(name) is none
+    is_visible = offer.visitor.concerns(name, caller) and not @recalled.has(name)
     if is_visible { (name, offer) } else { none }
   })
 }
@@ -212,19 +228,6 @@ pub fn Offers.accepted_by(self, name: Name) -> OfferId? {
   if offer.is_accepted { offer.id } else { none }
 }
 
-// Returns the accepted offers that have the escort or the visitor of one of these visits. The
-// escort isn't enough, since a visit may be handed over as soon as it begins.
-pub fn Offers.accepted_among(self, visits: [(Name, Visit)]) -> List<(Name, OfferId)> {
-  if not @by_escort.any((_, offer) => offer.is_accepted) { return [] }
-
-  escorts = Set.of(visits.map(((name, _)) => name))
-  visitors = Set.of(visits.map(((_, visit)) => visit.visitor))
-  @by_escort.filter_map((name, offer) => {
-    is_among = offer.is_accepted and (escorts.has(name) or visitors.has(offer.visitor))
-    if is_among { (name, offer.id) } else { none }
-  })
-}
-
 // Returns the escort who has accepted this visitor.
 pub fn Offers.escort_for(self, ticket: Ticket) -> Name? {
   claim every name: Name {
@@ -239,17 +242,12 @@ pub fn Offers.escort_for(self, ticket: Ticket) -> Name? {
   none
 }
 
-// If nothing was saved, the offer is open again until `deadline`. Otherwise the next `update` ends
-// it.
-pub fn Offers.end_save(edit self, name: Name, verdict: Verdict, deadline: MonotonicTime) {
+// The offer is open again until `deadline`, unless it was recalled, as it is by any save that did
+// something. The next `update` then ends it.
+pub fn Offers.end_save(edit self, name: Name, deadline: MonotonicTime) {
   edit offer = @by_escort.get(name) else panic("an escort who has accepted has an offer")
   offer.is_accepted = false
   offer.deadline = deadline
-  match verdict {
-    :begun(id) => @holds[name] = Hold { status: :on_visit(Visit { id, visitor: offer.visitor }) }
-    :withdrawn | :unknown => @holds[name] = Hold { status: :free }
-    :not_saved => {}
-  }
 }
 
 // ## Lapses
@@ -287,42 +285,28 @@ pub fn Offers.lapse(edit self, now: MonotonicTime) -> Bool {
   not late.is_empty()
 }
 
-// ## Holds
+// ## Changes to the roster
+
+pub fn Offers.update_roster(edit self, take roster: Roster) {
+  @roster = roster
+  @held = Set()
+}
 
 // Has the next `update` withdraw any offer that this escort has, or once its save has ended if
 // they've accepted it.
-pub fn Offers.go_off_duty(edit self, name: Name) {
-  if @by_escort.has(name) { @holds[name] = Hold { status: :off_duty } }
+pub fn Offers.recall(edit self, name: Name) {
+  if @by_escort.has(name) { @recalled.add(name) }
 }
 
 // The same, if the offer's visitor needs a zone that isn't among these.
 pub fn Offers.set_clearances(edit self, name: Name, clearances: Zones) {
   if @by_escort.get(name) is some(offer) and not clearances.covers(offer.visitor.zones) {
-    @holds[name] = Hold { status: :free }
+    @recall(name)
   }
 }
 
-// The same for an escort who may have been handed a visit, and even if they have no offer yet.
-// Their handheld isn't shown that visit early, since the copy still has it with the old escort.
-pub fn Offers.hand_visit_to(edit self, name: Name) {
-  @holds[name] = Hold { status: @holds.get(name)?.status else :free }
-}
-
-// Whether a hold is only waiting for another read to begin.
-pub fn Offers.needs_read(self) -> Bool {
-  @holds.any((name, hold) => not hold.is_being_read and not @by_escort.has(name))
-}
-
-// Call this before each read of the saved roster, and `end_read` with what it found.
-pub fn Offers.begin_read(edit self) {
-  // An accepted offer's hold has to outlast its save, or a save that did nothing would reopen it.
-  for name, edit hold in @holds { hold.is_being_read = not @by_escort.has(name) }
-}
-
-pub fn Offers.end_read(edit self, take roster: Roster) {
-  @roster = roster
-  @holds.retain((_, hold) => not hold.is_being_read)
-}
+// The same for an escort who may have been given a visit. They get no other until `update_roster`.
+pub fn Offers.hold(edit self, name: Name) { @held.add(name) }
 
 // ## Making and withdrawing offers
 
@@ -331,6 +315,7 @@ pub fn Offers.end_read(edit self, take roster: Roster) {
 pub fn Offers.update(edit self, waiters: [Waiter], deadline: MonotonicTime) {
   proved require are_in_order(waiters)
   claim @fit(waiters)
+  claim identical(@held, old @held)
 
   // A new offer's escort isn't away, and hasn't declined its visitor.
   claim every name, offer in @by_escort {
@@ -340,6 +325,14 @@ pub fn Offers.update(edit self, waiters: [Waiter], deadline: MonotonicTime) {
   firsts = first_of_each_queue(waiters)
   @withdraw(firsts)
   @forget_off_duty()
+  if @recalled.any(name => @by_escort.has(name)) { return }
+
+  // A withdrawn offer passes to another escort if it can, even if its own could take it again.
+  if not @recalled.is_empty() {
+    @make(firsts, deadline)
+    @recalled = Set()
+  }
+
   @make(firsts, deadline)
 }
 
@@ -373,19 +366,22 @@ fn first_of_each_queue(waiters: [Waiter]) -> List<Waiter> {
 }
 
 fn Offers.withdraw(edit self, firsts: [Waiter]) {
+  claim @have_able_escorts()
+  claim every name, offer in @by_escort { old @by_escort.get(name) == offer }
   claim every _, offer in @by_escort {
     any first in firsts {
       first.ticket == offer.ticket and first.visitor == offer.visitor
     }
   }
 
+  for name, offer in @by_escort {
+    if @held.has(name) or not @can_take(name, offer) { @recalled.add(name) }
+  }
+
+  // Once an offer is accepted, it's for the saved roster to say whether its escort can go.
   visitors = Map.of(firsts, waiter => (waiter.ticket, waiter.visitor))
   @by_escort.retain((name, offer) => {
-    can_take = @roster.escorts.get(name) is some(escort) and escort.can_take(offer.visitor.zones)
-
-    // Once an offer is accepted, it's for the saved roster to say whether its escort can go.
-    visitors.get(offer.ticket) == offer.visitor
-      and (offer.is_accepted or (can_take and not @holds.has(name)))
+    visitors.get(offer.ticket) == offer.visitor and (offer.is_accepted or not @recalled.has(name))
   })
 }
 
@@ -480,7 +476,7 @@ spec fn are_new(new: Map<Name, Zones>, all: Map<Name, Zones>, spare: Map<Name, Z
 }
 
 fn Offers.is_unavailable(self, name: Name) -> Bool {
-  @by_escort.has(name) or @away.has(name) or @holds.has(name)
+  @by_escort.has(name) or @away.has(name) or @held.has(name) or @recalled.has(name)
 }
 
 // As in `Line.escort_for`, the one with the fewest clearances goes, and then the first by name.

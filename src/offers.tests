@@ -23,7 +23,7 @@ fn Hall.set_escort(edit self, name: Name, clearances: Str, is_on_duty: Bool = tr
   var roster = @offers.roster
   roster.set_clearances(name, zones_of(clearances))
   roster.set_duty(name, is_on_duty)
-  @offers.end_read(roster)
+  @offers.update_roster(roster)
   @update()
 }
 
@@ -83,7 +83,7 @@ test "a spare escort and a spare visitor are compared again when the clearances 
   expect hall.rows() == ["x-1 ann Lee"]
 }
 
-// ## A copy of the roster that's out of date
+// ## Changes that the copy of the roster doesn't show
 
 // Returns a hall in which Ann has accepted Lee.
 fn with_acceptance() -> Hall {
@@ -94,52 +94,39 @@ fn with_acceptance() -> Hall {
   hall
 }
 
-fn Hall.end_save(edit self, verdict: Verdict) {
-  @offers.end_save("ann", verdict, Clock.monotonic() + 30s)
+fn Hall.end_save(edit self) {
+  @offers.end_save("ann", Clock.monotonic() + 30s)
   @update()
 }
 
-test "an escort who may not be free gets no offer from a read that began too soon" {
+test "an escort whose ACCEPT may have been saved gets no offer until the roster is read" {
   var hall = with_acceptance()
-  hall.offers.begin_read()
-  hall.end_save(each(Verdict.begun(VisitId(1)), :withdrawn, :unknown))
+  hall.offers.hold("ann")
+  hall.end_save()
   expect hall.rows() == []
 
   hall.set_escort("ann", "labs")
-  expect hall.rows() == [] and hall.offers.needs_read()
-
-  hall.offers.begin_read()
-  hall.set_escort("ann", "labs")
-  expect hall.rows() == ["x-2 ann Lee"] and not hall.offers.needs_read()
+  expect hall.rows() == ["x-2 ann Lee"]
 }
 
 test "going off duty during a save that does nothing ends the offer, though no read showed it" {
   var hall = with_acceptance()
-  hall.offers.go_off_duty("ann")
-  hall.offers.begin_read()
+  hall.offers.recall("ann")
   hall.set_escort("ann", "labs")
-  expect hall.rows() == ["x-1 ann Lee"]
+  expect hall.rows() == ["x-1 ann Lee"] and hall.offers.status_of("ann") is :free
 
-  hall.end_save(:not_saved)
-  expect hall.rows() == [] and hall.offers.needs_read()
+  hall.end_save()
+  expect hall.rows() == ["x-2 ann Lee"]
 }
 
-test "an escort who was handed a visit gets no offer from a read that began too soon" {
+test "an escort who may have been handed a visit gets no offer until the roster is read" {
   var hall = Hall {}
   hall.set_escort("ann", "labs")
   if each(true, false) { _ = hall.arrive("Lee", "labs") }
-  hall.offers.begin_read()
-  hall.offers.hand_visit_to("ann")
+  hall.offers.hold("ann")
   _ = hall.arrive("Kim", "-")
   expect hall.rows() == []
 
   hall.set_escort("ann", "labs")
-  expect hall.rows() == [] and hall.offers.needs_read()
-}
-
-test "an escort who is handed the visit that they've just accepted isn't shown as free" {
-  var hall = with_acceptance()
-  hall.end_save(:begun(VisitId(1)))
-  hall.offers.hand_visit_to("ann")
-  expect hall.offers.status_of("ann") is :on_visit(_)
+  expect hall.rows().size == 1
 }

@@ -1,8 +1,13 @@
 // Keeps the roster on disk, as a log of commands. A command is saved before it's answered, and a
 // read only sees what's saved.
+//
+// Commands and reads go to the log in batches, by way of one task. It reads the roster in the same
+// save as each batch, and passes that on before it answers anyone. So whoever keeps a copy of the
+// roster has every change that's been confirmed, however slow or broken the disk then becomes.
 import bytes { Bytes }
 import error
 import tasks
+import server/mailbox
 import server/state_machine
 import ./callers { Caller }
 import ./names { Name }
@@ -28,18 +33,47 @@ pub type Found = roster(Roster) | visits(List<(Name, Visit)>)
 
 pub shared port Storage = state_machine.Machine<Roster, Command, Query, Answer, Refusal, Found>
 
+pub type Call = state_machine.Call<Command, Query>
+pub type Reply = state_machine.Reply<Answer, Refusal, Found>
+
+pub shared port Calls = mailbox.Mailbox<Call, Reply>
+
+// What came of a batch of calls.
+pub data News {
+  roster: Roster?,          // It has all of `saved`, and is none if it couldn't be read.
+  saved: List<Command>,     // leaving out those that were refused
+  in_doubt: List<Command>,  // These may have been saved.
+}
+
 // Loads the roster from `folder`, and keeps it there for as long as `serve` runs.
 pub fn run(folder: Path, serve: concurrent fn() fails error.Error) {
   state_machine.run(Storage, folder, Roster.new, execute: apply, look_up: look_up, serve: serve)
 }
 
-pub fn execute(take command: Command) -> Answer {
-  claim before state_machine.execute<Roster, Command, Query, Answer>(_, sent) { sent == command }
-  claim if succeeds {
-    last state_machine.execute<Roster, Command, Query, Answer> returned result
-  }
+// Returns the roster to begin a copy with, before `relay` has started.
+pub fn first_roster() -> Roster {
+  :roster(roster) = state_machine.look_up(Storage, :whole_roster) else panic("asked for the roster")
+  roster
+}
 
-  state_machine.execute(Storage, command)
+pub fn execute(take command: Command) -> Answer {
+  claim before mailbox.call<Call, Reply>(_, sent, _) { sent == :execute(command) }
+  claim if succeeds { last mailbox.call<Call, Reply> returned :answered(result) }
+
+  match mailbox.call(Calls, :execute(command)) {
+    :answered(answer) => answer
+    :refused(refusal) => fail refusal
+    :failed(failure) => fail failure
+    :looked_up(_) => panic("a command isn't a query")
+  }
+}
+
+fn ask(take query: Query) -> Found {
+  match mailbox.call(Calls, :look_up(query), is_read_only: true) {
+    :looked_up(found) => found
+    :failed(failure) => fail failure
+    :answered(_) | :refused(_) => panic("a query isn't a command")
+  }
 }
 
 // Returns none if the escort can't take this visitor now.
@@ -56,43 +90,100 @@ pub fn begin_visit(escort: Name, visitor: Visitor) -> VisitId? {
 }
 
 pub fn saved_roster() -> Roster {
-  :roster(roster) = state_machine.look_up(Storage, :whole_roster) else panic("asked for the roster")
+  :roster(roster) = ask(:whole_roster) else panic("asked for the roster")
   roster
 }
 
 pub fn saved_visits(caller: Caller) -> List<(Name, Visit)> {
-  claim before state_machine.look_up<Roster, Command, Query, Answer, Refusal, Found>(_, query) {
-    query is :visits_for(asker) and asker == caller
+  claim before mailbox.call<Call, Reply>(_, sent, _) {
+    sent is :look_up(:visits_for(asker)) and asker == caller
   }
 
   claim if succeeds {
-    last state_machine.look_up<Roster, Command, Query, Answer, Refusal, Found> returned found
-      and found is :visits(visits)
+    last mailbox.call<Call, Reply> returned reply
+      and reply is :looked_up(:visits(visits))
       and visits == result
   }
 
-  :visits(visits) =
-    state_machine.look_up(Storage, :visits_for(caller)) else panic("asked for visits")
+  :visits(visits) = ask(:visits_for(caller)) else panic("asked for visits")
   visits
 }
 
-// Passes the saved roster to `receive`, now and after each change, until this task is canceled.
-// That roster has every change that was saved before the latest call of `begin_read`.
-pub fn follow(begin_read: fn(), receive: fn(take Roster)) {
+// Carries out everyone's calls, until this task is canceled. `receive` is told of each change
+// before its caller is, and while the roster can't be read, this keeps trying.
+pub fn relay(receive: fn(take News)) {
+  var is_behind = false
   while not tasks.is_canceled() {
-    _ = state_machine.on_change().watch(changes => {
-      begin_read()
+    (tickets, calls) = next_batch(if is_behind { retry_delay } else { forever })
+    replies = if is_behind or calls.any(call => call is :execute(_)) {
+      (answered, news) = take save(calls)
+      is_behind = news.roster is none or not news.in_doubt.is_empty()
+      receive(news)
+      answered
+    } else {
+      state_machine.call_all(Storage, calls)
+    }
 
-      // Whoever sent a command while the disk was failing has logged that.
-      roster = saved_roster() catch _ { return changes.wait(retry_delay) }
-      receive(roster)
-      changes.wait()
-    })
+    for at, reply in take replies { Calls.reply(tickets[at], reply) }
   }
+
+  Calls.close()
 }
 
-// Makes `follow` read the roster once more.
-pub fn read_again() { state_machine.on_change().wake_all() }
+// Returns all of the calls that are waiting, once there's one or the time is up.
+fn next_batch(timeout: Duration) -> (List<mailbox.Ticket>, List<Call>) {
+  var tickets = List<mailbox.Ticket>(), calls = List<Call>()
+  var next = tasks.limit_waits(timeout, () => mailbox.receive(Calls))
+  while take next is some((ticket, call)) {
+    tickets.push(ticket)
+    calls.push(call)
+    next = Calls.try_receive()
+  }
+
+  (tickets, calls)
+}
+
+// Makes the calls, and reads the roster that they leave.
+fn save(calls: [Call]) -> (List<Reply>, News) {
+  claim before state_machine.call_all<Roster, Command, Query, Answer, Refusal, Found>(_, sent) {
+    sent == calls + [Call.look_up(:whole_roster)]
+  }
+
+  // A command is only answered if the log answered it, and the roster that it left has been read.
+  claim every at, reply in result.0 {
+    if reply is :answered(answer) {
+      result.1.roster is not none
+        and last state_machine.call_all<Roster, Command, Query, Answer, Refusal, Found> returned all
+        and all.get(at) is some(:answered(logged))
+        and logged == answer
+    }
+  }
+
+  var replies = state_machine.call_all(Storage, calls + [Call.look_up(:whole_roster)])
+  roster: Roster? = if take replies.pop() is some(:looked_up(:roster(found))) {
+    found
+  } else {
+    none
+  }
+
+  // They share one wait for the disk, so this isn't expected. But an OK has to count at once.
+  if roster is none {
+    for edit reply in replies {
+      if reply is :answered(_) {
+        reply = :failed(error.outcome_unknown("its roster couldn't be read", :unknown, :store))
+      }
+    }
+  }
+
+  var news = News { roster, saved: [], in_doubt: [] }
+  for at, reply in replies {
+    :execute(command) = calls[at] else continue
+    if reply is :answered(_) { news.saved.push(command) }
+    if reply is :failed(failure) and not failure.had_no_effect() { news.in_doubt.push(command) }
+  }
+
+  (replies, news)
+}
 
 // Whether an escort has this very visit. Roster's own claims say that no two do.
 spec fn is_under_way(roster: Roster, visit: Visit) -> Bool {

@@ -7,7 +7,6 @@ import server/listener
 import ./answers
 import ./callers { Caller }
 import ./connections { Connections }
-import ./handovers
 import ./lobby { Assignment, Lobby }
 import ./names { Name }
 import ./protocol { Request }
@@ -62,8 +61,6 @@ pub fn handle_connection(
     last callers.sign_in returned Caller { role: :kiosk, name: visitor.kiosk }
   }
 
-  claim before handovers.carry_out(_, _, _) { is_security_signed_in() }
-
   // Only an escort answers an offer, and in their own name.
   claim before Lobby.accept(name, _, _) {
     last callers.sign_in returned Caller { role: :escort, name }
@@ -75,6 +72,7 @@ pub fn handle_connection(
 
   // Only security sees the roster and the line. Anyone else only sees what's their own.
   claim before storage.saved_roster() { is_security_signed_in() }
+  claim storage.first_roster never called
   claim before Lobby.away() { is_security_signed_in() }
   claim before Lobby.waiting() { is_security_signed_in() }
   claim before storage.saved_visits(caller) { last callers.sign_in returned caller }
@@ -173,18 +171,10 @@ fn Session.respond(edit self, edit connection: listener.Connection, request: Req
     :set_clearances(escort, clearances) => confirm(:set_clearances(escort, clearances))
     :take_off_duty(escort) => confirm(:set_duty(escort, false))
     :remove(escort) => confirm(:remove(escort))
-    :hand_over(id, escort) => {
-      handovers.carry_out(id, escort, () => _ = confirm(:hand_over(id, escort)))
-      "OK"
-    }
+    :hand_over(id, escort) => confirm(:hand_over(id, escort))
     :list_roster => protocol.roster_listing(storage.saved_roster(), Lobby.away())
     :list_waiting => protocol.waiting_listing(Lobby.waiting(), Clock.monotonic())
-    :list_visits => {
-      visits = storage.saved_visits(@caller)
-      handovers.wait_for_lobby(visits)
-      answers.wait_for_offers_to_end(visits)
-      protocol.visits_listing(visits)
-    }
+    :list_visits => protocol.visits_listing(storage.saved_visits(@caller))
     :list_offers => protocol.offers_listing(Lobby.offers_for(@caller))
   }
 
@@ -197,7 +187,6 @@ fn confirm(command: Command) -> Text {
   claim if succeeds { storage.execute returned _ }
 
   _ = storage.execute(command)
-  Lobby.note_change(command)
   "OK"
 }
 
