@@ -1,4 +1,6 @@
 // A kiosk that checks VISITS after getting no reply, against the real main.
+import sim
+import tasks
 import server/scenarios { close, set_disk_fault, wait }
 import ./clients { check_in, offer_id, sign_in, waiting, waiting_for, with_server }
 
@@ -63,5 +65,48 @@ test "a visit whose reply was lost is listed, and stays" {
 
     wait(1s)
     expect again.send("VISITS") == "OK 1\n1 ann north labs Lee"
+  })
+}
+
+// ## Whenever it closes and whenever it looks
+
+// In ms after the save began. That takes 200, and so does ending the visit.
+type Instant = Int where 20 <= it <= 450
+type Looks = List<Instant> where 1 <= it.size <= 3
+
+data Recovery { closes_at: Instant, looks_at: Looks, makes_offers: Bool, does_disk_fill: Bool }
+
+test "a kiosk is shown its visit just if that visit stays" (recovery: Recovery) {
+  with_server(flags: if recovery.makes_offers { offering } else { [] }, () => {
+    ann = check_in("ann", "labs")
+    kiosk = sign_in("kiosk/north")
+    lookers = recovery.looks_at.map(at => (at, sign_in("kiosk/north")))
+    set_disk_fault(:slow(200ms))
+    expect kiosk.send("REQUEST labs Lee", 5ms) == ""
+    if recovery.makes_offers {
+      offer = ann.send("OFFERS").words().get(2) else panic("Ann has an offer")
+      expect ann.send("ACCEPT {offer}", 5ms) == ""
+    }
+
+    if recovery.does_disk_fill { set_disk_fault(:full, optional: true) }
+    (_, listings) = simulate(only: [], () => {
+      sim.set_max_delay(20ms)
+      tasks.all(
+        () => {
+          wait(1ms * recovery.closes_at)
+          close(kiosk.connection)
+        },
+        () => tasks.map(lookers, ((at, looker)) => {
+          wait(1ms * at)
+          looker.send("VISITS", 5s)
+        }),
+      )
+    })
+
+    set_disk_fault(:ok)
+    wait(5s)
+    lasting = sign_in("security/sam").send("VISITS")
+    expect listings.all(listing => listing == lasting)
+    if recovery.closes_at < 100 { expect lasting == "OK 0" }
   })
 }
