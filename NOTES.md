@@ -20,6 +20,7 @@
 14. My visit keeps its id, and has exactly one escort at every moment of a handover, even if the server is killed partway.
 15. Only security hands a visit over.
 16. Once a change has its `OK`, nothing that's asked afterwards is served as if it hadn't happened, however busy or broken the disk is. Every later offer, status, listing and choice of visitor and escort counts it.
+17. The server never ends, by itself, a visit that my kiosk has been shown.
 
 ## Other rules
 - A change that's been saved gets its `OK` without waiting for a failing disk to recover.
@@ -37,7 +38,8 @@
 - A visitor whom no escort is cleared for still waits, since security may change that.
 - Waits don't survive a restart, since their connections don't. Kiosks ask again, and are served in their new order.
 - Kiosks send no acknowledgment, so a visit may be under way without its kiosk knowing, after a lost reply, a crash, a shutdown or `ERR outcome_unknown`. It stays until someone ends it, despite rule 6. A kiosk that got no clear answer checks `VISITS` before it asks again.
-- If a kiosk closes while its visit is being saved, the server ends that visit. While the disk is failing it tries once a second, until the server is stopped.
+- If a kiosk closes while its visit is being saved, the server ends that visit. While the disk is failing it tries once a second, until the server is stopped. Meanwhile that kiosk's `VISITS` leaves the visit out, though its escort and security see it.
+- A visit whose reply can't be sent is ended in the same way, unless its kiosk has already seen it in `VISITS`.
 - Someone else's visit gets `ERR no_such_visit`, as an ended one does. Visit ids count up across all kiosks, and none is used again.
 - A handheld that's watching gets the latest status, and may skip one that lasted only a moment.
 - A run of spaces in a visitor's name becomes one space.

@@ -49,7 +49,7 @@ A request is one line of words, and the first has to be `AUTH token`. Each gets 
 | Security | `HANDOVER visit escort` | `OK`, once it's saved, and that escort has the visit. Or else the first that applies of `ERR no_such_visit`, `ERR no_such_escort` and `ERR cannot_take` |
 | Security | `WAITING` | Lines of `seconds kiosk zones name`, longest wait first |
 | Security | `ROSTER` | Lines of `escort on zones`, `escort away zones` or `escort off zones`, by name |
-| Anyone | `VISITS` | Lines of `visit escort kiosk zones name`, oldest first. A kiosk or an escort sees only their own |
+| Anyone | `VISITS` | Lines of `visit escort kiosk zones name`, oldest first. A kiosk or an escort sees only their own, and a kiosk doesn't see one that the server is ending because it closed |
 | Anyone | `OFFERS` | Lines of `id escort kiosk zones name`, oldest first. A kiosk or an escort sees only their own |
 
 There are only offers with `--accept-within`. An escort who doesn't answer one in time is away, and gets no more until they send `CHECKIN`. An offer's id is one word, and any but that of the escort's own open offer gets `ERR no_such_offer`. NOTES.md has the rules for offers.
@@ -75,9 +75,9 @@ These stop at the roster in memory. Getting a command to it and bringing it back
 - Only security changes clearances, removes an escort, hands a visit over, or lists the roster or the line. Only an escort checks themselves in, and only they or security take them off duty.
 - A request for an escort comes from a kiosk, and is made in that kiosk's name. An `END` is made in its sender's name.
 - Only an escort accepts or declines an offer, and only their own.
-- A kiosk's or an escort's list of visits or of offers has all of their own and no others, leaving out an offer that a change has ended. Only an escort can `WATCH`, and they only see their own status.
+- A kiosk's or an escort's list of visits or of offers has all of their own and no others, leaving out an offer that a change has ended, and for a kiosk, a visit that has just ended or that the server is ending. Only an escort can `WATCH`, and they only see their own status.
 - Ending someone else's visit gets the same refusal as ending one that doesn't exist.
-- The only change that the server makes unasked is to end a visit in a kiosk's name. It keeps trying until that's done or it has to stop. That it only does so when the kiosk closed before its reply, and doesn't stop too soon, is only tested.
+- The only change that the server makes unasked is to end a visit in a kiosk's name. It keeps trying until that's done or it has to stop. From when it begins, the kiosk's `VISITS` leaves that visit out, and it doesn't begin if `VISITS` has shown the visit while its reply was being sent. That `VISITS` waits for a save that's just ending, that the server only ends a visit whose kiosk closed before its reply, and that it doesn't stop too soon, are only tested.
 
 These don't cover which caller a token belongs to, reading a request's words or wording its reply. Nor do they say that a request which is allowed gets through.
 
@@ -125,7 +125,7 @@ The rest is tested, mostly by running the whole server on a simulated network, d
 - That each client is told just what a plain model of this page and NOTES.md says, through generated changes, cancels, timeouts, restarts and a full disk. With offers, those runs have answers and lapses in place of timeouts.
 - That kiosks are served in those turns without delay, that the line's copy of the roster keeps up, even with a change that's saved late, and that a wait ends on a close, a timeout or a shutdown.
 - That on a busy disk, the offers, statuses and choices straight after each kind of change are the model's, and that a removal counts whichever sync is the first to fail.
-- That a kiosk which closes while its visit is being saved doesn't keep the escort, even if the disk is full for a while.
+- That a kiosk which closes while its visit is being saved doesn't keep the escort, even if the disk is full for a while, and that whenever it closes and looks, it's shown the visit just if that stays.
 - That an `ACCEPT` gets the right reply on a slow, full or failing disk, and when it meets another answer, a change of the roster, a close, a timeout or a shutdown.
 - That a visit has one escort after a kill, a power failure or a bad disk during its handover, and that nobody who has been told of a handover is then shown an offer to its new escort.
 - That nothing was done after `ERR unavailable`, for each kind of change, on a full disk and when syncs fail.

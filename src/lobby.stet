@@ -8,12 +8,13 @@ import error
 import tasks
 import server/listener
 import server/waiters
+import ./announcements { Announcement }
 import ./callers { Caller }
 import ./line { Line, Ticket, Waiter }
 import ./names { Name }
 import ./offers { Offer, OfferId, Offers, Verdict }
 import ./refusal { Refusal }
-import ./roster { Roster, Status, VisitId, Visitor }
+import ./roster { Roster, Status, Visit, VisitId, Visitor }
 import ./storage { Command, News }
 
 const retry_delay = 1s
@@ -33,6 +34,7 @@ pub shared port Lobby = Desk {
   escort_for,
   answer_waiter,
   waiting,
+  without_ended,
   status_of,
   makes_offers,
   offers_for,
@@ -230,6 +232,13 @@ fn Desk.status_of(self, escort: Name) -> Status {
 
 fn Desk.waiting(self) -> List<Waiter> { @line.waiters }
 
+// Leaves out the visits that have ended since they were read.
+fn Desk.without_ended(self, visits: [(Name, Visit)]) -> List<(Name, Visit)> {
+  roster = @roster()
+  under_way = Set.of(roster.escorts.filter_map((_, escort) => escort.visit?.id))
+  visits.filter(((_, visit)) => under_way.has(visit.id) or Int(visit.id) > roster.last_visit_id)
+}
+
 // A kiosk that doesn't have to wait skips its queue. If the saved roster then refuses its escort,
 // it joins the queue late, maybe behind kiosks that it's ahead of in the line. So does one whose
 // visit couldn't be saved. So the visitor whose turn it is may go on from anywhere in the queue,
@@ -323,7 +332,7 @@ fn Desk.forget_acceptance(edit self, session: tasks.UnitId) { @acceptances.swap_
 // However a wait ends, even in a panic, its visitor leaves the line.
 unique type Place { ticket: Ticket } cleanup Lobby.leave(ticket)
 
-pub data Assignment { visit: VisitId, escort: Name }
+pub data Assignment { visit: VisitId, escort: Name, announcement: Announcement }
 
 // Fails with `:closed` if the kiosk closes its connection first, and with the disk's error if the
 // visit may or may not have been saved.
@@ -365,7 +374,7 @@ pub fn wait_for_escort(
       _ => try_to_begin(place.ticket, visitor),
     )
 
-    match outcome {
+    match take outcome {
       some(:assigned(assignment)) => return assignment
       some(:not_saved(failure)) if not failure.had_no_effect() => fail failure
       some(:not_saved(failure)) => Log.line("can't save a visit, so its visitor waits: {failure}")
@@ -425,13 +434,14 @@ fn try_to_begin(ticket: Ticket, visitor: Visitor) -> Outcome? {
 
   escort = try Lobby.escort_for(ticket)
   save = Save { ticket }
+  announcement = announcements.begin(visitor)
   visit = storage.begin_visit(escort, visitor) catch failure {
     save.end(if failure.had_no_effect() { :not_saved } else { :unknown })
     return :not_saved(failure)
   }
 
   save.end(if visit is some(id) { :begun(id) } else { :withdrawn })
-  :assigned(Assignment { visit: try visit, escort })
+  :assigned(Assignment { visit: try visit, escort, announcement })
 }
 
 // Saves each change and keeps the line's copy of the roster up to date, until it's canceled.

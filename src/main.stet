@@ -11,6 +11,7 @@ import server/config
 import server/listener
 import server/mailbox
 import server/state_machine
+import ./announcements { Announcements }
 import ./answers
 import ./callers
 import ./connections { Connections }
@@ -83,7 +84,8 @@ fn main() {
   with Storage = state_machine.new(), Calls = mailbox.new() {
     storage.run(folder, () => {
       with Lobby = lobby.new(storage.first_roster(), options.accept_within),
-          Connections = connections.new(options.max_per_caller) {
+          Connections = connections.new(options.max_per_caller),
+          Announcements = announcements.new() {
         serve(options.listen, tokens, options.max_wait)
       }
     })

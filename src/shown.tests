@@ -68,6 +68,35 @@ test "a visit whose reply was lost is listed, and stays" {
   })
 }
 
+test "a kiosk isn't shown a visit that the server ended while its listing was on the way" {
+  with_server(() => {
+    _ = check_in("ann", "labs")
+    again = sign_in("kiosk/north")
+    set_disk_fault(:slow(1s))
+    close(waiting_for("labs", "Lee").connection)
+    set_disk_fault(:ok)
+    expect again.send("VISITS", 900ms) == ""
+    expect simulate(only: [], () => again.receive(timeout: 20s)) == "OK 0"
+  })
+}
+
+// Its earlier replies fill the connection, so the last one waits.
+test "a visit whose reply can't be sent is ended, unless its kiosk has been shown it" {
+  with_server(() => {
+    ann = check_in("ann", "labs")
+    expect ann.send("CHECKOUT") == "OK"
+    (north, again) = (sign_in("kiosk/north"), sign_in("kiosk/north"))
+    _ = north.send("{"OFFERS\n".repeat(65_535 / "OK 0\n".size)}REQUEST labs Lee", 0s)
+    wait(1s)
+    expect ann.send("CHECKIN") == "OK"
+
+    listing = if each(true, false) { again.send("VISITS") } else { "OK 0" }
+    close(north.connection)
+    wait(2m)
+    expect again.send("VISITS") == listing
+  })
+}
+
 // ## Whenever it closes and whenever it looks
 
 // In ms after the save began. That takes 200, and so does ending the visit.

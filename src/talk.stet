@@ -4,6 +4,7 @@ import net
 import tasks
 import server/config
 import server/listener
+import ./announcements { Announcements }
 import ./answers
 import ./callers { Caller }
 import ./connections { Connections }
@@ -11,7 +12,7 @@ import ./lobby { Assignment, Lobby }
 import ./names { Name }
 import ./protocol { Request }
 import ./refusal { Refusal }
-import ./roster { Status, VisitId, Visitor }
+import ./roster { Status, Visit, VisitId, Visitor }
 import ./storage { Command }
 
 const max_line_size = 8_192      // The longest list of different zones takes under half of this.
@@ -174,7 +175,7 @@ fn Session.respond(edit self, edit connection: listener.Connection, request: Req
     :hand_over(id, escort) => confirm(:hand_over(id, escort))
     :list_roster => protocol.roster_listing(storage.saved_roster(), Lobby.away())
     :list_waiting => protocol.waiting_listing(Lobby.waiting(), Clock.monotonic())
-    :list_visits => protocol.visits_listing(storage.saved_visits(@caller))
+    :list_visits => protocol.visits_listing(visits_for(@caller))
     :list_offers => protocol.offers_listing(Lobby.offers_for(@caller))
   }
 
@@ -190,18 +191,34 @@ fn confirm(command: Command) -> Text {
   "OK"
 }
 
-// A visit that's saved, but that its kiosk hasn't been told of. If the connection ends first, the
-// visitor has left, so their escort is freed.
-unique type UnannouncedVisit { id: VisitId, kiosk: Name, session: tasks.UnitId }
-  cleanup abandon(id, kiosk, session)
+fn visits_for(caller: Caller) -> List<(Name, Visit)> {
+  claim if succeeds and caller.role is :kiosk { last Announcements.show returned result }
 
-fn abandon(id: VisitId, kiosk: Name, session: tasks.UnitId) {
+  visits = storage.saved_visits(caller)
+  if caller.role is not :kiosk { return visits }
+
+  // The server may have ended one of them by now, and no longer be following it.
+  announcements.wait_for_saves(visits)
+  Announcements.show(Lobby.without_ended(visits))
+}
+
+// A visit that's saved, but that its kiosk hasn't been told of. If the connection ends first, the
+// visitor has left, so their escort is freed, unless the kiosk has been shown the visit meanwhile.
+unique type UnannouncedVisit { id: VisitId, kiosk: Name, session: tasks.UnitId, announcement: Int }
+  cleanup abandon(id, kiosk, session, announcement)
+
+fn abandon(id: VisitId, kiosk: Name, session: tasks.UnitId, announcement: Int) {
   claim before storage.execute(command) {
     command == :end_visit(id, Caller { role: :kiosk, name: kiosk })
+      and Announcements.abandon(announcement, id) returned true
   }
 
   // The visit has ended, by this command or an earlier one, unless there's no time left to try.
-  claim storage.execute returned _ or storage.execute failed Refusal or has_to_stop returned true
+  claim after Announcements.abandon(_, _) returned true {
+    storage.execute returned _ or storage.execute failed Refusal or has_to_stop returned true
+  }
+
+  if not Announcements.abandon(announcement, id) { return }
 
   // The connection has ended, but a failing disk can keep its session here for a long time.
   Connections.remove(Caller { role: :kiosk, name: kiosk }, session)
@@ -227,12 +244,19 @@ fn try_to_abandon(id: VisitId, kiosk: Name) -> Bool {
 fn has_to_stop() -> Bool { listener.is_stopping() or tasks.is_canceled() }
 
 fn request_escort(edit connection: listener.Connection, visitor: Visitor, max_wait: Duration) {
-  Assignment { visit, escort } = lobby.wait_for_escort(edit connection, visitor, max_wait)
-  unannounced = UnannouncedVisit { id: visit, kiosk: visitor.kiosk, session: tasks.current_unit() }
+  Assignment { visit, escort, announcement } =
+    take lobby.wait_for_escort(edit connection, visitor, max_wait)
+  unannounced = UnannouncedVisit {
+    id: visit,
+    kiosk: visitor.kiosk,
+    session: tasks.current_unit(),
+    announcement: announcement.number,
+  }
 
   // Nothing watched the connection during the save, and a write to a closed one can succeed.
   fail_if_closed(edit connection)
 
+  Announcements.begin_sending(announcement.number, visit)
   connection.send("OK {Int(visit)} {escort}\n")
   connection.flush()
   unannounced.cancel_cleanup()
