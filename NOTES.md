@@ -34,6 +34,7 @@
 - A handover leaves the old escort as an `END` would, and sends the kiosk nothing.
 - Closing a connection doesn't check an escort out, or end a visit that its kiosk was told of. Visits never time out.
 - A kiosk that closes only its sending side has canceled too.
+- The 64 KB that cancels a wait is all that's behind the `REQUEST` until its reply, even if it came in the same write and an escort was free. That kiosk is sent nothing, none of those requests is carried out, and a visit that was being saved is ended as after a close.
 - Without `--accept-within`, when a visit certainly wasn't saved, the server logs that and tries again about once a second. Its kiosk is told nothing yet, and nobody takes its visitor's turn, even with other zones. They stay in `WAITING` with their seconds still counting, until it's saved or a close, the timeout or a shutdown ends the wait.
 - A visitor whom no escort is cleared for still waits, since security may change that.
 - Waits don't survive a restart, since their connections don't. Kiosks ask again, and are served in their new order.

@@ -58,6 +58,8 @@ A visit that's handed over keeps its id, kiosk, zones and name. Neither escort i
 
 `zones` is names with commas between them, or `-` for none. Replies give them sorted and without repeats, which is also the key of their queue. A zone's, an escort's or a kiosk's name is 1 to 32 of `a-z`, `0-9`, `_` and `-`, and doesn't begin with `-`. A visitor's name is up to 200 bytes of UTF-8 with no control characters. There's room for 100 zones in a list, 1,000 escorts, 1,000 waiting visitors and 8 KB in a line.
 
+A kiosk that sends 64 KB (65,536 bytes) or more while its visitor is waiting has canceled. The visitor leaves the line, and the connection is closed. Less than that is answered in order, after the `REQUEST`.
+
 src/refusal.stet explains most reasons. The others are `line_too_long`, `server_full`, and two for a failing disk: after `unavailable` nothing was done, and after `outcome_unknown` it may have been. A `REQUEST` never gets `unavailable`: its visitor keeps their place, and waits for the disk. An `ACCEPT` that gets it can be sent again. The server closes the connection after a failed sign-in, `unknown_command`, `line_too_long` and `server_full`.
 
 ## What's proved
@@ -126,6 +128,7 @@ The rest is tested, mostly by running the whole server on a simulated network, d
 - That kiosks are served in those turns without delay, that the line's copy of the roster keeps up, even with a change that's saved late, and that a wait ends on a close, a timeout or a shutdown.
 - That on a busy disk, the offers, statuses and choices straight after each kind of change are the model's, and that a removal counts whichever sync is the first to fail.
 - That a kiosk which closes while its visit is being saved doesn't keep the escort, even if the disk is full for a while, and that whenever it closes and looks, it's shown the visit just if that stays.
+- That a kiosk has canceled just if it sends 64 KB or more, at each stage of its wait.
 - That an `ACCEPT` gets the right reply on a slow, full or failing disk, and when it meets another answer, a change of the roster, a close, a timeout or a shutdown.
 - That a visit has one escort after a kill, a power failure or a bad disk during its handover, and that nobody who has been told of a handover is then shown an offer to its new escort.
 - That nothing was done after `ERR unavailable`, for each kind of change, on a full disk and when syncs fail.

@@ -19,6 +19,10 @@ import ./storage { Command, News }
 
 const retry_delay = 1s
 
+// A kiosk that sends this much behind its request has canceled, since its close may be stuck behind
+// the rest.
+const flood_size = 64 << 10
+
 const status_changed = tasks.Notify.new()
 const offers_changed = tasks.Notify.new()
 const save_ended = tasks.Notify.new()
@@ -33,6 +37,7 @@ pub shared port Lobby = Desk {
   hear,
   escort_for,
   answer_waiter,
+  leave_queue,
   waiting,
   without_ended,
   status_of,
@@ -62,7 +67,7 @@ pub type Desk {
   offers: Offers,
   statuses: Map<Name, Status> = Map(),  // as they were when the offers last changed
   queues: waiters.Waiters = waiters.Waiters.new(),
-  sessions: Map<Ticket, tasks.UnitId> = Map(),  // how `queues` knows each visitor's connection
+  sessions: Map<Ticket, tasks.UnitId> = Map(),  // how `queues` knows each visitor who is in it
   acceptances: Map<tasks.UnitId, Acceptance> = Map(),  // by the escort's session
 }
   claim every method { @accept_within == old @accept_within }
@@ -103,7 +108,6 @@ fn Desk.join(edit self, visitor: Visitor, now: MonotonicTime) -> Ticket fails Re
   }
 
   ticket = @line.join(visitor, now)
-  @sessions[ticket] = tasks.current_unit()
   @update_offers()
   ticket
 }
@@ -205,8 +209,8 @@ fn Desk.wake(edit self, ticket: Ticket, visitor: Visitor) {
   key = visitor.zones.key()
 
   // A queue is woken from its front, and this visitor may have joined it late: see `answer_waiter`.
-  is_first = @queues.first(key) == @sessions.get(ticket)
-  @queues.wake(key, if is_first { 1 } else { @line.waiters.size })
+  is_behind = @sessions.get(ticket) is some(session) and @queues.first(key) != session
+  @queues.wake(key, if is_behind { @line.waiters.size } else { 1 })
 }
 
 fn Desk.escort_for(self, ticket: Ticket) -> Name? {
@@ -239,15 +243,17 @@ fn Desk.without_ended(self, visits: [(Name, Visit)]) -> List<(Name, Visit)> {
   visits.filter(((_, visit)) => under_way.has(visit.id) or Int(visit.id) > roster.last_visit_id)
 }
 
-// A kiosk that doesn't have to wait skips its queue. If the saved roster then refuses its escort,
-// it joins the queue late, maybe behind kiosks that it's ahead of in the line. So does one whose
-// visit couldn't be saved. So the visitor whose turn it is may go on from anywhere in the queue,
-// and nobody else may.
+// A kiosk leaves its queue to save its visit, and whenever it sends something. If its visitor still
+// has to wait, it joins again, maybe behind kiosks that it's ahead of in the line. So the visitor
+// whose turn it is may go on from anywhere in the queue, and nobody else may.
 fn Desk.answer_waiter(edit self, ticket: Ticket, query: waiters.Query) -> waiters.Reply {
   is_their_turn = @line.next()?.ticket == ticket or @offers.escort_for(ticket) is not none
   available: Size = if is_their_turn { @line.waiters.size } else { 0 }
+  @sessions[ticket] = tasks.current_unit()
   @queues.answer(query, _ => available)
 }
+
+fn Desk.leave_queue(edit self, ticket: Ticket) { @sessions.swap_remove(ticket) }
 
 // ## Offers
 
@@ -334,8 +340,8 @@ unique type Place { ticket: Ticket } cleanup Lobby.leave(ticket)
 
 pub data Assignment { visit: VisitId, escort: Name, announcement: Announcement }
 
-// Fails with `:closed` if the kiosk closes its connection first, and with the disk's error if the
-// visit may or may not have been saved.
+// Fails with `:closed` if the kiosk cancels first, and with the disk's error if the visit may or
+// may not have been saved.
 pub fn wait_for_escort(
   edit connection: listener.Connection,
   visitor: Visitor,
@@ -365,26 +371,23 @@ pub fn wait_for_escort(
   deadline = since + max_wait
 
   loop {
-    outcome = waiters.wait_in_queue(
-      edit connection,
-      [visitor.zones.key()],
-      deadline - Clock.monotonic(),
-      waiters.WaitOptions {},
-      query => Lobby.answer_waiter(place.ticket, query),
-      _ => try_to_begin(place.ticket, visitor),
-    )
+    is_their_turn = wait_for_turn(edit connection, place.ticket, visitor, deadline)
+    fail_if_canceled(edit connection)
 
+    outcome = if is_their_turn { try_to_begin(place.ticket, visitor) } else { none }
     match take outcome {
       some(:assigned(assignment)) => return assignment
       some(:not_saved(failure)) if not failure.had_no_effect() => fail failure
-      some(:not_saved(failure)) => Log.line("can't save a visit, so its visitor waits: {failure}")
-      none => break
-    }
+      some(:not_saved(failure)) => {
+        Log.line("can't save a visit, so its visitor waits: {failure}")
 
-    // The visitor is still in the line, so it's still their turn. An offer's visit is only tried
-    // again when its escort accepts again, and that mustn't be kept waiting.
-    if not Lobby.makes_offers() {
-      pause(edit connection, min(retry_delay, deadline - Clock.monotonic()))
+        // The visitor is still in the line, so it's still their turn. An offer's visit is only
+        // tried again when its escort accepts again, and that mustn't be kept waiting.
+        if not Lobby.makes_offers() {
+          pause(edit connection, min(retry_delay, deadline - Clock.monotonic()))
+        }
+      }
+      none => {}
     }
 
     if Clock.monotonic() >= deadline or listener.is_stopping() or tasks.is_canceled() { break }
@@ -393,11 +396,51 @@ pub fn wait_for_escort(
   fail if listener.is_stopping() { Refusal.shutting_down } else { Refusal.timed_out }
 }
 
+// Returns false if the wait is over, and also when the kiosk sends something, which is left unread.
+fn wait_for_turn(
+  edit connection: listener.Connection,
+  ticket: Ticket,
+  visitor: Visitor,
+  deadline: MonotonicTime,
+) -> Bool {
+  socket = connection.socket
+  turn = tasks.cancel_when(
+    () => waiters.wait_in_queue(
+      edit connection,
+      [visitor.zones.key()],
+      deadline - Clock.monotonic(),
+      waiters.WaitOptions { read_ahead_bytes: 0 },
+      query => Lobby.answer_waiter(ticket, query),
+      _ => some(true),
+    ),
+    () => _ = Net.wait_for_any([socket], []),
+  ) catch :draining {
+    none  // That's how a wait in a queue fails when it's canceled.
+  }
+
+  Lobby.leave_queue(ticket)
+  turn else false
+}
+
+// Fails with `:closed` if the kiosk has closed its connection, or has sent too much. Any requests
+// that it has sent stay buffered.
+pub fn fail_if_canceled(edit connection: listener.Connection) {
+  claim if succeeds { connection.buffered_size() < flood_size }
+
+  while Net.peek(connection.socket) is not :quiet and connection.buffered_size() < flood_size {
+    connection.fill_buffer()
+  }
+
+  if connection.buffered_size() >= flood_size { fail listener.EndReason.closed }
+}
+
 // Fails with `:closed` as soon as the kiosk closes its connection.
 fn pause(edit connection: listener.Connection, duration: Duration) {
   if connection.wait_for(tasks.Notify.new(), duration, () => false) is :peer_closed {
     fail listener.EndReason.closed
   }
+
+  fail_if_canceled(edit connection)
 }
 
 type Outcome = assigned(Assignment) | not_saved(error.Error)

@@ -15,8 +15,7 @@ import ./refusal { Refusal }
 import ./roster { Status, Visit, VisitId, Visitor }
 import ./storage { Command }
 
-const max_line_size = 8_192      // The longest list of different zones takes under half of this.
-const max_read_ahead = 64 << 10  // as much as a wait in the line reads
+const max_line_size = 8_192  // The longest list of different zones takes under half of this.
 const sign_in_timeout = 60s
 const abandon_retry_delay = 1s
 
@@ -254,24 +253,12 @@ fn request_escort(edit connection: listener.Connection, visitor: Visitor, max_wa
   }
 
   // Nothing watched the connection during the save, and a write to a closed one can succeed.
-  fail_if_closed(edit connection)
+  lobby.fail_if_canceled(edit connection)
 
   Announcements.begin_sending(announcement.number, visit)
   connection.send("OK {Int(visit)} {escort}\n")
   connection.flush()
   unannounced.cancel_cleanup()
-}
-
-// Fails with `:closed` if the client's close has arrived. Any requests ahead of it stay buffered.
-fn fail_if_closed(edit connection: listener.Connection) {
-  while Net.peek(connection.socket) is not :quiet and connection.buffered_size() < max_read_ahead {
-    connection.fill_buffer()
-  }
-
-  // This sees a close behind more input than that, but its time can run out before it has looked.
-  if connection.wait_for(tasks.Notify.new(), 0s, () => false) is :peer_closed {
-    fail listener.EndReason.closed
-  }
 }
 
 // The listener calls this whenever a connection ends, unless handle_connection returned normally.

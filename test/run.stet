@@ -247,6 +247,21 @@ fn check_full_lobby_of_offers(port: net.Port, zones: Str) {
   if sam.list("VISITS").size != limit - 1 { panic("a handover lost a visit") }
 }
 
+// The kiosk's close is stuck behind what it sent, as only happens on a real network.
+fn check_flooding_kiosk(port: net.Port, zones: Str) {
+  var sam = sign_in(port, "security/sam"), kiosk = sign_in(port, "kiosk/north")
+  kiosk.send("REQUEST {zones} Lee")
+  while sam.list("WAITING").is_empty() {}
+
+  // The server may reset the connection partway through.
+  _ = Net.write(kiosk.socket, "VISITS\n".repeat(30_000))
+  Net.close(kiosk.socket)
+  deadline = Clock.monotonic() + 10s
+  while not sam.list("WAITING").is_empty() {
+    if Clock.monotonic() > deadline { panic("a visitor who has left is still waiting") }
+  }
+}
+
 fn main() {
   port = settings.port("PORT") else panic("PORT isn't set")
   zones = List.filled_by(100, i => i.zero_pad(32)).join(",")
@@ -259,6 +274,7 @@ fn main() {
   }
 
   sam.expect_reply("CLEARANCES another {zones}", "ERR roster_full")
+  check_flooding_kiosk(port, zones)
 
   var kiosks = List.filled_by(limit, _ => sign_in(port, "kiosk/north"))
   for edit kiosk in kiosks { kiosk.send(request) }
