@@ -20,6 +20,27 @@ test "a connection that doesn't begin with a valid token is closed" {
   })
 }
 
+fn with_token(token: Str, scene: fn()) {
+  setting = "TOKENS=security/sam:{token}"
+  scenarios.run(main, settings: [setting, "--listen", "127.0.0.1:8090"], scene)
+}
+
+test "AUTH takes the rest of its line as the token" {
+  with_token("correct horse battery staple", () => {
+    (greeting, expected) = each(
+      ("AUTH correct horse battery staple", "OK security sam\n"),
+      ("AUTH correct horse battery staple ", "OK security sam\n"),
+      ("AUTH correct horse", "ERR bad_token\n"),
+      ("AUTH correct  horse battery staple", "ERR bad_token\n"),
+      ("AUTH correct horse battery staple too", "ERR bad_token\n"),
+      ("AUTH", "ERR sign_in_first\n"),
+      ("AUTH  ", "ERR sign_in_first\n"),
+      ("AUTHcorrect horse battery staple", "ERR sign_in_first\n"),
+    )
+    expect write_bytes("sam", "{greeting}\n", 1s).bytes() == expected
+  })
+}
+
 test "no token, right or wrong, is logged, saved or sent back" {
   with_server(() => {
     since = checkpoint()
