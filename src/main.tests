@@ -41,6 +41,30 @@ test "AUTH takes the rest of its line as the token" {
   })
 }
 
+table Piece      | characters: Str {
+  letter         | "a"
+  space          | " "
+  tab            | "\t"
+  no_break_space | "\u{a0}"
+  colon          | ":"
+  command        | "AUTH"
+}
+
+type Pieces = List<Piece> where it.size <= 8
+
+test "whatever is inside a token, it signs in just as it is" (pieces: Pieces) {
+  token = "secret-{pieces.map(piece => piece.characters).join("")}-of-sam-only"
+  with_token(token, () => {
+    for greeting in ["AUTH {token}\n", " AUTH \t {token}  \r\n"] {
+      expect write_bytes(greeting, greeting, 1s).bytes() == "OK security sam\n"
+    }
+
+    for other in [token.replace("-of", " -of"), "{token} {token}"] {
+      expect write_bytes(other, "AUTH {other}\n", 1s).bytes() == "ERR bad_token\n"
+    }
+  })
+}
+
 test "no token, right or wrong, is logged, saved or sent back" {
   with_server(() => {
     since = checkpoint()
