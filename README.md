@@ -34,7 +34,7 @@ Here are three connections to it, from `nc 127.0.0.1 7000` or the like. The kios
                                                STATUS free
 
 ## The protocol
-A request is one line of words, and the first has to be `AUTH token`. Each gets one reply, in order, which is `OK …` or `ERR reason`. A listing is `OK n` and then n lines.
+A request is one line of words, and the first has to be `AUTH token`. The token is the rest of that line, without the spaces around it, and any inside it count exactly. Each request gets one reply, in order, which is `OK …` or `ERR reason`. A listing is `OK n` and then n lines.
 
 | Who | Request | Reply |
 |-|-|-|

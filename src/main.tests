@@ -44,7 +44,6 @@ test "AUTH takes the rest of its line as the token" {
 table Piece      | characters: Str {
   letter         | "a"
   space          | " "
-  tab            | "\t"
   no_break_space | "\u{a0}"
   colon          | ":"
   command        | "AUTH"

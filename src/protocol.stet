@@ -43,11 +43,11 @@ pub table may_make(role: Role, request: Request) -> Bool {
   _         | _                     => false
 }
 
-// Returns the token in a connection's first line.
+// Returns the token in a connection's first line, which is all that follows AUTH.
 pub fn parse_sign_in(line: [u8]) -> Text {
   text = line.utf8() else fail Refusal.sign_in_first
-  ["AUTH", token] = text.words().list() else fail Refusal.sign_in_first
-  token
+  ["AUTH", _, ..] = text.words().list() else fail Refusal.sign_in_first
+  text.trim().trim_prefix("AUTH").trim()
 }
 
 pub fn parse(line: [u8]) -> Request {
