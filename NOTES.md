@@ -1,17 +1,17 @@
 # Notes
 
 ## Open questions about the spec
-- Should a `HANDOVER` to an escort who has an open offer be refused? The ticket doesn't say, and rule 13 forbids keeping both. For now it gets `OK` and withdraws the offer, as security's other changes do. A refusal would make handovers hard in a busy lobby, where a free escort is offered someone at once.
+None.
 
 ## Rules that must always hold
 1. My escort is cleared for every zone that I need, for as long as my visit lasts.
 2. No escort serves two visits at once, even across a restart.
-3. Nobody who came after me, and needs the same zones, gets an escort while I'm still waiting.
+3. Nobody who came after me, and needs the same zones, gets an escort while I'm still waiting. A visitor comes when the server reads their `REQUEST`.
 4. The same zones name the same queue, in any order and with any repeats, and different zones never do.
 5. A change to the roster or to clearances that the server has confirmed survives a restart.
 6. I'm not kept waiting while an escort who could take me is free, unless my visit, or the one whose turn it is, can't be saved yet. With `--accept-within`, I may also wait beside one, but only while my own offer is open, that escort is away or has declined me, an earlier visitor with the same zones still waits, or an `ACCEPT` that a change has overtaken is still being saved. Once I've left, no escort is kept for me.
 7. Only security changes clearances, and only my kiosk, my escort or security ends my visit.
-8. No caller has more connections signed in than the limit, and none is refused as over it while they're under it. A connection that closes during a save counts until that save ends.
+8. No caller has more connections signed in than the limit, and none is refused as over it while they're under it. A connection ends when the server notices its close, so one that closes during a save counts until that save ends.
 9. A save that did nothing never costs me my place in the line.
 10. After `ERR unavailable`, nothing was done, except that an `ACCEPT` has started its offer's time again.
 11. With `--accept-within`, no visit begins unless its escort accepted the offer of that very visitor.

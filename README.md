@@ -56,6 +56,10 @@ There are only offers with `--accept-within`. An escort who doesn't answer one i
 
 A visit that's handed over keeps its id, kiosk, zones and name. Neither escort is asked, and the kiosk is sent nothing. The new escort has to be on duty, be cleared for the visit and have no other, and any offer that they have is withdrawn. Naming the escort who already has the visit changes nothing, so it's safe to send again.
 
+To remove a busy escort, or take away a zone that their visit needs, send `OFFDUTY` first. Then end the visit or hand it over. Otherwise they may be given the next visitor at once, and the change gets `ERR on_visit` again.
+
+A visitor comes when the server reads their `REQUEST`, and a connection ends when the server notices its close. A busy server may read different connections out of order. Once a visitor is in `WAITING`, nobody who then asks for the same zones goes first.
+
 `zones` is names with commas between them, or `-` for none. Replies give them sorted and without repeats, which is also the key of their queue. A zone's, an escort's or a kiosk's name is 1 to 32 of `a-z`, `0-9`, `_` and `-`, and doesn't begin with `-`. A visitor's name is up to 200 bytes of UTF-8 with no control characters. There's room for 100 zones in a list, 1,000 escorts, 1,000 waiting visitors and 8 KB in a line.
 
 A kiosk that sends 64 KB (65,536 bytes) or more while its visitor is waiting has canceled. The visitor leaves the line, and the connection is closed. Less than that is answered in order, after the `REQUEST`.
