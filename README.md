@@ -85,7 +85,7 @@ These stop at the roster in memory. Getting a command to it and bringing it back
 - Ending someone else's visit gets the same refusal as ending one that doesn't exist.
 - The only change that the server makes unasked is to end a visit in a kiosk's name. It keeps trying until that's done or it has to stop. From when it begins, the kiosk's `VISITS` leaves that visit out, and it doesn't begin if `VISITS` has shown the visit while its reply was being sent. That `VISITS` waits for a save that's just ending, that the server only ends a visit whose kiosk closed before its reply, and that it doesn't stop too soon, are only tested.
 
-These don't cover which caller a token belongs to, reading a request's words or wording its reply. Nor do they say that a request which is allowed gets through.
+These don't cover which caller a token belongs to, reading a request's words, wording its reply, or handing each answer from the log back to whoever asked. Nor do they say that a request which is allowed gets through.
 
 **Connections:**
 - No caller is counted as having more than the limit, and a sign-in is refused as over it just when their own count is at it.
@@ -107,7 +107,7 @@ That the limit is the one that was set, and that a connection is taken off the c
 - Making, declining, lapsing or withdrawing an offer leaves the line as it was. An `ACCEPT` takes only its own visitor out of the line, and only if their visit began or may have.
 - No escort and no visitor has two offers. Each is of a visitor who is waiting, and is the first with their zones.
 - Until it's accepted, an offer's escort is on duty, is cleared for it and has no visit. No offer is listed for, or shown to, an escort who is off duty, isn't cleared for it or has a visit.
-- A handover with an unknown outcome withdraws the new escort's offer, unless they've already accepted it. Telling that from one that did nothing, which leaves the offers alone, is only tested.
+- A handover with an unknown outcome withdraws the new escort's offer, unless they've already accepted it. The line isn't told of a change that was refused or did nothing. That the offers then stay as they were is only tested.
 - No offer is made to an escort who is away or has declined that visitor. That being away and declines last until a `CHECKIN` or going off duty, and then end, is only tested.
 - Only a lapse makes anyone away, and an offer doesn't lapse before its deadline or while it's being saved.
 - A visitor who is first with their zones has an offer, unless every free escort who could take them has another, is away, has declined them or is held back, or an `ACCEPT` whose offer has ended is still being saved.

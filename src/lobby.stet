@@ -238,6 +238,11 @@ fn Desk.waiting(self) -> List<Waiter> { @line.waiters }
 
 // Leaves out the visits that have ended since they were read.
 fn Desk.without_ended(self, visits: [(Name, Visit)]) -> List<(Name, Visit)> {
+  claim every row in result { visits.has(row) }
+  claim every row in visits {
+    if any _, escort in @roster().escorts { escort.visit == row.1 } { result.has(row) }
+  }
+
   roster = @roster()
   under_way = Set.of(roster.escorts.filter_map((_, escort) => escort.visit?.id))
   visits.filter(((_, visit)) => under_way.has(visit.id) or Int(visit.id) > roster.last_visit_id)

@@ -315,6 +315,7 @@ pub fn Offers.hold(edit self, name: Name) { @held.add(name) }
 pub fn Offers.update(edit self, waiters: [Waiter], deadline: MonotonicTime) {
   proved require are_in_order(waiters)
   claim @fit(waiters)
+  claim @recalled.is_empty() or @awaits_recalled_save()
   claim identical(@held, old @held)
 
   // A new offer's escort isn't away, and hasn't declined its visitor.

@@ -159,6 +159,19 @@ fn save(calls: [Call]) -> (List<Reply>, News) {
     }
   }
 
+  // The news has no command that was refused, or that certainly did nothing.
+  claim every command in result.1.saved {
+    any at, reply in result.0 { calls.get(at) == :execute(command) and reply is :answered(_) }
+  }
+
+  claim every command in result.1.in_doubt {
+    any at, reply in result.0 {
+      calls.get(at) == :execute(command)
+        and reply is :failed(failure)
+        and not failure.had_no_effect()
+    }
+  }
+
   var replies = state_machine.call_all(Storage, calls + [Call.look_up(:whole_roster)])
   roster: Roster? = if take replies.pop() is some(:looked_up(:roster(found))) {
     found
