@@ -83,7 +83,7 @@ These stop at the roster in memory. Getting a command to it and bringing it back
 - Only an escort accepts or declines an offer, and only their own.
 - A kiosk's or an escort's list of visits or of offers has all of their own and no others, leaving out an offer that a change has ended, and for a kiosk, a visit that has just ended or that the server is ending. Only an escort can `WATCH`, and they only see their own status.
 - Ending someone else's visit gets the same refusal as ending one that doesn't exist.
-- The only change that the server makes unasked is to end a visit in a kiosk's name. It keeps trying until that's done or it has to stop. From when it begins, the kiosk's `VISITS` leaves that visit out, and it doesn't begin if `VISITS` has shown the visit while its reply was being sent. That `VISITS` waits for a save that's just ending, that the server only ends a visit whose kiosk closed before its reply, and that it doesn't stop too soon, are only tested.
+- The only change that the server makes unasked is to end a visit in a kiosk's name. It keeps trying until that's done or it has to stop. It first marks the visit, and a kiosk's `VISITS` leaves out marked ones. It doesn't begin if `VISITS` has shown the visit while its reply was being sent. That the mark lasts until the visit has ended, that `VISITS` waits for a save that's just ending, that the server only ends a visit whose kiosk closed before its reply, and that it doesn't stop too soon, are only tested.
 
 These don't cover which caller a token belongs to, reading a request's words, wording its reply, or handing each answer from the log back to whoever asked. Nor do they say that a request which is allowed gets through.
 
@@ -139,4 +139,4 @@ The rest is tested, mostly by running the whole server on a simulated network, d
 - That confirmed changes survive a kill, a power failure and a bad disk, and that a visit's id isn't given again after one.
 - That kiosks, escorts and security acting at once get replies that some sequential order explains, with cancels, timeouts, changes of duty, removals and handovers among them. No two kiosks are ever holding the same escort, and a burst of such events leaves nobody waiting beside a free one.
 
-test/run.stet runs the built server with a full roster and a full lobby, with and without offers, which takes about 40 s. It also checks that each kind of change is quick while 1,000 escorts are free and about as many visitors wait for a zone that they lack. test/leaky_kiosk.stet checks that a kiosk which never closes its connections locks nobody else out of a server with 1,024 file descriptors.
+test/run.stet runs the built server with a full roster and a full lobby, with and without offers, which takes about 40 s. It also checks that each kind of change is quick while 1,000 escorts are free and about as many visitors wait for a zone that they lack, and that a visitor leaves the line when their kiosk's close is stuck behind 210 KB. test/leaky_kiosk.stet checks that a kiosk which never closes its connections locks nobody else out of a server with 1,024 file descriptors.

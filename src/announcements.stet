@@ -1,6 +1,5 @@
 // Follows each new visit until its kiosk has been told of it. The server ends a visit whose kiosk
-// left first, so this settles which happens to it: it's shown in that kiosk's VISITS, or it's
-// ended.
+// left first, and this makes sure that no visit is both ended so and shown in its kiosk's VISITS.
 //
 // A panic here would end the server.
 must only panic explicitly
