@@ -143,6 +143,21 @@ test "an escort who declines is free for other zones, and the visitor keeps thei
   })
 }
 
+test "a visitor whom everyone has declined holds up their queue until they leave" {
+  with_server(flags: ["--accept-within", "30s"], () => {
+    ann = check_in("ann", "labs")
+    expect ann.send("WATCH") == "OK\nSTATUS free"
+    lee = waiting_for("labs", "Lee")
+    expect sign_in("kiosk/south").send("REQUEST labs Kim") == ""
+    expect ann.send("DECLINE {offer_id(ann.receive(), "labs Lee")}") == "OK\nSTATUS free"
+    expect sign_in("security/sam").send("OFFERS") == "OK 0"
+    expect waiting() == ["north labs Lee", "south labs Kim"]
+
+    close(lee.connection)
+    expect ann.receive().words().list() is ["STATUS", "offer", _, "south", "labs", "Kim"]
+  })
+}
+
 test "CHECKIN forgets an escort's declines, and leaves an open offer as it is" {
   with_offers(scene: staff => {
     Staff { ann, bob, sam } = staff

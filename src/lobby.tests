@@ -4,7 +4,7 @@ import tasks
 import server/scenarios {
   checkpoint, close, power_loss, send_sigterm, set_disk_fault, start, wait, write_bytes,
 }
-import ./clients { check_in, sign_in, waiting_for, with_server }
+import ./clients { check_in, sign_in, waiting, waiting_for, with_server }
 
 with scenarios
 
@@ -64,6 +64,38 @@ test "an escort who is taken off duty finishes their visit, and gets no other" {
   })
 }
 
+test "a busy escort loses a zone once they're off duty and their visit has ended" {
+  with_server(() => {
+    _ = check_in("ann", "labs")
+    expect sign_in("kiosk/north").send("REQUEST labs Lee") == "OK 1 ann"
+    kim = waiting_for("labs", "Kim")
+
+    sam = sign_in("security/sam")
+    expect sam.send("CLEARANCES ann suite") == "ERR on_visit"
+    for request in ["OFFDUTY ann", "END 1", "CLEARANCES ann suite"] {
+      expect sam.send(request) == "OK"
+    }
+
+    expect sam.send("ROSTER") == "OK 1\nann off suite"
+    expect kim.receive() == "" and waiting() == ["north labs Kim"]
+  })
+}
+
+test "a second REQUEST on a connection only joins the line once the first has its reply" {
+  with_server(() => {
+    _ = check_in("ann", "labs")
+    (north, south) = (sign_in("kiosk/north"), sign_in("kiosk/south"))
+    expect north.send("REQUEST suite Lee\nREQUEST labs Kim") == ""
+    expect waiting() == ["north suite Lee"]
+    expect south.send("REQUEST labs Ola") == "OK 1 ann"
+
+    _ = check_in("bob", "suite")
+    expect north.receive() == "OK 2 bob" and waiting() == ["north labs Kim"]
+    expect south.send("END 1") == "OK"
+    expect north.receive() == "OK 3 ann"
+  })
+}
+
 test "only a visit's own kiosk, its own escort or security ends it" {
   with_server(() => {
     _ = check_in("ann", "labs")
@@ -113,6 +145,24 @@ test "--max-wait sets the timeout, and the next visitor moves up" {
 
     _ = check_in("ann", "labs")
     expect second.receive() == "OK 1 ann"
+  })
+}
+
+test "a kiosk's other requests don't put off its timeout, and are answered after it" {
+  flags: List<Str> = if each(false, true) { ["--accept-within", "30s"] } else { [] }
+  with_server(flags + ["--max-wait", "2s"], () => {
+    _ = check_in("ann", "labs")
+    north = sign_in("kiosk/north")
+    expect north.send("REQUEST suite Lee", 0s) == ""
+    for _ in 0..3 {
+      wait(500ms)
+      expect north.send("OFFERS", 0s) == ""
+    }
+
+    wait(480ms)
+    expect north.receive(timeout: 1ms) == ""
+    wait(20ms)
+    expect north.receive(timeout: 1ms) == "ERR timed_out\nOK 0\nOK 0\nOK 0"
   })
 }
 
@@ -291,6 +341,26 @@ test "a shutdown doesn't wait for a full disk to free an escort" {
   })
 }
 
+test "a shutdown during the save of a visitor who has left still frees their escort" {
+  with_server(() => {
+    _ = check_in("ann", "labs")
+    north = sign_in("kiosk/north")
+    set_disk_fault(:slow(200ms))
+    expect north.send("REQUEST labs Lee", 50ms) == ""
+    close(north.connection)
+    wait(30ms)
+
+    since = checkpoint()
+    send_sigterm()
+    expect since.exit_codes() == [0]
+
+    set_disk_fault(:ok)
+    start([])
+    expect sign_in("security/sam").send("VISITS") == "OK 0"
+    expect sign_in("kiosk/south").send("REQUEST labs Kim") == "OK 2 ann"
+  })
+}
+
 // How a visitor leaves before they've been told of an escort.
 data Departure {
   was_queued: Bool,
@@ -394,5 +464,14 @@ test "a handheld that's watching is told each time its escort's status changes" 
     expect ann.send("END 1") == "OK\nSTATUS free"
     expect sam.send(each("OFFDUTY ann", "REMOVE ann")) == "OK"
     expect ann.receive() == "STATUS off"
+  })
+}
+
+test "each WATCH gets the status, and a carriage return isn't part of a visitor's name" {
+  with_server(() => {
+    ann = check_in("ann", "labs")
+    for _ in 0..2 { expect ann.send("WATCH") == "OK\nSTATUS free" }
+    expect sign_in("kiosk/north").send("REQUEST labs Lee\r") == "OK 1 ann"
+    expect write_bytes(ann.connection, "", 200ms).bytes() == "STATUS visit 1 north labs Lee\n"
   })
 }

@@ -93,6 +93,12 @@ test "the server won't start unless --max-per-caller is a whole number of 1 or m
   })
 }
 
+test "the server won't start unless --max-wait is above zero" {
+  scenarios.run(main, autostart: false, settings: ["TOKENS=kiosk/north:0123456789abcdef"], () => {
+    expect scenarios.run_command("--listen 127.0.0.1:8090 --max-wait 0s").exit_code == 2
+  })
+}
+
 test "the server won't start unless --accept-within is a duration above zero" {
   scenarios.run(main, autostart: false, settings: ["TOKENS=kiosk/north:0123456789abcdef"], () => {
     duration = each("0s", "-1s", "soon")
@@ -272,6 +278,14 @@ test "a line that isn't a command, or is too long, closes the connection" {
       write_bytes(sign_in("security/sam").connection, "CLEARANCES ann {"a,".repeat(5_000)}a\n", 1s)
     expect long.bytes() == "ERR line_too_long\n" and long.is_closed()
     expect sam.send("ROSTER") == "OK 0"
+  })
+}
+
+test "a blank line, or one that isn't UTF-8, isn't a command" {
+  with_server(() => {
+    line = each(concat(["\n"]), concat(["REQUEST labs Jos", [0xE9], "\n"]))
+    reply = write_bytes(sign_in("kiosk/north").connection, line, 1s)
+    expect reply.bytes() == "ERR unknown_command\n" and reply.is_closed()
   })
 }
 
