@@ -3,7 +3,6 @@
 //
 // The line only proposes an escort, from its copy of the roster. That has every confirmed change,
 // but not those that are still being saved, so the saved roster decides.
-import codec
 import error
 import tasks
 import server/listener
@@ -11,11 +10,12 @@ import server/waiters
 import ./announcements { Announcement }
 import ./callers { Caller }
 import ./line { Line, Ticket, Waiter }
+import ./matcher { Matcher }
 import ./names { Name }
 import ./offers { Offer, OfferId, Offers, Verdict }
 import ./refusal { Refusal }
 import ./roster { Roster, Status, Visit, VisitId, Visitor }
-import ./storage { Command, News }
+import ./storage { News }
 
 const retry_delay = 1s
 
@@ -58,48 +58,37 @@ pub shared port Lobby = Desk {
 // is.
 data Acceptance { escort: Name, ticket: Ticket, verdict: Verdict? = none }
 
-// `line` decides who is next, unless `accept_within` is set, and then `offers` does. Only the one
-// that decides is given the roster. `queues` holds the sleeping connections, under their zones'
-// key.
+// `queues` holds the sleeping connections, under their zones' key.
 pub type Desk {
-  line: Line,
-  accept_within: Duration?,
-  offers: Offers,
+  roster: Roster,  // a copy of the saved one, with every confirmed change
+  line: Line = Line.new(),
+  matcher: Matcher,
   statuses: Map<Name, Status> = Map(),  // as they were when the offers last changed
   queues: waiters.Waiters = waiters.Waiters.new(),
   sessions: Map<Ticket, tasks.UnitId> = Map(),  // how `queues` knows each visitor who is in it
   acceptances: Map<tasks.UnitId, Acceptance> = Map(),  // by the escort's session
 }
-  claim every method { @accept_within == old @accept_within }
+  // No change leaves the turns or the offers out of date.
+  claim @matcher.fits(@roster, @line.waiters)
+
+  claim every method {
+    @matcher.offers()?.accept_within == old @matcher.offers()?.accept_within
+  }
 
   // Whatever becomes of an offer, everyone keeps their place.
   claim every method except [join, leave, end_save] { @line.waiters == old @line.waiters }
 
   // Only an escort's ACCEPT accepts an offer.
-  claim every method except [accept] { @offers.accepts_no_more_than(old @offers) }
-
-  // No change leaves the offers out of date.
-  claim every method {
-    if (old self).has_fit_offers() { @has_fit_offers() }
+  claim every method except [accept] {
+    if @matcher is :by_offers(offers) and old @matcher is :by_offers(before) {
+      offers.accepts_no_more_than(before)
+    }
   }
-
-spec fn Desk.has_fit_offers(self) -> Bool { @accept_within is none or @offers.fit(@line.waiters) }
 
 pub fn new(take roster: Roster, accept_within: Duration?) -> Desk {
-  claim result.accept_within == accept_within and result.has_fit_offers()
+  claim result.matcher.offers()?.accept_within == accept_within
 
-  (for_line, for_offers) = if accept_within is none {
-    (roster, Roster.new())
-  } else {
-    (Roster.new(), roster)
-  }
-
-  offers = Offers.new(for_offers, id_prefix: codec.hex(Random.bytes(8)))
-  Desk { line: Line.new(for_line), accept_within, offers }
-}
-
-fn Desk.roster(self) -> read Roster {
-  if @accept_within is none { @line.roster } else { @offers.roster }
+  Desk { roster, matcher: matcher.new(accept_within) }
 }
 
 fn Desk.join(edit self, visitor: Visitor, now: MonotonicTime) -> Ticket fails Refusal {
@@ -108,13 +97,14 @@ fn Desk.join(edit self, visitor: Visitor, now: MonotonicTime) -> Ticket fails Re
   }
 
   ticket = @line.join(visitor, now)
-  @update_offers()
+  @matcher.note_arrival(@roster, @line.waiters)
+  @show_offers()
   ticket
 }
 
 // Whether the last thing woken was the queue of the visitor whose turn it is, if there is one.
-spec fn has_woken_next(line: Line) -> Bool {
-  if line.next() is some(next) {
+spec fn Desk.has_woken_next(self) -> Bool {
+  if @matcher is :by_turns(turns) and turns.next(@roster, @line.waiters) is some(next) {
     last waiters.Waiters.wake(_, key, count) returned _
       and key == next.visitor.zones.key().bytes
       and count > 0
@@ -124,75 +114,50 @@ spec fn has_woken_next(line: Line) -> Bool {
 fn Desk.leave(edit self, ticket: Ticket) {
   claim every waiter in @line.waiters { waiter.ticket != ticket }
   claim every waiter in old @line.waiters { waiter.ticket == ticket or @line.waiters.has(waiter) }
-  claim has_woken_next(@line)
+  claim @has_woken_next()
 
   @tell_escort(ticket, :withdrawn)
   @line.leave(ticket)
+  @matcher.note_departure(@roster, @line.waiters, ticket)
   @sessions.swap_remove(ticket)
-  @offers.forget_visitor(ticket)
-  @update_offers()
+  @show_offers()
   @wake_next()
 }
 
 fn Desk.hear(edit self, take news: News) {
-  claim if old news.roster is some(roster) { identical(@roster(), roster) }
+  claim if old news.roster is some(roster) { identical(@roster, roster) }
   claim @line.waiters == old @line.waiters
-  claim has_woken_next(@line)
+  claim @has_woken_next()
 
   // An escort who may have been handed a visit has no offer that's still open.
-  claim if @makes_offers() {
+  claim if @matcher is :by_offers(offers) {
     every command in old news.in_doubt {
-      if command is :hand_over(_, escort) and @offers.by_escort.get(escort) is some(offer) {
+      if command is :hand_over(_, escort) and offers.by_escort.get(escort) is some(offer) {
         offer.is_accepted
       }
     }
   }
 
   News { roster, saved, in_doubt } = take news
+  var before: Roster? = none
   if take roster is some(latest) {
-    for name in Set.of(@roster().escorts.keys() + latest.escorts.keys()) {
-      if latest.status_of(name) != @roster().status_of(name) { on_status_change(name).wake_all() }
+    for name in Set.of(@roster.escorts.keys() + latest.escorts.keys()) {
+      if latest.status_of(name) != @roster.status_of(name) { on_status_change(name).wake_all() }
     }
 
-    if @makes_offers() { @offers.update_roster(latest) } else { @line.update_roster(latest) }
+    before = replace(edit @roster, latest)
   }
 
-  if @makes_offers() {
-    for command in saved { note_change(edit @offers, command) }
-    for at, command in in_doubt {
-      invariant every earlier in in_doubt[..at] {
-        if earlier is :hand_over(_, escort) { @offers.held.has(escort) }
-      }
-
-      if command is :begin_visit(escort, _) | :hand_over(_, escort) { @offers.hold(escort) }
-    }
-  }
-
-  @update_offers()
+  @matcher.note_save(before, @roster, @line.waiters, saved, in_doubt)
+  @show_offers()
   @wake_next()
 }
 
-// The copy of the roster wouldn't do for this. It misses a change that's undone in the same save,
-// and a CHECKIN may not show in it at all.
-fn note_change(edit offers: Offers, command: Command) {
-  match command {
-    :set_duty(escort, true) => offers.check_in(escort)
-    :set_clearances(escort, clearances) => offers.set_clearances(escort, clearances)
-    :set_duty(escort, false) | :remove(escort) => offers.recall(escort)
-    :begin_visit(escort, _) | :hand_over(_, escort) => offers.recall(escort)
-    :end_visit(_, _) => {}
-  }
-}
-
-fn Desk.update_offers(edit self) {
-  claim @has_fit_offers()
-  claim identical(@offers.held, old @offers.held)
-
-  accept_within = @accept_within else return
-  @offers.update(@line.waiters, Clock.monotonic() + accept_within)
+fn Desk.show_offers(edit self) {
+  if not @makes_offers() { return }
   offers_changed.wake_all()
 
-  statuses = Map.of(@offers.roster.escorts.keys(), name => (name, @offers.status_of(name)))
+  statuses = Map.of(@roster.escorts.keys(), name => (name, @matcher.status_of(@roster, name)))
   for name, status in statuses {
     if @statuses.get(name) != status { on_status_change(name).wake_all() }
   }
@@ -201,7 +166,7 @@ fn Desk.update_offers(edit self) {
 }
 
 fn Desk.wake_next(edit self) {
-  next = @line.next() else return
+  next = @matcher.next(@roster, @line.waiters) else return
   @wake(next.ticket, next.visitor)
 }
 
@@ -214,24 +179,28 @@ fn Desk.wake(edit self, ticket: Ticket, visitor: Visitor) {
 }
 
 fn Desk.escort_for(self, ticket: Ticket) -> Name? {
-  claim if @accept_within is none { result == @line.escort_for(ticket) }
-  claim if @accept_within is not none and result is some(name) {
-    @offers.by_escort.get(name) is some(offer) and offer.ticket == ticket and offer.is_accepted
+  claim match @matcher {
+    :by_turns(turns) => result == turns.escort_for(@roster, @line.waiters, ticket)
+    :by_offers(offers) => if result is some(name) {
+      offers.by_escort.get(name) is some(offer) and offer.ticket == ticket and offer.is_accepted
+    }
   }
 
-  if @accept_within is none { @line.escort_for(ticket) } else { @offers.escort_for(ticket) }
+  @matcher.escort_for(@roster, @line.waiters, ticket)
 }
 
 fn Desk.status_of(self, escort: Name) -> Status {
-  claim if @accept_within is none { result == @line.roster.status_of(escort) }
-  claim if @accept_within is not none { result == @offers.status_of(escort) }
-
-  // An escort is only shown an offer that they can take.
-  claim if @has_fit_offers() and result is :offered(_, visitor) {
-    @roster().escorts.get(escort) is some(shown) and shown.can_take(visitor.zones)
+  claim result == match @matcher {
+    :by_turns(_) => @roster.status_of(escort)
+    :by_offers(offers) => offers.status_of(@roster, escort)
   }
 
-  if @accept_within is none { @line.roster.status_of(escort) } else { @offers.status_of(escort) }
+  // An escort is only shown an offer that they can take.
+  claim if result is :offered(_, visitor) {
+    @roster.escorts.get(escort) is some(shown) and shown.can_take(visitor.zones)
+  }
+
+  @matcher.status_of(@roster, escort)
 }
 
 fn Desk.waiting(self) -> List<Waiter> { @line.waiters }
@@ -240,19 +209,18 @@ fn Desk.waiting(self) -> List<Waiter> { @line.waiters }
 fn Desk.without_ended(self, visits: [(Name, Visit)]) -> List<(Name, Visit)> {
   claim every row in result { visits.has(row) }
   claim every row in visits {
-    if any _, escort in @roster().escorts { escort.visit == row.1 } { result.has(row) }
+    if any _, escort in @roster.escorts { escort.visit == row.1 } { result.has(row) }
   }
 
-  roster = @roster()
-  under_way = Set.of(roster.escorts.filter_map((_, escort) => escort.visit?.id))
-  visits.filter(((_, visit)) => under_way.has(visit.id) or Int(visit.id) > roster.last_visit_id)
+  under_way = Set.of(@roster.escorts.filter_map((_, escort) => escort.visit?.id))
+  visits.filter(((_, visit)) => under_way.has(visit.id) or Int(visit.id) > @roster.last_visit_id)
 }
 
 // A kiosk leaves its queue to save its visit, and whenever it sends something. If its visitor still
 // has to wait, it joins again, maybe behind kiosks that it's ahead of in the line. So the visitor
 // whose turn it is may go on from anywhere in the queue, and nobody else may.
 fn Desk.answer_waiter(edit self, ticket: Ticket, query: waiters.Query) -> waiters.Reply {
-  is_their_turn = @line.next()?.ticket == ticket or @offers.escort_for(ticket) is not none
+  is_their_turn = @matcher.is_turn_of(@roster, @line.waiters, ticket)
   available: Size = if is_their_turn { @line.waiters.size } else { 0 }
   @sessions[ticket] = tasks.current_unit()
   @queues.answer(query, _ => available)
@@ -262,40 +230,46 @@ fn Desk.leave_queue(edit self, ticket: Ticket) { @sessions.swap_remove(ticket) }
 
 // ## Offers
 
-fn Desk.makes_offers(self) -> Bool { @accept_within is not none }
+fn Desk.makes_offers(self) -> Bool { @matcher.offers() is not none }
 
 fn Desk.offers_for(self, caller: Caller) -> List<(Name, Offer)> {
-  claim result == @offers.visible_to(caller)
+  claim result == (@matcher.offers()?.visible_to(caller) else [])
 
   // No offer is listed for an escort who is off duty, isn't cleared for it or has a visit.
-  claim if @makes_offers() and @has_fit_offers() {
-    every (name, offer) in result { @offers.can_take(name, offer) }
+  claim every (name, offer) in result {
+    @roster.escorts.get(name) is some(escort) and escort.can_take(offer.visitor.zones)
   }
 
-  @offers.visible_to(caller)
+  @matcher.offers()?.visible_to(caller) else []
 }
 
-fn Desk.accepted_by(self, escort: Name) -> OfferId? { @offers.accepted_by(escort) }
+fn Desk.accepted_by(self, escort: Name) -> OfferId? { @matcher.offers()?.accepted_by(escort) }
 
-fn Desk.away(self) -> Set<Name> { @offers.away }
+fn Desk.away(self) -> Set<Name> { @matcher.offers()?.away else Set() }
 
-fn Desk.next_deadline(self) -> MonotonicTime? { @offers.next_deadline() }
+fn Desk.next_deadline(self) -> MonotonicTime? { @matcher.offers()?.next_deadline() }
 
 // Answers call this too, so that a late timer doesn't let a late answer in.
 fn Desk.lapse(edit self) {
-  if @offers.lapse(Clock.monotonic()) { @update_offers() }
+  edit offers = @matcher.offers() else return
+  if not offers.lapse(Clock.monotonic()) { return }
+  offers.update(@roster, @line.waiters, Clock.monotonic())
+  @show_offers()
 }
 
 fn Desk.accept(edit self, escort: Name, id: Str, session: tasks.UnitId) fails Refusal {
   // It's only this escort's offer with this id that's accepted.
-  claim every name, offer in @offers.by_escort {
-    if offer.is_accepted {
-      old @offers.by_escort.get(name) == offer or (succeeds and name == escort and offer.id == id)
+  claim if @matcher is :by_offers(offers) and old @matcher is :by_offers(before) {
+    every name, offer in offers.by_escort {
+      if offer.is_accepted {
+        before.by_escort.get(name) == offer or (succeeds and name == escort and offer.id == id)
+      }
     }
   }
 
   @lapse()
-  Offer { ticket, visitor, .. } = @offers.accept(escort, id)
+  edit offers = @matcher.offers() else fail Refusal.no_such_offer
+  Offer { ticket, visitor, .. } = offers.accept(escort, id)
   @acceptances[session] = Acceptance { escort, ticket }
   @wake(ticket, visitor)
 }
@@ -304,8 +278,10 @@ fn Desk.decline(edit self, escort: Name, id: Str) fails Refusal {
   claim before Offers.decline(_, name, declined) { name == escort and declined == id }
 
   @lapse()
-  @offers.decline(escort, id)
-  @update_offers()
+  edit offers = @matcher.offers() else fail Refusal.no_such_offer
+  offers.decline(escort, id)
+  offers.update(@roster, @line.waiters, Clock.monotonic())
+  @show_offers()
 }
 
 // Does nothing unless the visit came from an offer.
@@ -314,14 +290,15 @@ fn Desk.end_save(edit self, ticket: Ticket, verdict: Verdict) {
     @line.waiters.has(waiter) or (waiter.ticket == ticket and verdict is :begun(_) | :unknown)
   }
 
-  accept_within = @accept_within else return
-  escort = @offers.escort_for(ticket) else return
-  @tell_escort(ticket, verdict)
-  @offers.end_save(escort, Clock.monotonic() + accept_within)
+  edit offers = @matcher.offers() else return
+  escort = offers.escort_for(ticket) else return
+  offers.end_save(escort, Clock.monotonic())
 
   // A visitor who may have a visit leaves now, or they'd be offered to the next escort.
   if verdict is :begun(_) | :unknown { @line.leave(ticket) }
-  @update_offers()
+  offers.update(@roster, @line.waiters, Clock.monotonic())
+  @tell_escort(ticket, verdict)
+  @show_offers()
 }
 
 // Answers the ACCEPT that's waiting for this visitor's visit, if there is one.

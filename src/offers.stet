@@ -5,10 +5,10 @@
 must only panic explicitly
 
 import ./callers { Caller }
-import ./line { Ticket, Waiter }
+import ./line { Ticket, Waiter, are_in_order }
 import ./names { Name }
 import ./refusal { Refusal }
-import ./roster { Roster, Status, VisitId, Visitor }
+import ./roster { Roster, Status, VisitId, Visitor, choose_escort }
 import ./zones { Zones }
 
 pub type OfferId = Text
@@ -26,7 +26,7 @@ pub data Offer {
 pub type Verdict = begun(VisitId) | withdrawn | not_saved | unknown
 
 pub type Offers {
-  pub readonly roster: Roster,  // a copy of the saved one, with every confirmed change
+  pub readonly accept_within: Duration,
   id_prefix: Text,
   count: Int = 0,
   pub readonly by_escort: Map<Name, Offer> = Map(),  // oldest first
@@ -75,8 +75,8 @@ spec fn Offers.suits(self, name: Name, clearances: Zones, ticket: Ticket, zones:
 }
 
 // Whether the escort could be offered this visitor.
-spec fn Offers.is_ready_for(self, name: Name, waiter: Waiter) -> Bool {
-  @roster.escorts.get(name) is some(escort)
+spec fn Offers.is_ready_for(self, roster: Roster, name: Name, waiter: Waiter) -> Bool {
+  roster.escorts.get(name) is some(escort)
     and escort.is_on_duty
     and escort.visit is none
     and @suits(name, escort.clearances, waiter.ticket, waiter.visitor.zones)
@@ -89,10 +89,10 @@ spec fn is_first_at(waiters: [Waiter], at: Int) -> Bool {
 }
 
 // Whether the offers are as they should be for this line.
-pub spec fn Offers.fit(self, waiters: [Waiter]) -> Bool {
-  @are_of_firsts(waiters) and @have_able_escorts() and every at, waiter in waiters {
+pub spec fn Offers.fit(self, roster: Roster, waiters: [Waiter]) -> Bool {
+  @are_of_firsts(waiters) and @have_able_escorts(roster) and every at, waiter in waiters {
     if is_first_at(waiters, at) {
-      @has_offered(waiter.ticket) or @has_nobody_for(waiter) or @awaits_recalled_save()
+      @has_offered(waiter.ticket) or @has_nobody_for(roster, waiter) or @awaits_recalled_save()
     }
   }
 }
@@ -108,12 +108,12 @@ spec fn Offers.are_of_firsts(self, waiters: [Waiter]) -> Bool {
 
 // Whether each offer's escort is on duty, is cleared for it, and has no visit, unless it's one that
 // was recalled after it had been accepted.
-spec fn Offers.have_able_escorts(self) -> Bool {
+spec fn Offers.have_able_escorts(self, roster: Roster) -> Bool {
   every name, offer in @by_escort {
     if @recalled.has(name) {
       offer.is_accepted
     } else {
-      @can_take(name, offer) and not @held.has(name)
+      can_take(roster, name, offer) and not @held.has(name)
     }
   }
 }
@@ -122,23 +122,25 @@ spec fn Offers.awaits_recalled_save(self) -> Bool {
   any name, offer in @by_escort { offer.is_accepted and @recalled.has(name) }
 }
 
-pub fn Offers.can_take(self, name: Name, offer: Offer) -> Bool {
-  @roster.escorts.get(name) is some(escort) and escort.can_take(offer.visitor.zones)
+pub fn can_take(roster: Roster, name: Name, offer: Offer) -> Bool {
+  roster.escorts.get(name) is some(escort) and escort.can_take(offer.visitor.zones)
 }
 
 spec fn Offers.has_offered(self, ticket: Ticket) -> Bool {
   any _, offer in @by_escort { offer.ticket == ticket }
 }
 
-spec fn Offers.has_nobody_for(self, waiter: Waiter) -> Bool {
-  every name, _ in @roster.escorts { not @is_ready_for(name, waiter) }
+spec fn Offers.has_nobody_for(self, roster: Roster, waiter: Waiter) -> Bool {
+  every name, _ in roster.escorts { not @is_ready_for(roster, name, waiter) }
 }
 
 // Each start of the server needs its own `id_prefix`.
-pub fn Offers.new(take roster: Roster, id_prefix: Str) -> Offers { Offers { roster, id_prefix } }
+pub fn Offers.new(accept_within: Duration, id_prefix: Str) -> Offers {
+  Offers { accept_within, id_prefix }
+}
 
-pub fn Offers.status_of(self, name: Name) -> Status {
-  status = @roster.status_of(name)
+pub fn Offers.status_of(self, roster: Roster, name: Name) -> Status {
+  status = roster.status_of(name)
   if status is not :free { return status }
   if @by_escort.get(name) is some(offer) and not @recalled.has(name) {
     return :offered(offer.id, offer.visitor)
@@ -242,12 +244,12 @@ pub fn Offers.escort_for(self, ticket: Ticket) -> Name? {
   none
 }
 
-// The offer is open again until `deadline`, unless it was recalled, as it is by any save that did
+// The offer's time starts again, unless it was recalled, as it is by any save that did
 // something. The next `update` then ends it.
-pub fn Offers.end_save(edit self, name: Name, deadline: MonotonicTime) {
+pub fn Offers.end_save(edit self, name: Name, now: MonotonicTime) {
   edit offer = @by_escort.get(name) else panic("an escort who has accepted has an offer")
   offer.is_accepted = false
-  offer.deadline = deadline
+  offer.deadline = now + @accept_within
 }
 
 // ## Lapses
@@ -287,10 +289,8 @@ pub fn Offers.lapse(edit self, now: MonotonicTime) -> Bool {
 
 // ## Changes to the roster
 
-pub fn Offers.update_roster(edit self, take roster: Roster) {
-  @roster = roster
-  @held = Set()
-}
+// For when the saved roster has been read, which shows who has a visit.
+pub fn Offers.release_held(edit self) { @held = Set() }
 
 // Has the next `update` withdraw any offer that this escort has, or once its save has ended if
 // they've accepted it.
@@ -305,16 +305,15 @@ pub fn Offers.set_clearances(edit self, name: Name, clearances: Zones) {
   }
 }
 
-// The same for an escort who may have been given a visit. They get no other until `update_roster`.
+// The same for an escort who may have been given a visit. They get no other until `release_held`.
 pub fn Offers.hold(edit self, name: Name) { @held.add(name) }
 
 // ## Making and withdrawing offers
 
-// Withdraws the offers that no longer fit the line, and makes every offer that can be made. The new
-// ones lapse at `deadline`.
-pub fn Offers.update(edit self, waiters: [Waiter], deadline: MonotonicTime) {
+// Withdraws the offers that no longer fit the line, and makes every offer that can be made.
+pub fn Offers.update(edit self, roster: Roster, waiters: [Waiter], now: MonotonicTime) {
   proved require are_in_order(waiters)
-  claim @fit(waiters)
+  claim @fit(roster, waiters)
   claim @recalled.is_empty() or @awaits_recalled_save()
   claim identical(@held, old @held)
 
@@ -323,24 +322,18 @@ pub fn Offers.update(edit self, waiters: [Waiter], deadline: MonotonicTime) {
     old @by_escort.get(name) == offer or not (@away.has(name) or @has_declined(name, offer.ticket))
   }
 
-  firsts = first_of_each_queue(waiters)
-  @withdraw(firsts)
-  @forget_off_duty()
+  (firsts, deadline) = (first_of_each_queue(waiters), now + @accept_within)
+  @withdraw(roster, firsts)
+  @forget_off_duty(roster)
   if @recalled.any(name => @by_escort.has(name)) { return }
 
   // A withdrawn offer passes to another escort if it can, even if its own could take it again.
   if not @recalled.is_empty() {
-    @make(firsts, deadline)
+    @make(roster, firsts, deadline)
     @recalled = Set()
   }
 
-  @make(firsts, deadline)
-}
-
-spec fn are_in_order(waiters: [Waiter]) -> Bool {
-  every j in 0..waiters.size {
-    every i in 0..j { waiters[i].ticket < waiters[j].ticket }
-  }
+  @make(roster, firsts, deadline)
 }
 
 fn first_of_each_queue(waiters: [Waiter]) -> List<Waiter> {
@@ -366,8 +359,8 @@ fn first_of_each_queue(waiters: [Waiter]) -> List<Waiter> {
   firsts
 }
 
-fn Offers.withdraw(edit self, firsts: [Waiter]) {
-  claim @have_able_escorts()
+fn Offers.withdraw(edit self, roster: Roster, firsts: [Waiter]) {
+  claim @have_able_escorts(roster)
   claim every name, offer in @by_escort { old @by_escort.get(name) == offer }
   claim every _, offer in @by_escort {
     any first in firsts {
@@ -376,7 +369,13 @@ fn Offers.withdraw(edit self, firsts: [Waiter]) {
   }
 
   for name, offer in @by_escort {
-    if @held.has(name) or not @can_take(name, offer) { @recalled.add(name) }
+    invariant every other, each in @by_escort {
+      _rest.has(other)
+        or @recalled.has(other)
+        or (can_take(roster, other, each) and not @held.has(other))
+    }
+
+    if @held.has(name) or not can_take(roster, name, offer) { @recalled.add(name) }
   }
 
   // Once an offer is accepted, it's for the saved roster to say whether its escort can go.
@@ -388,13 +387,13 @@ fn Offers.withdraw(edit self, firsts: [Waiter]) {
 
 // Going off duty ends being away. Declines go too, since the CHECKIN that brings an escort back may
 // be saved without being confirmed.
-fn Offers.forget_off_duty(edit self) {
+fn Offers.forget_off_duty(edit self, roster: Roster) {
   for name in @away.keys() + @declines.keys() {
-    if @roster.escorts.get(name)?.is_on_duty != true { @check_in(name) }
+    if roster.escorts.get(name)?.is_on_duty != true { @check_in(name) }
   }
 }
 
-fn Offers.make(edit self, firsts: [Waiter], deadline: MonotonicTime) {
+fn Offers.make(edit self, roster: Roster, firsts: [Waiter], deadline: MonotonicTime) {
   proved require are_in_order(firsts)
   claim every name, offer in old @by_escort { @by_escort.get(name) == offer }
   claim every name, offer in @by_escort {
@@ -402,16 +401,17 @@ fn Offers.make(edit self, firsts: [Waiter], deadline: MonotonicTime) {
       first.ticket == offer.ticket
         and first.visitor == offer.visitor
         and not offer.is_accepted
-        and (old self).is_ready_for(name, first)
+        and (old self).is_ready_for(roster, name, first)
     }
   }
 
-  claim every first in firsts { @has_offered(first.ticket) or @has_nobody_for(first) }
+  claim every first in firsts { @has_offered(first.ticket) or @has_nobody_for(roster, first) }
 
   var escorts = Map<Name, Zones>(), new_escorts = Map<Name, Zones>()
-  for name, escort in @roster.escorts {
+  for name, escort in roster.escorts {
     invariant every other: Name {
-      escorts.get(other) == if _rest.has(other) { none } else { @clearances_if_available(other) }
+      escorts.get(other)
+        == if _rest.has(other) { none } else { @clearances_if_available(roster, other) }
     }
 
     invariant are_new(new_escorts, escorts, @spare_escorts)
@@ -424,7 +424,10 @@ fn Offers.make(edit self, firsts: [Waiter], deadline: MonotonicTime) {
   offered = Set.of(@by_escort.map((_, offer) => offer.ticket))
   var spare_visitors = Map<Ticket, Zones>()
   for at, waiter in firsts {
-    invariant every other: Name { escorts.get(other) == @clearances_if_available(other) }
+    invariant every other: Name {
+      escorts.get(other) == @clearances_if_available(roster, other)
+    }
+
     invariant are_new(new_escorts, escorts, @spare_escorts)
     invariant every name, offer in old @by_escort { @by_escort.get(name) == offer }
     invariant every name, offer in @by_escort {
@@ -432,7 +435,7 @@ fn Offers.make(edit self, firsts: [Waiter], deadline: MonotonicTime) {
         firsts[i].ticket == offer.ticket
           and firsts[i].visitor == offer.visitor
           and not offer.is_accepted
-          and (old self).is_ready_for(name, firsts[i])
+          and (old self).is_ready_for(roster, name, firsts[i])
       }
     }
 
@@ -464,8 +467,8 @@ fn Offers.make(edit self, firsts: [Waiter], deadline: MonotonicTime) {
   @spare_visitors = spare_visitors
 }
 
-spec fn Offers.clearances_if_available(self, name: Name) -> Zones? {
-  escort = try @roster.escorts.get(name)
+spec fn Offers.clearances_if_available(self, roster: Roster, name: Name) -> Zones? {
+  escort = try roster.escorts.get(name)
   if escort.is_free() and not @is_unavailable(name) { escort.clearances } else { none }
 }
 
@@ -480,7 +483,6 @@ fn Offers.is_unavailable(self, name: Name) -> Bool {
   @by_escort.has(name) or @away.has(name) or @held.has(name) or @recalled.has(name)
 }
 
-// As in `Line.escort_for`, the one with the fewest clearances goes, and then the first by name.
 fn Offers.choose(self, escorts: Map<Name, Zones>, waiter: Waiter) -> Name? {
   claim match result {
     some(name) => escorts.get(name) is some(clearances)
@@ -490,10 +492,8 @@ fn Offers.choose(self, escorts: Map<Name, Zones>, waiter: Waiter) -> Name? {
     }
   }
 
-  candidates = escorts.filter_map((name, clearances) => {
+  choose_escort(escorts.filter_map((name, clearances) => {
     suits = not @has_declined(name, waiter.ticket) and clearances.covers(waiter.visitor.zones)
-    if suits { (clearances.size(), name) } else { none }
-  })
-
-  candidates.min()?.1
+    if suits { (name, clearances) } else { none }
+  }))
 }

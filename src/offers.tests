@@ -4,9 +4,13 @@ import ./names { VisitorName }
 fn zones_of(text: Str) -> Zones { zones.parse(text) else panic("the zones are valid") }
 
 // A line and its offers, which are brought up to date after each change.
-type Hall { line: Line = Line.new(Roster.new()), offers: Offers = Offers.new(Roster.new(), "x") }
+type Hall {
+  roster: Roster = Roster.new(),
+  line: Line = Line.new(),
+  offers: Offers = Offers.new(30s, "x"),
+}
 
-fn Hall.update(edit self) { @offers.update(@line.waiters, Clock.monotonic() + 30s) }
+fn Hall.update(edit self) { @offers.update(@roster, @line.waiters, Clock.monotonic()) }
 
 fn Hall.arrive(edit self, name: VisitorName, zones: Str) -> Ticket {
   ticket = @line.join(Visitor { name, zones: zones_of(zones), kiosk: "north" }, Clock.monotonic())
@@ -20,10 +24,9 @@ fn Hall.leave(edit self, ticket: Ticket) {
 }
 
 fn Hall.set_escort(edit self, name: Name, clearances: Str, is_on_duty: Bool = true) {
-  var roster = @offers.roster
-  roster.set_clearances(name, zones_of(clearances))
-  roster.set_duty(name, is_on_duty)
-  @offers.update_roster(roster)
+  @roster.set_clearances(name, zones_of(clearances))
+  @roster.set_duty(name, is_on_duty)
+  @offers.release_held()
   @update()
 }
 
@@ -95,7 +98,7 @@ fn with_acceptance() -> Hall {
 }
 
 fn Hall.end_save(edit self) {
-  @offers.end_save("ann", Clock.monotonic() + 30s)
+  @offers.end_save("ann", Clock.monotonic())
   @update()
 }
 
@@ -113,7 +116,7 @@ test "going off duty during a save that does nothing ends the offer, though no r
   var hall = with_acceptance()
   hall.offers.recall("ann")
   hall.set_escort("ann", "labs")
-  expect hall.rows() == ["x-1 ann Lee"] and hall.offers.status_of("ann") is :free
+  expect hall.rows() == ["x-1 ann Lee"] and hall.offers.status_of(hall.roster, "ann") is :free
 
   hall.end_save()
   expect hall.rows() == ["x-2 ann Lee"]

@@ -146,6 +146,13 @@ pub fn Escort.can_take(self, zones: Zones) -> Bool {
   @is_free() and @clearances.covers(zones)
 }
 
+// Returns the one to send, given the name and the clearances of each escort who could go. It's the
+// one with the fewest clearances, which keeps the others free for visitors who need them, and then
+// the first by name.
+pub fn choose_escort(able: [(Name, Zones)]) -> Name? {
+  able.min_by(((name, clearances)) => (clearances.size(), name[..]))?.0
+}
+
 // Returns none if the escort can't take this visitor now.
 pub fn Roster.begin_visit(edit self, name: Name, visitor: Visitor) -> VisitId? {
   claim (result is not none)

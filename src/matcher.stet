@@ -1,0 +1,136 @@
+// Matches visitors with escorts: by turns, or with --accept-within by offers. This is where the two
+// differ, so the lobby needn't know which it has. Nothing here waits.
+//
+// A panic here would end the server.
+must only panic explicitly
+
+import codec
+import ./line { Ticket, Waiter, are_in_order }
+import ./names { Name }
+import ./offers { Offers }
+import ./roster { Roster, Status }
+import ./storage { Command }
+import ./turns { Turns }
+
+pub type Matcher = by_turns(Turns) | by_offers(Offers)
+
+pub fn new(accept_within: Duration?) -> Matcher {
+  duration = accept_within else return :by_turns(Turns.new())
+  :by_offers(Offers.new(duration, id_prefix: codec.hex(Random.bytes(8))))
+}
+
+// Whether it's up to date with this roster and this line.
+pub spec fn Matcher.fits(self, roster: Roster, waiters: [Waiter]) -> Bool {
+  match self {
+    :by_turns(turns) => turns.fit(roster, waiters)
+    :by_offers(offers) => offers.fit(roster, waiters)
+  }
+}
+
+pub fn Matcher.offers(self) -> edit Offers? {
+  if edit self is :by_offers(offers) { offers } else { none }
+}
+
+// ## Changes. Each is given the roster and the line as the change has left them.
+
+pub fn Matcher.note_arrival(edit self, roster: Roster, waiters: [Waiter]) {
+  proved require are_in_order(waiters)
+  proved require if self is :by_turns(turns) { turns.fit_but_for_last(roster, waiters) }
+  claim @fits(roster, waiters)
+
+  match edit self {
+    :by_turns(turns) => turns.note_arrival(roster, waiters)
+    :by_offers(offers) => offers.update(roster, waiters, Clock.monotonic())
+  }
+}
+
+pub fn Matcher.note_departure(edit self, roster: Roster, waiters: [Waiter], ticket: Ticket) {
+  proved require are_in_order(waiters)
+  proved require if self is :by_turns(turns) { turns.fit_but_for_gone(roster, waiters, ticket) }
+  claim @fits(roster, waiters)
+
+  match edit self {
+    :by_turns(turns) => turns.note_departure(roster, waiters, ticket)
+    :by_offers(offers) => {
+      offers.forget_visitor(ticket)
+      offers.update(roster, waiters, Clock.monotonic())
+    }
+  }
+}
+
+// `before` is the roster that this one has replaced, or none if the saved one couldn't be read.
+pub fn Matcher.note_save(
+  edit self,
+  before: Roster?,
+  roster: Roster,
+  waiters: [Waiter],
+  saved: [Command],
+  in_doubt: [Command],
+) {
+  proved require are_in_order(waiters) and @fits(before else roster, waiters)
+  claim @fits(roster, waiters)
+
+  match edit self {
+    :by_turns(turns) => if before is some(replaced) { turns.note_roster(replaced, roster, waiters) }
+    :by_offers(offers) => {
+      if before is not none { offers.release_held() }
+      for command in saved { note_change(edit offers, command) }
+      for at, command in in_doubt {
+        invariant every earlier in in_doubt[..at] {
+          if earlier is :hand_over(_, escort) { offers.held.has(escort) }
+        }
+
+        if command is :begin_visit(escort, _) | :hand_over(_, escort) { offers.hold(escort) }
+      }
+
+      offers.update(roster, waiters, Clock.monotonic())
+    }
+  }
+}
+
+// The copy of the roster wouldn't do for this. It misses a change that's undone in the same save,
+// and a CHECKIN may not show in it at all.
+fn note_change(edit offers: Offers, command: Command) {
+  match command {
+    :set_duty(escort, true) => offers.check_in(escort)
+    :set_clearances(escort, clearances) => offers.set_clearances(escort, clearances)
+    :set_duty(escort, false) | :remove(escort) => offers.recall(escort)
+    :begin_visit(escort, _) | :hand_over(_, escort) => offers.recall(escort)
+    :end_visit(_, _) => {}
+  }
+}
+
+// ## Questions
+
+// Returns the visitor whose turn has come unasked. With offers, only an ACCEPT brings a turn.
+pub fn Matcher.next(self, roster: Roster, waiters: [Waiter]) -> read Waiter? {
+  proved require are_in_order(waiters) and @fits(roster, waiters)
+
+  if self is :by_turns(turns) { turns.next(roster, waiters) } else { none }
+}
+
+pub fn Matcher.is_turn_of(self, roster: Roster, waiters: [Waiter], ticket: Ticket) -> Bool {
+  proved require are_in_order(waiters) and @fits(roster, waiters)
+
+  match self {
+    :by_turns(turns) => turns.next(roster, waiters)?.ticket == ticket
+    :by_offers(offers) => offers.escort_for(ticket) is not none
+  }
+}
+
+// Returns the escort to ask for, if it's this ticket's turn.
+pub fn Matcher.escort_for(self, roster: Roster, waiters: [Waiter], ticket: Ticket) -> Name? {
+  proved require are_in_order(waiters) and @fits(roster, waiters)
+
+  match self {
+    :by_turns(turns) => turns.escort_for(roster, waiters, ticket)
+    :by_offers(offers) => offers.escort_for(ticket)
+  }
+}
+
+pub fn Matcher.status_of(self, roster: Roster, escort: Name) -> Status {
+  match self {
+    :by_turns(_) => roster.status_of(escort)
+    :by_offers(offers) => offers.status_of(roster, escort)
+  }
+}
