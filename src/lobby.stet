@@ -9,12 +9,13 @@ import server/listener
 import server/waiters
 import ./announcements { Announcement }
 import ./callers { Caller }
+import ./handhelds { Handhelds, Status }
 import ./line { Line, Ticket, Waiter }
 import ./matcher { Matcher }
 import ./names { Name }
 import ./offers { Offer, OfferId, Offers, Verdict }
 import ./refusal { Refusal }
-import ./roster { Roster, Status, Visit, VisitId, Visitor }
+import ./roster { Roster, Visit, VisitId, Visitor }
 import ./storage { News }
 
 const retry_delay = 1s
@@ -23,11 +24,8 @@ const retry_delay = 1s
 // the rest.
 const flood_size = 64 << 10
 
-const status_changed = tasks.Notify.new()
 const offers_changed = tasks.Notify.new()
 const save_ended = tasks.Notify.new()
-
-pub fn on_status_change(escort: Name) -> tasks.Notify { status_changed.derive_from_text(escort) }
 
 pub fn on_save_end(escort: Name) -> tasks.Notify { save_ended.derive_from_text(escort) }
 
@@ -63,13 +61,16 @@ pub type Desk {
   roster: Roster,  // a copy of the saved one, with every confirmed change
   line: Line = Line.new(),
   matcher: Matcher,
-  statuses: Map<Name, Status> = Map(),  // as they were when the offers last changed
+  handhelds: Handhelds,
   queues: waiters.Waiters = waiters.Waiters.new(),
   sessions: Map<Ticket, tasks.UnitId> = Map(),  // how `queues` knows each visitor who is in it
   acceptances: Map<tasks.UnitId, Acceptance> = Map(),  // by the escort's session
 }
-  // No change leaves the turns or the offers out of date.
+  // No change leaves the turns, the offers or a handheld out of date.
   claim @matcher.fits(@roster, @line.waiters)
+  claim every method {
+    if (old self).has_current_statuses() { @has_current_statuses() }
+  }
 
   claim every method {
     @matcher.offers()?.accept_within == old @matcher.offers()?.accept_within
@@ -85,10 +86,13 @@ pub type Desk {
     }
   }
 
-pub fn new(take roster: Roster, accept_within: Duration?) -> Desk {
-  claim result.matcher.offers()?.accept_within == accept_within
+spec fn Desk.has_current_statuses(self) -> Bool { @handhelds.fit(@roster, @matcher.offers()) }
 
-  Desk { roster, matcher: matcher.new(accept_within) }
+pub fn new(take roster: Roster, accept_within: Duration?) -> Desk {
+  claim result.matcher.offers()?.accept_within == accept_within and result.has_current_statuses()
+
+  chosen = matcher.new(accept_within)
+  Desk { handhelds: Handhelds.new(roster, chosen.offers()), roster, matcher: chosen }
 }
 
 fn Desk.join(edit self, visitor: Visitor, now: MonotonicTime) -> Ticket fails Refusal {
@@ -119,8 +123,8 @@ fn Desk.leave(edit self, ticket: Ticket) {
   @tell_escort(ticket, :withdrawn)
   @line.leave(ticket)
   @matcher.note_departure(@roster, @line.waiters, ticket)
-  @sessions.swap_remove(ticket)
   @show_offers()
+  @sessions.swap_remove(ticket)
   @wake_next()
 }
 
@@ -139,30 +143,24 @@ fn Desk.hear(edit self, take news: News) {
   }
 
   News { roster, saved, in_doubt } = take news
-  var before: Roster? = none
-  if take roster is some(latest) {
-    for name in Set.of(@roster.escorts.keys() + latest.escorts.keys()) {
-      if latest.status_of(name) != @roster.status_of(name) { on_status_change(name).wake_all() }
-    }
-
-    before = replace(edit @roster, latest)
-  }
-
+  before: Roster? = if take roster is some(latest) { replace(edit @roster, latest) } else { none }
   @matcher.note_save(before, @roster, @line.waiters, saved, in_doubt)
-  @show_offers()
+  @show_statuses()
   @wake_next()
 }
 
-fn Desk.show_offers(edit self) {
-  if not @makes_offers() { return }
+fn Desk.show_statuses(edit self) {
+  claim @has_current_statuses()
+
+  @handhelds.update(@roster, @matcher.offers())
   offers_changed.wake_all()
+}
 
-  statuses = Map.of(@roster.escorts.keys(), name => (name, @matcher.status_of(@roster, name)))
-  for name, status in statuses {
-    if @statuses.get(name) != status { on_status_change(name).wake_all() }
-  }
+// Follows a change that left the roster alone, which can only reach a handheld by way of an offer.
+fn Desk.show_offers(edit self) {
+  claim if @makes_offers() { @has_current_statuses() }
 
-  @statuses = statuses
+  if @makes_offers() { @show_statuses() }
 }
 
 fn Desk.wake_next(edit self) {
@@ -190,17 +188,16 @@ fn Desk.escort_for(self, ticket: Ticket) -> Name? {
 }
 
 fn Desk.status_of(self, escort: Name) -> Status {
-  claim result == match @matcher {
-    :by_turns(_) => @roster.status_of(escort)
-    :by_offers(offers) => offers.status_of(@roster, escort)
+  claim if @has_current_statuses() {
+    result == handhelds.status_of(escort, @roster, @matcher.offers())
   }
 
   // An escort is only shown an offer that they can take.
-  claim if result is :offered(_, visitor) {
+  claim if @has_current_statuses() and result is :offered(_, visitor) {
     @roster.escorts.get(escort) is some(shown) and shown.can_take(visitor.zones)
   }
 
-  @matcher.status_of(@roster, escort)
+  @handhelds.shown_to(escort)
 }
 
 fn Desk.waiting(self) -> List<Waiter> { @line.waiters }
@@ -297,8 +294,8 @@ fn Desk.end_save(edit self, ticket: Ticket, verdict: Verdict) {
   // A visitor who may have a visit leaves now, or they'd be offered to the next escort.
   if verdict is :begun(_) | :unknown { @line.leave(ticket) }
   offers.update(@roster, @line.waiters, Clock.monotonic())
-  @tell_escort(ticket, verdict)
   @show_offers()
+  @tell_escort(ticket, verdict)
 }
 
 // Answers the ACCEPT that's waiting for this visitor's visit, if there is one.

@@ -8,7 +8,7 @@ import codec
 import ./line { Ticket, Waiter, are_in_order }
 import ./names { Name }
 import ./offers { Offers }
-import ./roster { Roster, Status }
+import ./roster { Roster }
 import ./storage { Command }
 import ./turns { Turns }
 
@@ -125,12 +125,5 @@ pub fn Matcher.escort_for(self, roster: Roster, waiters: [Waiter], ticket: Ticke
   match self {
     :by_turns(turns) => turns.escort_for(roster, waiters, ticket)
     :by_offers(offers) => offers.escort_for(ticket)
-  }
-}
-
-pub fn Matcher.status_of(self, roster: Roster, escort: Name) -> Status {
-  match self {
-    :by_turns(_) => roster.status_of(escort)
-    :by_offers(offers) => offers.status_of(roster, escort)
   }
 }

@@ -8,7 +8,7 @@ import ./callers { Caller }
 import ./line { Ticket, Waiter, are_in_order }
 import ./names { Name }
 import ./refusal { Refusal }
-import ./roster { Roster, Status, VisitId, Visitor, choose_escort }
+import ./roster { Roster, VisitId, Visitor, choose_escort }
 import ./zones { Zones }
 
 pub type OfferId = Text
@@ -139,14 +139,9 @@ pub fn Offers.new(accept_within: Duration, id_prefix: Str) -> Offers {
   Offers { accept_within, id_prefix }
 }
 
-pub fn Offers.status_of(self, roster: Roster, name: Name) -> Status {
-  status = roster.status_of(name)
-  if status is not :free { return status }
-  if @by_escort.get(name) is some(offer) and not @recalled.has(name) {
-    return :offered(offer.id, offer.visitor)
-  }
-
-  if @away.has(name) { :away } else { :free }
+// Returns this escort's offer, unless it has been recalled.
+pub fn Offers.shown_to(self, name: Name) -> read Offer? {
+  if @recalled.has(name) { none } else { @by_escort.get(name) }
 }
 
 // Returns the offers that the caller may see, each with its escort, oldest first.

@@ -1,3 +1,4 @@
+import ./handhelds
 import ./line { Line }
 import ./names { VisitorName }
 
@@ -116,7 +117,8 @@ test "going off duty during a save that does nothing ends the offer, though no r
   var hall = with_acceptance()
   hall.offers.recall("ann")
   hall.set_escort("ann", "labs")
-  expect hall.rows() == ["x-1 ann Lee"] and hall.offers.status_of(hall.roster, "ann") is :free
+  expect hall.rows() == ["x-1 ann Lee"]
+    and handhelds.status_of("ann", hall.roster, hall.offers) is :free
 
   hall.end_save()
   expect hall.rows() == ["x-2 ann Lee"]

@@ -1,10 +1,11 @@
 // Reads requests and words replies. README.md lists them.
 import ./callers { Role }
+import ./handhelds { Status }
 import ./line { Waiter }
 import ./names { Name, VisitorName }
 import ./offers { Offer, OfferId, Verdict }
 import ./refusal { Refusal }
-import ./roster { Escort, Roster, Status, Visit, VisitId, Visitor }
+import ./roster { Escort, Roster, Visit, VisitId, Visitor }
 import ./zones { Zones }
 
 pub type Request =

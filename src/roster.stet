@@ -17,9 +17,6 @@ pub type VisitId = distinct Int
 pub data Visitor { name: VisitorName, zones: Zones, kiosk: Name }
 pub data Visit { id: VisitId, visitor: Visitor }
 
-// What an escort's handheld shows. The roster doesn't know about offers.
-pub type Status = off_duty | free | on_visit(Visit) | offered(id: Text, visitor: Visitor) | away
-
 // An escort who goes off duty during a visit still finishes it.
 pub type Escort {
   pub readonly clearances: Zones,
@@ -63,19 +60,6 @@ pub Roster is Bytes
 pub fn Roster.new() -> Roster { Roster {} }
 
 pub fn Roster.visit_of(self, name: Name) -> read Visit? { (try @escorts.get(name)).visit }
-
-pub fn Roster.status_of(self, name: Name) -> Status {
-  claim match result {
-    :on_visit(visit) => @visit_of(name) == visit
-    :free => @escorts.get(name)?.is_on_duty == true and @visit_of(name) is none
-    :off_duty => @escorts.get(name)?.is_on_duty != true and @visit_of(name) is none
-    :offered(_, _) | :away => false
-  }
-
-  escort = @escorts.get(name) else return :off_duty
-  if escort.visit is some(visit) { return :on_visit(visit) }
-  if escort.is_on_duty { :free } else { :off_duty }
-}
 
 // Whether everyone but this escort is just as they were.
 spec fn Roster.differs_only_in(self, name: Name, before: Roster) -> Bool {

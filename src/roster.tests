@@ -52,7 +52,7 @@ test "an escort who checks out and in again during a visit is free after it" {
   roster.set_duty("ann", false)
   roster.set_duty("ann", true)
   roster.end_visit(VisitId(1), Caller { role: :escort, name: "ann" })
-  expect roster.status_of("ann") is :free
+  expect roster.escorts["ann"].is_free()
 }
 
 test "a visit is ended by its kiosk, its escort or security, and only once" {

@@ -8,11 +8,12 @@ import ./announcements { Announcements }
 import ./answers
 import ./callers { Caller }
 import ./connections { Connections }
+import ./handhelds { Status }
 import ./lobby { Assignment, Lobby }
 import ./names { Name }
 import ./protocol { Request }
 import ./refusal { Refusal }
-import ./roster { Status, Visit, VisitId, Visitor }
+import ./roster { Visit, VisitId, Visitor }
 import ./storage { Command }
 
 const max_line_size = 8_192  // The longest list of different zones takes under half of this.
@@ -138,7 +139,7 @@ fn Session.next_line(edit self, edit connection: listener.Connection) -> List<u8
     connection.mark_idle()
     return connection.read_line_or(
       max_line_size,
-      lobby.on_status_change(escort),
+      handhelds.on_status_change(escort),
       () => Lobby.status_of(escort) != status,
     ) else continue
   }
