@@ -8,12 +8,14 @@ import tasks
 import server/listener
 import server/waiters
 import ./announcements { Announcement }
+import ./answers { Acceptances }
 import ./callers { Caller }
 import ./handhelds { Handhelds, Status }
 import ./line { Line, Ticket, Waiter }
 import ./matcher { Matcher }
 import ./names { Name }
 import ./offers { Offer, OfferId, Offers, Verdict }
+import ./queues { Queues }
 import ./refusal { Refusal }
 import ./roster { Roster, Visit, VisitId, Visitor }
 import ./storage { News }
@@ -24,10 +26,7 @@ const retry_delay = 1s
 // the rest.
 const flood_size = 64 << 10
 
-const offers_changed = tasks.Notify.new()
-const save_ended = tasks.Notify.new()
-
-pub fn on_save_end(escort: Name) -> tasks.Notify { save_ended.derive_from_text(escort) }
+pub const offers_changed = tasks.Notify.new()
 
 pub shared port Lobby = Desk {
   join,
@@ -35,7 +34,7 @@ pub shared port Lobby = Desk {
   hear,
   escort_for,
   answer_waiter,
-  leave_queue,
+  forget_session,
   waiting,
   without_ended,
   status_of,
@@ -48,23 +47,14 @@ pub shared port Lobby = Desk {
   lapse,
   away,
   end_save,
-  verdict,
-  forget_acceptance,
 }
 
-// An ACCEPT that's waiting for its reply. The visit is saved by its kiosk's session, as any other
-// is.
-data Acceptance { escort: Name, ticket: Ticket, verdict: Verdict? = none }
-
-// `queues` holds the sleeping connections, under their zones' key.
 pub type Desk {
   roster: Roster,  // a copy of the saved one, with every confirmed change
   line: Line = Line.new(),
   matcher: Matcher,
   handhelds: Handhelds,
-  queues: waiters.Waiters = waiters.Waiters.new(),
-  sessions: Map<Ticket, tasks.UnitId> = Map(),  // how `queues` knows each visitor who is in it
-  acceptances: Map<tasks.UnitId, Acceptance> = Map(),  // by the escort's session
+  queues: Queues = Queues.new(),
 }
   // No change leaves the turns, the offers or a handheld out of date.
   claim @matcher.fits(@roster, @line.waiters)
@@ -120,11 +110,10 @@ fn Desk.leave(edit self, ticket: Ticket) {
   claim every waiter in old @line.waiters { waiter.ticket == ticket or @line.waiters.has(waiter) }
   claim @has_woken_next()
 
-  @tell_escort(ticket, :withdrawn)
   @line.leave(ticket)
   @matcher.note_departure(@roster, @line.waiters, ticket)
   @show_offers()
-  @sessions.swap_remove(ticket)
+  @queues.forget_session(ticket)
   @wake_next()
 }
 
@@ -165,15 +154,7 @@ fn Desk.show_offers(edit self) {
 
 fn Desk.wake_next(edit self) {
   next = @matcher.next(@roster, @line.waiters) else return
-  @wake(next.ticket, next.visitor)
-}
-
-fn Desk.wake(edit self, ticket: Ticket, visitor: Visitor) {
-  key = visitor.zones.key()
-
-  // A queue is woken from its front, and this visitor may have joined it late: see `answer_waiter`.
-  is_behind = @sessions.get(ticket) is some(session) and @queues.first(key) != session
-  @queues.wake(key, if is_behind { @line.waiters.size } else { 1 })
+  @queues.wake(next.ticket, next.visitor.zones, @line.waiters.size)
 }
 
 fn Desk.escort_for(self, ticket: Ticket) -> Name? {
@@ -213,17 +194,12 @@ fn Desk.without_ended(self, visits: [(Name, Visit)]) -> List<(Name, Visit)> {
   visits.filter(((_, visit)) => under_way.has(visit.id) or Int(visit.id) > @roster.last_visit_id)
 }
 
-// A kiosk leaves its queue to save its visit, and whenever it sends something. If its visitor still
-// has to wait, it joins again, maybe behind kiosks that it's ahead of in the line. So the visitor
-// whose turn it is may go on from anywhere in the queue, and nobody else may.
 fn Desk.answer_waiter(edit self, ticket: Ticket, query: waiters.Query) -> waiters.Reply {
   is_their_turn = @matcher.is_turn_of(@roster, @line.waiters, ticket)
-  available: Size = if is_their_turn { @line.waiters.size } else { 0 }
-  @sessions[ticket] = tasks.current_unit()
-  @queues.answer(query, _ => available)
+  @queues.answer(ticket, query, is_their_turn, @line.waiters.size)
 }
 
-fn Desk.leave_queue(edit self, ticket: Ticket) { @sessions.swap_remove(ticket) }
+fn Desk.forget_session(edit self, ticket: Ticket) { @queues.forget_session(ticket) }
 
 // ## Offers
 
@@ -254,7 +230,8 @@ fn Desk.lapse(edit self) {
   @show_offers()
 }
 
-fn Desk.accept(edit self, escort: Name, id: Str, session: tasks.UnitId) fails Refusal {
+// Returns the ticket of the offer's visitor, whose turn it now is.
+fn Desk.accept(edit self, escort: Name, id: Str) -> Ticket fails Refusal {
   // It's only this escort's offer with this id that's accepted.
   claim if @matcher is :by_offers(offers) and old @matcher is :by_offers(before) {
     every name, offer in offers.by_escort {
@@ -267,8 +244,8 @@ fn Desk.accept(edit self, escort: Name, id: Str, session: tasks.UnitId) fails Re
   @lapse()
   edit offers = @matcher.offers() else fail Refusal.no_such_offer
   Offer { ticket, visitor, .. } = offers.accept(escort, id)
-  @acceptances[session] = Acceptance { escort, ticket }
-  @wake(ticket, visitor)
+  @queues.wake(ticket, visitor.zones, @line.waiters.size)
+  ticket
 }
 
 fn Desk.decline(edit self, escort: Name, id: Str) fails Refusal {
@@ -295,27 +272,17 @@ fn Desk.end_save(edit self, ticket: Ticket, verdict: Verdict) {
   if verdict is :begun(_) | :unknown { @line.leave(ticket) }
   offers.update(@roster, @line.waiters, Clock.monotonic())
   @show_offers()
-  @tell_escort(ticket, verdict)
 }
-
-// Answers the ACCEPT that's waiting for this visitor's visit, if there is one.
-fn Desk.tell_escort(edit self, ticket: Ticket, verdict: Verdict) {
-  for _, edit acceptance in @acceptances {
-    if acceptance.ticket == ticket and acceptance.verdict is none {
-      acceptance.verdict = verdict
-      on_save_end(acceptance.escort).wake_all()
-    }
-  }
-}
-
-fn Desk.verdict(self, session: tasks.UnitId) -> Verdict? { (try @acceptances.get(session)).verdict }
-
-fn Desk.forget_acceptance(edit self, session: tasks.UnitId) { @acceptances.swap_remove(session) }
 
 // ## A kiosk's wait
 
 // However a wait ends, even in a panic, its visitor leaves the line.
-unique type Place { ticket: Ticket } cleanup Lobby.leave(ticket)
+unique type Place { ticket: Ticket } cleanup leave(ticket)
+
+fn leave(ticket: Ticket) {
+  Acceptances.settle(ticket, :withdrawn)
+  Lobby.leave(ticket)
+}
 
 pub data Assignment { visit: VisitId, escort: Name, announcement: Announcement }
 
@@ -397,7 +364,7 @@ fn wait_for_turn(
     none  // That's how a wait in a queue fails when it's canceled.
   }
 
-  Lobby.leave_queue(ticket)
+  Lobby.forget_session(ticket)
   turn else false
 }
 
@@ -425,11 +392,16 @@ fn pause(edit connection: listener.Connection, duration: Duration) {
 type Outcome = assigned(Assignment) | not_saved(error.Error)
 
 // However a save ends, even in a panic, the escort who accepted it is told.
-unique type Save { ticket: Ticket } cleanup Lobby.end_save(ticket, :unknown)
+unique type Save { ticket: Ticket } cleanup report_save(ticket, :unknown)
 
 fn Save.end(take self, verdict: Verdict) {
-  Lobby.end_save(@ticket, verdict)
+  report_save(@ticket, verdict)
   @cancel_cleanup()
+}
+
+fn report_save(ticket: Ticket, verdict: Verdict) {
+  Acceptances.settle(ticket, verdict)
+  Lobby.end_save(ticket, verdict)
 }
 
 // Returns none if the visitor has to go on waiting.
@@ -468,15 +440,3 @@ fn try_to_begin(ticket: Ticket, visitor: Visitor) -> Outcome? {
 
 // Saves each change and keeps the line's copy of the roster up to date, until it's canceled.
 pub fn follow_roster() { storage.relay(news => Lobby.hear(news)) }
-
-// Lapses each offer when its time is up, until it's canceled.
-pub fn lapse_offers() {
-  while not tasks.is_canceled() {
-    _ = offers_changed.wait_until(forever, () => Lobby.next_deadline() is not none)
-
-    // Every offer gets as long, so one that's made meanwhile can't be due sooner.
-    deadline = Lobby.next_deadline() else continue
-    _ = tasks.sleep(deadline - Clock.monotonic())
-    Lobby.lapse()
-  }
-}

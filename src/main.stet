@@ -12,7 +12,7 @@ import server/listener
 import server/mailbox
 import server/state_machine
 import ./announcements { Announcements }
-import ./answers
+import ./answers { Acceptances }
 import ./callers
 import ./connections { Connections }
 import ./lobby { Lobby }
@@ -61,7 +61,7 @@ fn serve(address: net.Address, tokens: config.Tokens, max_wait: Duration) {
     port => Console.line("listening on {address.line_with_port(port)}"),
     connection => talk.handle_connection(edit connection, tokens, max_wait),
     talk.send_goodbye,
-    background: () => _ = tasks.all(lobby.follow_roster, lobby.lapse_offers),
+    background: () => _ = tasks.all(lobby.follow_roster, answers.lapse_offers),
   )
   if not has_listened { fail config.exit_error(1, "can't listen") }
 }
@@ -85,6 +85,7 @@ fn main() {
     storage.run(folder, () => {
       with Lobby = lobby.new(storage.first_roster(), options.accept_within),
           Connections = connections.new(options.max_per_caller),
+          Acceptances = answers.new(),
           Announcements = announcements.new() {
         serve(options.listen, tokens, options.max_wait)
       }

@@ -63,7 +63,7 @@ pub fn handle_connection(
   }
 
   // Only an escort answers an offer, and in their own name.
-  claim before Lobby.accept(name, _, _) {
+  claim before Lobby.accept(name, _) {
     last callers.sign_in returned Caller { role: :escort, name }
   }
 
