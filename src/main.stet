@@ -16,6 +16,7 @@ import ./answers { Acceptances }
 import ./callers
 import ./connections { Connections }
 import ./lobby { Lobby }
+import ./requests
 import ./storage { Calls, Storage }
 import ./talk
 
@@ -27,23 +28,23 @@ data Options is cli.Cli {
   accept_within: Duration?,  // offer each visitor to an escort first, who has this long to answer
 }
 
-// The roster only changes for a connection, by the routes that talk.stet and lobby.stet have claims
-// about.
+// The roster only changes for a connection, by the routes that talk.stet and requests.stet have
+// claims about.
 claim never uses state_machine.call_all except [storage.relay, state_machine.look_up]
 claim never uses mailbox.call except [storage.execute, storage.ask, state_machine.call_all]
-claim never uses storage.execute except [talk.confirm, talk.abandon, storage.begin_visit]
-claim never uses storage.begin_visit except [lobby.try_to_begin]
-claim never uses lobby.try_to_begin except [lobby.wait_for_escort]
-claim never uses lobby.wait_for_escort except [talk.handle_connection]
+claim never uses storage.execute except [talk.confirm, requests.abandon, storage.begin_visit]
+claim never uses storage.begin_visit except [requests.try_to_begin]
+claim never uses requests.try_to_begin except [requests.wait_for_escort]
+claim never uses requests.wait_for_escort except [talk.handle_connection]
 claim never uses talk.confirm except [talk.handle_connection]
-claim never uses talk.abandon except [talk.request_escort]
+claim never uses requests.abandon except [requests.request_escort]
 
 // An offer is only answered for a connection, and only a kiosk's wait takes a visitor out of line.
 claim never uses lobby.Lobby.accept except [answers.accept]
 claim never uses answers.accept except [talk.handle_connection]
 claim never uses lobby.Lobby.decline except [talk.handle_connection]
-claim never uses lobby.Lobby.end_save except [lobby.try_to_begin]
-claim never uses lobby.Lobby.leave except [lobby.wait_for_escort]
+claim never uses lobby.Lobby.end_save except [requests.try_to_begin]
+claim never uses lobby.Lobby.leave except [requests.wait_for_escort]
 
 // The lobby's copy of the roster only changes by what the log says.
 claim never uses lobby.Lobby.hear except [lobby.follow_roster]

@@ -9,16 +9,16 @@ import ./answers
 import ./callers { Caller }
 import ./connections { Connections }
 import ./handhelds { Status }
-import ./lobby { Assignment, Lobby }
+import ./lobby { Lobby }
 import ./names { Name }
 import ./protocol { Request }
 import ./refusal { Refusal }
-import ./roster { Visit, VisitId, Visitor }
+import ./requests
+import ./roster { Visit, Visitor }
 import ./storage { Command }
 
 const max_line_size = 8_192  // The longest list of different zones takes under half of this.
 const sign_in_timeout = 60s
-const abandon_retry_delay = 1s
 
 pub const options: listener.Options = listener.Options {
   shutdown_timeout: 4s,
@@ -58,7 +58,7 @@ pub fn handle_connection(
     last callers.sign_in returned caller and may_confirm(caller, command)
   }
 
-  claim before lobby.wait_for_escort(_, visitor, _) {
+  claim before requests.wait_for_escort(_, visitor, _) {
     last callers.sign_in returned Caller { role: :kiosk, name: visitor.kiosk }
   }
 
@@ -154,7 +154,7 @@ fn Session.respond(edit self, edit connection: listener.Connection, request: Req
   reply = match request {
     :request_escort(zones, name) => {
       visitor = Visitor { name, zones, kiosk: @caller.name }
-      return request_escort(edit connection, visitor, @max_wait)
+      return requests.request_escort(edit connection, visitor, @max_wait)
     }
     :end_visit(id) => confirm(:end_visit(id, @caller))
     :check_in => confirm(:set_duty(@caller.name, true))
@@ -200,66 +200,6 @@ fn visits_for(caller: Caller) -> List<(Name, Visit)> {
   // The server may have ended one of them by now, and no longer be following it.
   announcements.wait_for_saves(visits)
   Announcements.show(Lobby.without_ended(visits))
-}
-
-// A visit that's saved, but that its kiosk hasn't been told of. If the connection ends first, the
-// visitor has left, so their escort is freed, unless the kiosk has been shown the visit meanwhile.
-unique type UnannouncedVisit { id: VisitId, kiosk: Name, session: tasks.UnitId, announcement: Int }
-  cleanup abandon(id, kiosk, session, announcement)
-
-fn abandon(id: VisitId, kiosk: Name, session: tasks.UnitId, announcement: Int) {
-  claim before storage.execute(command) {
-    command == :end_visit(id, Caller { role: :kiosk, name: kiosk })
-      and Announcements.abandon(announcement, id) returned true
-  }
-
-  // The visit has ended, by this command or an earlier one, unless there's no time left to try.
-  claim after Announcements.abandon(_, _) returned true {
-    storage.execute returned _ or storage.execute failed Refusal or has_to_stop returned true
-  }
-
-  if not Announcements.abandon(announcement, id) { return }
-
-  // The connection has ended, but a failing disk can keep its session here for a long time.
-  Connections.remove(Caller { role: :kiosk, name: kiosk }, session)
-
-  while not try_to_abandon(id, kiosk) and not has_to_stop() { _ = tasks.sleep(abandon_retry_delay) }
-}
-
-// Returns whether the visit has ended. It's safe to repeat, since no other visit gets its id.
-fn try_to_abandon(id: VisitId, kiosk: Name) -> Bool {
-  _ = storage.execute(:end_visit(id, Caller { role: :kiosk, name: kiosk })) catch e {
-    match e {
-      Refusal(_) => return true  // The escort, security or an earlier try has ended it.
-      error.Error(failure) => {
-        Log.line("can't end visit {Int(id)}, whose visitor has left: {failure}")
-        return false
-      }
-    }
-  }
-
-  true
-}
-
-fn has_to_stop() -> Bool { listener.is_stopping() or tasks.is_canceled() }
-
-fn request_escort(edit connection: listener.Connection, visitor: Visitor, max_wait: Duration) {
-  Assignment { visit, escort, announcement } =
-    take lobby.wait_for_escort(edit connection, visitor, max_wait)
-  unannounced = UnannouncedVisit {
-    id: visit,
-    kiosk: visitor.kiosk,
-    session: tasks.current_unit(),
-    announcement: announcement.number,
-  }
-
-  // Nothing watched the connection during the save, and a write to a closed one can succeed.
-  lobby.fail_if_canceled(edit connection)
-
-  Announcements.begin_sending(announcement.number, visit)
-  connection.send("OK {Int(visit)} {escort}\n")
-  connection.flush()
-  unannounced.cancel_cleanup()
 }
 
 // The listener calls this whenever a connection ends, unless handle_connection returned normally.
