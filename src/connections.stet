@@ -40,7 +40,7 @@ fn Register.add(edit self, caller: Caller, session: tasks.UnitId) fails Refusal 
   sessions.add(session)
 }
 
-// It's safe to repeat.
+// It's safe to repeat, as a cleanup has to be.
 fn Register.remove(edit self, caller: Caller, session: tasks.UnitId) {
   claim every other: Caller, other_session: tasks.UnitId {
     @has(other, other_session)

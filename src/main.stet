@@ -32,12 +32,22 @@ data Options is cli.Cli {
 // claims about.
 claim never uses state_machine.call_all except [storage.relay, state_machine.look_up]
 claim never uses mailbox.call except [storage.execute, storage.ask, state_machine.call_all]
-claim never uses storage.execute except [talk.confirm, requests.abandon, storage.begin_visit]
+
+claim never uses storage.execute except [
+  talk.confirm,
+  announcements.end_unannounced_visit,
+  storage.begin_visit,
+]
+
 claim never uses storage.begin_visit except [requests.try_to_begin]
 claim never uses requests.try_to_begin except [requests.wait_for_escort]
 claim never uses requests.wait_for_escort except [talk.handle_connection]
 claim never uses talk.confirm except [talk.handle_connection]
-claim never uses requests.abandon except [requests.request_escort]
+claim never uses announcements.end_unannounced_visit except [talk.handle_connection]
+
+// The server only ends a visit that a kiosk's request has left unannounced.
+claim never uses announcements.Announcements.end_save except [requests.try_to_begin]
+claim never uses announcements.Announcements.begin_sending except [requests.request_escort]
 
 // An offer is only answered for a connection, and only a kiosk's wait takes a visitor out of line.
 claim never uses lobby.Lobby.accept except [answers.accept]

@@ -5,10 +5,8 @@ import error
 import tasks
 import server/listener
 import server/waiters
-import ./announcements { Announcement, Announcements }
+import ./announcements { Announcements }
 import ./answers { Acceptances }
-import ./callers { Caller }
-import ./connections { Connections }
 import ./line { Ticket }
 import ./lobby { Lobby }
 import ./names { Name }
@@ -23,23 +21,18 @@ const retry_delay = 1s
 // the rest.
 const flood_size = 64 << 10
 
+// If the connection ends before the reply has been sent, the session's `Follower` ends the visit.
 pub fn request_escort(edit connection: listener.Connection, visitor: Visitor, max_wait: Duration) {
-  Assignment { visit, escort, announcement } =
-    take wait_for_escort(edit connection, visitor, max_wait)
-  unannounced = UnannouncedVisit {
-    id: visit,
-    kiosk: visitor.kiosk,
-    session: tasks.current_unit(),
-    announcement: announcement.number,
-  }
+  Assignment { visit, escort } = wait_for_escort(edit connection, visitor, max_wait)
 
   // Nothing watched the connection during the save, and a write to a closed one can succeed.
   fail_if_canceled(edit connection)
 
-  Announcements.begin_sending(announcement.number, visit)
+  session = tasks.current_unit()
+  Announcements.begin_sending(session, visit)
   connection.send("OK {Int(visit)} {escort}\n")
   connection.flush()
-  unannounced.cancel_cleanup()
+  Announcements.remove(session)
 }
 
 // ## Waiting in the line
@@ -52,7 +45,7 @@ fn leave(ticket: Ticket) {
   Lobby.leave(ticket)
 }
 
-data Assignment { visit: VisitId, escort: Name, announcement: Announcement }
+data Assignment { visit: VisitId, escort: Name }
 
 // Fails with `:closed` if the kiosk cancels first, and with the disk's error if the visit may or
 // may not have been saved.
@@ -140,15 +133,23 @@ fn wait_for_turn(
 
 type Outcome = assigned(Assignment) | not_saved(error.Error)
 
-// However a save ends, even in a panic, the escort who accepted it is told.
-unique type Save { ticket: Ticket } cleanup report_save(ticket, :unknown)
+// However a save ends, even in a panic, everything that depends on it is told.
+unique type Save { ticket: Ticket, session: tasks.UnitId }
+  cleanup report_save(ticket, session, :unknown)
+
+fn Save.begin(ticket: Ticket, visitor: Visitor) -> Save {
+  session = tasks.current_unit()
+  Announcements.begin_save(session, visitor)
+  Save { ticket, session }
+}
 
 fn Save.end(take self, verdict: Verdict) {
-  report_save(@ticket, verdict)
+  report_save(@ticket, @session, verdict)
   @cancel_cleanup()
 }
 
-fn report_save(ticket: Ticket, verdict: Verdict) {
+fn report_save(ticket: Ticket, session: tasks.UnitId, verdict: Verdict) {
+  Announcements.end_save(session, if verdict is :begun(id) { id } else { none })
   Acceptances.settle(ticket, verdict)
   Lobby.end_save(ticket, verdict)
 }
@@ -176,15 +177,14 @@ fn try_to_begin(ticket: Ticket, visitor: Visitor) -> Outcome? {
   }
 
   escort = try Lobby.escort_for(ticket)
-  save = Save { ticket }
-  announcement = announcements.begin(visitor)
+  save = Save.begin(ticket, visitor)
   visit = storage.begin_visit(escort, visitor) catch failure {
     save.end(if failure.had_no_effect() { :not_saved } else { :unknown })
     return :not_saved(failure)
   }
 
   save.end(if visit is some(id) { :begun(id) } else { :withdrawn })
-  :assigned(Assignment { visit: try visit, escort, announcement })
+  :assigned(Assignment { visit: try visit, escort })
 }
 
 // ## Noticing that the kiosk has canceled
@@ -209,46 +209,3 @@ fn pause(edit connection: listener.Connection, duration: Duration) {
 
   fail_if_canceled(edit connection)
 }
-
-// ## Ending a visit whose kiosk has gone
-
-// A visit that's saved, but that its kiosk hasn't been told of. If the connection ends first, the
-// visitor has left, so their escort is freed, unless the kiosk has been shown the visit meanwhile.
-unique type UnannouncedVisit { id: VisitId, kiosk: Name, session: tasks.UnitId, announcement: Int }
-  cleanup abandon(id, kiosk, session, announcement)
-
-fn abandon(id: VisitId, kiosk: Name, session: tasks.UnitId, announcement: Int) {
-  claim before storage.execute(command) {
-    command == :end_visit(id, Caller { role: :kiosk, name: kiosk })
-      and Announcements.abandon(announcement, id) returned true
-  }
-
-  // The visit has ended, by this command or an earlier one, unless there's no time left to try.
-  claim after Announcements.abandon(_, _) returned true {
-    storage.execute returned _ or storage.execute failed Refusal or has_to_stop returned true
-  }
-
-  if not Announcements.abandon(announcement, id) { return }
-
-  // The connection has ended, but a failing disk can keep its session here for a long time.
-  Connections.remove(Caller { role: :kiosk, name: kiosk }, session)
-
-  while not try_to_abandon(id, kiosk) and not has_to_stop() { _ = tasks.sleep(retry_delay) }
-}
-
-// Returns whether the visit has ended. It's safe to repeat, since no other visit gets its id.
-fn try_to_abandon(id: VisitId, kiosk: Name) -> Bool {
-  _ = storage.execute(:end_visit(id, Caller { role: :kiosk, name: kiosk })) catch e {
-    match e {
-      Refusal(_) => return true  // The escort, security or an earlier try has ended it.
-      error.Error(failure) => {
-        Log.line("can't end visit {Int(id)}, whose visitor has left: {failure}")
-        return false
-      }
-    }
-  }
-
-  true
-}
-
-fn has_to_stop() -> Bool { listener.is_stopping() or tasks.is_canceled() }

@@ -91,6 +91,10 @@ pub fn handle_connection(
 
   connection.mark_idle()
   greeting = tasks.limit_waits(sign_in_timeout, () => connection.read_line(max_line_size))
+
+  // Its cleanup runs after the admission's. A failing disk can keep that going for a long time, and
+  // the connection mustn't count meanwhile.
+  _follower = announcements.follow_session()
   admission = connections.admit(
     callers.sign_in(connection.socket, protocol.parse_sign_in(greeting), tokens)
   ) catch e {
