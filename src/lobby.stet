@@ -263,6 +263,3 @@ fn Desk.end_save(edit self, ticket: Ticket, verdict: Verdict) {
   offers.update(@roster, @line.waiters, Clock.monotonic())
   @show_offers()
 }
-
-// Saves each change and keeps the line's copy of the roster up to date, until it's canceled.
-pub fn follow_roster() { storage.relay(news => Lobby.hear(news)) }

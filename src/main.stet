@@ -13,6 +13,7 @@ import server/mailbox
 import server/state_machine
 import ./announcements { Announcements }
 import ./answers { Acceptances }
+import ./batches
 import ./callers
 import ./connections { Connections }
 import ./lobby { Lobby }
@@ -30,7 +31,7 @@ data Options is cli.Cli {
 
 // The roster only changes for a connection, by the routes that talk.stet and requests.stet have
 // claims about.
-claim never uses state_machine.call_all except [storage.relay, state_machine.look_up]
+claim never uses state_machine.call_all except [batches.carry_out_calls, state_machine.look_up]
 claim never uses mailbox.call except [storage.execute, storage.ask, state_machine.call_all]
 
 claim never uses storage.execute except [
@@ -57,12 +58,11 @@ claim never uses lobby.Lobby.end_save except [requests.try_to_begin]
 claim never uses lobby.Lobby.leave except [requests.wait_for_escort]
 
 // The lobby's copy of the roster only changes by what the log says.
-claim never uses lobby.Lobby.hear except [lobby.follow_roster]
+claim never uses lobby.Lobby.hear except [batches.carry_out_calls]
 
 // The roster isn't read by any other route.
 claim never uses state_machine.look_up except [storage.first_roster]
 claim never uses storage.ask except [storage.saved_roster, storage.saved_visits]
-claim never uses storage.relay except [lobby.follow_roster]
 
 fn serve(address: net.Address, tokens: config.Tokens, max_wait: Duration) {
   has_listened = listener.serve(
@@ -72,7 +72,7 @@ fn serve(address: net.Address, tokens: config.Tokens, max_wait: Duration) {
     port => Console.line("listening on {address.line_with_port(port)}"),
     connection => talk.handle_connection(edit connection, tokens, max_wait),
     talk.send_goodbye,
-    background: () => _ = tasks.all(lobby.follow_roster, answers.lapse_offers),
+    background: () => _ = tasks.all(batches.carry_out_calls, answers.lapse_offers),
   )
   if not has_listened { fail config.exit_error(1, "can't listen") }
 }

@@ -73,14 +73,16 @@ pub fn Matcher.note_save(
   match edit self {
     :by_turns(turns) => if before is some(replaced) { turns.note_roster(replaced, roster, waiters) }
     :by_offers(offers) => {
-      if before is not none { offers.release_held() }
+      if before is not none { offers.forget_possible_visits() }
       for command in saved { note_change(edit offers, command) }
       for at, command in in_doubt {
         invariant every earlier in in_doubt[..at] {
-          if earlier is :hand_over(_, escort) { offers.held.has(escort) }
+          if earlier is :hand_over(_, escort) { offers.may_have_visit.has(escort) }
         }
 
-        if command is :begin_visit(escort, _) | :hand_over(_, escort) { offers.hold(escort) }
+        if command is :begin_visit(escort, _) | :hand_over(_, escort) {
+          offers.note_possible_visit(escort)
+        }
       }
 
       offers.update(roster, waiters, Clock.monotonic())
@@ -92,10 +94,10 @@ pub fn Matcher.note_save(
 // and a CHECKIN may not show in it at all.
 fn note_change(edit offers: Offers, command: Command) {
   match command {
-    :set_duty(escort, true) => offers.check_in(escort)
-    :set_clearances(escort, clearances) => offers.set_clearances(escort, clearances)
-    :set_duty(escort, false) | :remove(escort) => offers.recall(escort)
-    :begin_visit(escort, _) | :hand_over(_, escort) => offers.recall(escort)
+    :set_duty(escort, true) => offers.reset_away_and_declines(escort)
+    :set_clearances(escort, clearances) => offers.withdraw_unless_covered(escort, clearances)
+    :set_duty(escort, false) | :remove(escort) => offers.withdraw(escort)
+    :begin_visit(escort, _) | :hand_over(_, escort) => offers.withdraw(escort)
     :end_visit(_, _) => {}
   }
 }

@@ -33,12 +33,14 @@ pub type Offers {
   pub readonly away: Set<Name> = Set(),
   declines: Map<Name, Set<Ticket>> = Map(),
 
-  // These escorts may have a visit that the copy lacks, so they get no offer until it's read again.
-  pub readonly held: Set<Name> = Set(),
+  // A save with an unknown outcome may have given these escorts a visit that the roster doesn't
+  // show. They have no open offer, and get none until the saved roster has been read.
+  pub readonly may_have_visit: Set<Name> = Set(),
 
-  // These escorts' offers are over. One that's been accepted is kept until its save has ended, but
-  // nobody is shown it. Its visitor may then be the next to need an escort, so no offers are made.
-  pub readonly recalled: Set<Name> = Set(),
+  // A change has ended these escorts' offers, and nobody is shown them. One that had been accepted
+  // stays in `by_escort` until its save has ended. Its visitor may then be the next to need an
+  // escort, so no offers are made meanwhile.
+  pub readonly withdrawn: Set<Name> = Set(),
 
   // Comparing every visitor with every escort can take a second. These were left over the last time
   // that offers were made, so none of the escorts suits any of the visitors.
@@ -80,7 +82,10 @@ spec fn Offers.is_ready_for(self, roster: Roster, name: Name, waiter: Waiter) ->
     and escort.is_on_duty
     and escort.visit is none
     and @suits(name, escort.clearances, waiter.ticket, waiter.visitor.zones)
-    and not (@by_escort.has(name) or @away.has(name) or @held.has(name) or @recalled.has(name))
+    and not (@by_escort.has(name)
+      or @away.has(name)
+      or @may_have_visit.has(name)
+      or @withdrawn.has(name))
 }
 
 spec fn is_first_at(waiters: [Waiter], at: Int) -> Bool {
@@ -92,7 +97,7 @@ spec fn is_first_at(waiters: [Waiter], at: Int) -> Bool {
 pub spec fn Offers.fit(self, roster: Roster, waiters: [Waiter]) -> Bool {
   @are_of_firsts(waiters) and @have_able_escorts(roster) and every at, waiter in waiters {
     if is_first_at(waiters, at) {
-      @has_offered(waiter.ticket) or @has_nobody_for(roster, waiter) or @awaits_recalled_save()
+      @has_offered(waiter.ticket) or @has_nobody_for(roster, waiter) or @awaits_overtaken_save()
     }
   }
 }
@@ -107,19 +112,19 @@ spec fn Offers.are_of_firsts(self, waiters: [Waiter]) -> Bool {
 }
 
 // Whether each offer's escort is on duty, is cleared for it, and has no visit, unless it's one that
-// was recalled after it had been accepted.
+// was withdrawn after it had been accepted.
 spec fn Offers.have_able_escorts(self, roster: Roster) -> Bool {
   every name, offer in @by_escort {
-    if @recalled.has(name) {
+    if @withdrawn.has(name) {
       offer.is_accepted
     } else {
-      can_take(roster, name, offer) and not @held.has(name)
+      can_take(roster, name, offer) and not @may_have_visit.has(name)
     }
   }
 }
 
-spec fn Offers.awaits_recalled_save(self) -> Bool {
-  any name, offer in @by_escort { offer.is_accepted and @recalled.has(name) }
+spec fn Offers.awaits_overtaken_save(self) -> Bool {
+  any name, offer in @by_escort { offer.is_accepted and @withdrawn.has(name) }
 }
 
 pub fn can_take(roster: Roster, name: Name, offer: Offer) -> Bool {
@@ -139,9 +144,9 @@ pub fn Offers.new(accept_within: Duration, id_prefix: Str) -> Offers {
   Offers { accept_within, id_prefix }
 }
 
-// Returns this escort's offer, unless it has been recalled.
+// Returns this escort's offer, unless it has been withdrawn.
 pub fn Offers.shown_to(self, name: Name) -> read Offer? {
-  if @recalled.has(name) { none } else { @by_escort.get(name) }
+  if @withdrawn.has(name) { none } else { @by_escort.get(name) }
 }
 
 // Returns the offers that the caller may see, each with its escort, oldest first.
@@ -150,15 +155,15 @@ pub fn Offers.visible_to(self, caller: Caller) -> List<(Name, Offer)> {
     @by_escort.get(name) == offer and offer.visitor.concerns(name, caller)
   }
 
-  claim every (name, _) in result { not @recalled.has(name) }
+  claim every (name, _) in result { not @withdrawn.has(name) }
   claim every name, offer in @by_escort {
-    if offer.visitor.concerns(name, caller) and not @recalled.has(name) {
+    if offer.visitor.concerns(name, caller) and not @withdrawn.has(name) {
       result.has((name, offer))
     }
   }
 
   @by_escort.filter_map((name, offer) => {
-    is_visible = offer.visitor.concerns(name, caller) and not @recalled.has(name)
+    is_visible = offer.visitor.concerns(name, caller) and not @withdrawn.has(name)
     if is_visible { (name, offer) } else { none }
   })
 }
@@ -208,7 +213,8 @@ fn Offers.has_declined(self, name: Name, ticket: Ticket) -> Bool {
   @declines.get(name) is some(tickets) and tickets.has(ticket)
 }
 
-pub fn Offers.check_in(edit self, name: Name) {
+// This escort can be offered anybody again.
+pub fn Offers.reset_away_and_declines(edit self, name: Name) {
   @away.swap_remove(name)
   @declines.swap_remove(name)
   @spare_escorts.swap_remove(name)
@@ -239,8 +245,8 @@ pub fn Offers.escort_for(self, ticket: Ticket) -> Name? {
   none
 }
 
-// The offer's time starts again, unless it was recalled, as it is by any save that did
-// something. The next `update` then ends it.
+// Opens an accepted offer again, with its time started again. Any save that did something has
+// withdrawn the offer by now, so the next `update` then removes it.
 pub fn Offers.end_save(edit self, name: Name, now: MonotonicTime) {
   edit offer = @by_escort.get(name) else panic("an escort who has accepted has an offer")
   offer.is_accepted = false
@@ -284,33 +290,34 @@ pub fn Offers.lapse(edit self, now: MonotonicTime) -> Bool {
 
 // ## Changes to the roster
 
-// For when the saved roster has been read, which shows who has a visit.
-pub fn Offers.release_held(edit self) { @held = Set() }
-
-// Has the next `update` withdraw any offer that this escort has, or once its save has ended if
-// they've accepted it.
-pub fn Offers.recall(edit self, name: Name) {
-  if @by_escort.has(name) { @recalled.add(name) }
+// Ends this escort's offer, if they have one. The next `update` removes it and passes its visitor
+// on, unless its ACCEPT is still being saved.
+pub fn Offers.withdraw(edit self, name: Name) {
+  if @by_escort.has(name) { @withdrawn.add(name) }
 }
 
-// The same, if the offer's visitor needs a zone that isn't among these.
-pub fn Offers.set_clearances(edit self, name: Name, clearances: Zones) {
+// Ends this escort's offer if its visitor needs a zone that their new clearances lack.
+pub fn Offers.withdraw_unless_covered(edit self, name: Name, clearances: Zones) {
   if @by_escort.get(name) is some(offer) and not clearances.covers(offer.visitor.zones) {
-    @recall(name)
+    @withdraw(name)
   }
 }
 
-// The same for an escort who may have been given a visit. They get no other until `release_held`.
-pub fn Offers.hold(edit self, name: Name) { @held.add(name) }
+// Has the next `update` withdraw this escort's offer, and keeps them from getting another.
+pub fn Offers.note_possible_visit(edit self, name: Name) { @may_have_visit.add(name) }
 
-// ## Making and withdrawing offers
+// For when the saved roster has been read, since it shows who has a visit.
+pub fn Offers.forget_possible_visits(edit self) { @may_have_visit = Set() }
 
-// Withdraws the offers that no longer fit the line, and makes every offer that can be made.
+// ## Making and removing offers
+
+// Removes the offers that no longer fit the roster or the line, and makes every offer that can be
+// made.
 pub fn Offers.update(edit self, roster: Roster, waiters: [Waiter], now: MonotonicTime) {
   proved require are_in_order(waiters)
   claim @fit(roster, waiters)
-  claim @recalled.is_empty() or @awaits_recalled_save()
-  claim identical(@held, old @held)
+  claim @withdrawn.is_empty() or @awaits_overtaken_save()
+  claim identical(@may_have_visit, old @may_have_visit)
 
   // A new offer's escort isn't away, and hasn't declined its visitor.
   claim every name, offer in @by_escort {
@@ -318,14 +325,14 @@ pub fn Offers.update(edit self, roster: Roster, waiters: [Waiter], now: Monotoni
   }
 
   (firsts, deadline) = (first_of_each_queue(waiters), now + @accept_within)
-  @withdraw(roster, firsts)
-  @forget_off_duty(roster)
-  if @recalled.any(name => @by_escort.has(name)) { return }
+  @remove_unfit(roster, firsts)
+  @reset_those_off_duty(roster)
+  if @withdrawn.any(name => @by_escort.has(name)) { return }
 
   // A withdrawn offer passes to another escort if it can, even if its own could take it again.
-  if not @recalled.is_empty() {
+  if not @withdrawn.is_empty() {
     @make(roster, firsts, deadline)
-    @recalled = Set()
+    @withdrawn = Set()
   }
 
   @make(roster, firsts, deadline)
@@ -354,7 +361,9 @@ fn first_of_each_queue(waiters: [Waiter]) -> List<Waiter> {
   firsts
 }
 
-fn Offers.withdraw(edit self, roster: Roster, firsts: [Waiter]) {
+// Removes each offer that's been withdrawn, or whose visitor has left or whose escort can't take
+// them.
+fn Offers.remove_unfit(edit self, roster: Roster, firsts: [Waiter]) {
   claim @have_able_escorts(roster)
   claim every name, offer in @by_escort { old @by_escort.get(name) == offer }
   claim every _, offer in @by_escort {
@@ -366,25 +375,25 @@ fn Offers.withdraw(edit self, roster: Roster, firsts: [Waiter]) {
   for name, offer in @by_escort {
     invariant every other, each in @by_escort {
       _rest.has(other)
-        or @recalled.has(other)
-        or (can_take(roster, other, each) and not @held.has(other))
+        or @withdrawn.has(other)
+        or (can_take(roster, other, each) and not @may_have_visit.has(other))
     }
 
-    if @held.has(name) or not can_take(roster, name, offer) { @recalled.add(name) }
+    if @may_have_visit.has(name) or not can_take(roster, name, offer) { @withdrawn.add(name) }
   }
 
   // Once an offer is accepted, it's for the saved roster to say whether its escort can go.
   visitors = Map.of(firsts, waiter => (waiter.ticket, waiter.visitor))
   @by_escort.retain((name, offer) => {
-    visitors.get(offer.ticket) == offer.visitor and (offer.is_accepted or not @recalled.has(name))
+    visitors.get(offer.ticket) == offer.visitor and (offer.is_accepted or not @withdrawn.has(name))
   })
 }
 
 // Going off duty ends being away. Declines go too, since the CHECKIN that brings an escort back may
 // be saved without being confirmed.
-fn Offers.forget_off_duty(edit self, roster: Roster) {
+fn Offers.reset_those_off_duty(edit self, roster: Roster) {
   for name in @away.keys() + @declines.keys() {
-    if roster.escorts.get(name)?.is_on_duty != true { @check_in(name) }
+    if roster.escorts.get(name)?.is_on_duty != true { @reset_away_and_declines(name) }
   }
 }
 
@@ -475,7 +484,7 @@ spec fn are_new(new: Map<Name, Zones>, all: Map<Name, Zones>, spare: Map<Name, Z
 }
 
 fn Offers.is_unavailable(self, name: Name) -> Bool {
-  @by_escort.has(name) or @away.has(name) or @held.has(name) or @recalled.has(name)
+  @by_escort.has(name) or @away.has(name) or @may_have_visit.has(name) or @withdrawn.has(name)
 }
 
 fn Offers.choose(self, escorts: Map<Name, Zones>, waiter: Waiter) -> Name? {

@@ -27,7 +27,7 @@ fn Hall.leave(edit self, ticket: Ticket) {
 fn Hall.set_escort(edit self, name: Name, clearances: Str, is_on_duty: Bool = true) {
   @roster.set_clearances(name, zones_of(clearances))
   @roster.set_duty(name, is_on_duty)
-  @offers.release_held()
+  @offers.forget_possible_visits()
   @update()
 }
 
@@ -105,7 +105,7 @@ fn Hall.end_save(edit self) {
 
 test "an escort whose ACCEPT may have been saved gets no offer until the roster is read" {
   var hall = with_acceptance()
-  hall.offers.hold("ann")
+  hall.offers.note_possible_visit("ann")
   hall.end_save()
   expect hall.rows() == []
 
@@ -115,7 +115,7 @@ test "an escort whose ACCEPT may have been saved gets no offer until the roster 
 
 test "going off duty during a save that does nothing ends the offer, though no read showed it" {
   var hall = with_acceptance()
-  hall.offers.recall("ann")
+  hall.offers.withdraw("ann")
   hall.set_escort("ann", "labs")
   expect hall.rows() == ["x-1 ann Lee"]
     and handhelds.status_of("ann", hall.roster, hall.offers) is :free
@@ -128,7 +128,7 @@ test "an escort who may have been handed a visit gets no offer until the roster 
   var hall = Hall {}
   hall.set_escort("ann", "labs")
   if each(true, false) { _ = hall.arrive("Lee", "labs") }
-  hall.offers.hold("ann")
+  hall.offers.note_possible_visit("ann")
   _ = hall.arrive("Kim", "-")
   expect hall.rows() == []
 

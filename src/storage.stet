@@ -1,12 +1,9 @@
 // Keeps the roster on disk, as a log of commands. A command is saved before it's answered, and a
 // read only sees what's saved.
 //
-// Commands and reads go to the log in batches, by way of one task. It reads the roster in the same
-// save as each batch, and passes that on before it answers anyone. So whoever keeps a copy of the
-// roster has every change that's been confirmed, however slow or broken the disk then becomes.
+// Commands and reads reach the log by way of batches.stet.
 import bytes { Bytes }
 import error
-import tasks
 import server/mailbox
 import server/state_machine
 import ./callers { Caller }
@@ -14,8 +11,6 @@ import ./names { Name }
 import ./refusal { Refusal }
 import ./roster { Roster, Visit, VisitId, Visitor }
 import ./zones { Zones }
-
-const retry_delay = 100ms
 
 pub type Command =
   | set_clearances(escort: Name, clearances: Zones)
@@ -50,7 +45,7 @@ pub fn run(folder: Path, serve: concurrent fn() fails error.Error) {
   state_machine.run(Storage, folder, Roster.new, execute: apply, look_up: look_up, serve: serve)
 }
 
-// Returns the roster to begin a copy with, before `relay` has started.
+// Returns the roster to begin a copy with, before any call is carried out.
 pub fn first_roster() -> Roster {
   :roster(roster) = state_machine.look_up(Storage, :whole_roster) else panic("asked for the roster")
   roster
@@ -107,95 +102,6 @@ pub fn saved_visits(caller: Caller) -> List<(Name, Visit)> {
 
   :visits(visits) = ask(:visits_for(caller)) else panic("asked for visits")
   visits
-}
-
-// Carries out everyone's calls, until this task is canceled. `receive` is told of each change
-// before its caller is, and while the roster can't be read, this keeps trying.
-pub fn relay(receive: fn(take News)) {
-  var is_behind = false
-  while not tasks.is_canceled() {
-    (tickets, calls) = next_batch(if is_behind { retry_delay } else { forever })
-    replies = if is_behind or calls.any(call => call is :execute(_)) {
-      (answered, news) = take save(calls)
-      is_behind = news.roster is none or not news.in_doubt.is_empty()
-      receive(news)
-      answered
-    } else {
-      state_machine.call_all(Storage, calls)
-    }
-
-    for at, reply in take replies { Calls.reply(tickets[at], reply) }
-  }
-
-  Calls.close()
-}
-
-// Returns all of the calls that are waiting, once there's one or the time is up.
-fn next_batch(timeout: Duration) -> (List<mailbox.Ticket>, List<Call>) {
-  var tickets = List<mailbox.Ticket>(), calls = List<Call>()
-  var next = tasks.limit_waits(timeout, () => mailbox.receive(Calls))
-  while take next is some((ticket, call)) {
-    tickets.push(ticket)
-    calls.push(call)
-    next = Calls.try_receive()
-  }
-
-  (tickets, calls)
-}
-
-// Makes the calls, and reads the roster that they leave.
-fn save(calls: [Call]) -> (List<Reply>, News) {
-  claim before state_machine.call_all<Roster, Command, Query, Answer, Refusal, Found>(_, sent) {
-    sent == calls + [Call.look_up(:whole_roster)]
-  }
-
-  // A command is only answered if the log answered it, and the roster that it left has been read.
-  claim every at, reply in result.0 {
-    if reply is :answered(answer) {
-      result.1.roster is not none
-        and last state_machine.call_all<Roster, Command, Query, Answer, Refusal, Found> returned all
-        and all.get(at) is some(:answered(logged))
-        and logged == answer
-    }
-  }
-
-  // The news has no command that was refused, or that certainly did nothing.
-  claim every command in result.1.saved {
-    any at, reply in result.0 { calls.get(at) == :execute(command) and reply is :answered(_) }
-  }
-
-  claim every command in result.1.in_doubt {
-    any at, reply in result.0 {
-      calls.get(at) == :execute(command)
-        and reply is :failed(failure)
-        and not failure.had_no_effect()
-    }
-  }
-
-  var replies = state_machine.call_all(Storage, calls + [Call.look_up(:whole_roster)])
-  roster: Roster? = if take replies.pop() is some(:looked_up(:roster(found))) {
-    found
-  } else {
-    none
-  }
-
-  // They share one wait for the disk, so this isn't expected. But an OK has to count at once.
-  if roster is none {
-    for edit reply in replies {
-      if reply is :answered(_) {
-        reply = :failed(error.outcome_unknown("its roster couldn't be read", :unknown, :store))
-      }
-    }
-  }
-
-  var news = News { roster, saved: [], in_doubt: [] }
-  for at, reply in replies {
-    :execute(command) = calls[at] else continue
-    if reply is :answered(_) { news.saved.push(command) }
-    if reply is :failed(failure) and not failure.had_no_effect() { news.in_doubt.push(command) }
-  }
-
-  (replies, news)
 }
 
 // Whether an escort has this very visit. Roster's own claims say that no two do.
