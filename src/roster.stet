@@ -226,30 +226,11 @@ pub fn Roster.end_visit(edit self, id: VisitId, caller: Caller) {
     }
   }
 
-  // Only the visit with this id can end, and only for its kiosk, its escort or security.
-  claim every name, escort in old @escorts {
-    if escort.visit is some(visit) and @visit_of(name) != visit {
-      visit.id == id
-        and @visit_of(name) is none
-        and (caller.role is :security
-          or caller == Caller { role: :kiosk, name: visit.visitor.kiosk }
-          or caller == Caller { role: :escort, name })
-    }
-  }
+  (name, visit) = @find_visit(id) else fail Refusal.no_such_visit
+  if not visit.visitor.concerns(name, caller) { fail Refusal.no_such_visit }
 
-  name = @escort_to_release(id, caller) else fail Refusal.no_such_visit
   edit escort = @escorts.get(name) else panic("the escort was just found")
   escort.visit = none
-}
-
-fn Roster.escort_to_release(self, id: VisitId, caller: Caller) -> Name? {
-  for name, escort in @escorts {
-    if escort.visit is some(visit) and visit.id == id and visit.visitor.concerns(name, caller) {
-      return name
-    }
-  }
-
-  none
 }
 
 // Moves a visit to this escort. It does nothing if they already have it.
