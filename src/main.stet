@@ -60,6 +60,9 @@ claim never uses lobby.Lobby.leave except [requests.wait_for_escort]
 // The lobby's copy of the roster only changes by what the log says.
 claim never uses lobby.Lobby.hear except [batches.carry_out_calls]
 
+// Only the log's replies go back to its callers. The state machine has a mailbox of its own.
+claim never uses storage.Calls.reply except [batches.carry_out, storage.Storage]
+
 // The roster isn't read by any other route.
 claim never uses state_machine.look_up except [storage.first_roster]
 claim never uses storage.ask except [storage.saved_roster, storage.saved_visits]

@@ -54,6 +54,7 @@ pub fn first_roster() -> Roster {
 pub fn execute(take command: Command) -> Answer {
   claim before mailbox.call<Call, Reply>(_, sent, _) { sent == :execute(command) }
   claim if succeeds { last mailbox.call<Call, Reply> returned :answered(result) }
+  claim if fails Refusal(refusal) { last mailbox.call<Call, Reply> returned :refused(refusal) }
 
   match mailbox.call(Calls, :execute(command)) {
     :answered(answer) => answer
