@@ -107,6 +107,20 @@ fn Desk.leave(edit self, ticket: Ticket) {
   @wake_next()
 }
 
+// Whether the news tells of no change, and doesn't settle an earlier save either. It leaves out
+// each command that was refused or wasn't saved, but has a handover to the escort who had the
+// visit.
+spec fn Desk.learns_nothing_from(self, news: News) -> Bool {
+  news.in_doubt.is_empty()
+    and (every command in news.saved {
+      command is :hand_over(id, escort) and @roster.visit_of(escort)?.id == id
+    })
+    and if news.roster is some(roster) {
+      identical(roster, @roster)
+        and if @matcher is :by_offers(offers) { offers.may_have_visit.is_empty() }
+    }
+}
+
 fn Desk.hear(edit self, take news: News) {
   claim if old news.roster is some(roster) { identical(@roster, roster) }
   claim @line.waiters == old @line.waiters
@@ -118,6 +132,13 @@ fn Desk.hear(edit self, take news: News) {
       if command is :hand_over(_, escort) and offers.by_escort.get(escort) is some(offer) {
         offer.is_accepted
       }
+    }
+  }
+
+  // A handover that did nothing leaves the offers as they were. So does any other such command.
+  claim if (old self).learns_nothing_from(old news) {
+    if @matcher is :by_offers(offers) and old @matcher is :by_offers(before) {
+      offers.are_as(before)
     }
   }
 

@@ -93,12 +93,33 @@ spec fn is_first_at(waiters: [Waiter], at: Int) -> Bool {
     and every i in 0..at { waiters[i].visitor.zones != waiters[at].visitor.zones }
 }
 
-// Whether the offers are as they should be for this line.
+// Whether the offers are as they should be for this roster and this line.
 pub spec fn Offers.fit(self, roster: Roster, waiters: [Waiter]) -> Bool {
-  @are_of_firsts(waiters) and @have_able_escorts(roster) and every at, waiter in waiters {
-    if is_first_at(waiters, at) {
-      @has_offered(waiter.ticket) or @has_nobody_for(roster, waiter) or @awaits_overtaken_save()
+  @are_of_firsts(waiters)
+    and @have_able_escorts(roster)
+    and @remember_only_on_duty(roster)
+    and (@withdrawn.is_empty() or @awaits_overtaken_save())
+    and every at, waiter in waiters {
+      if is_first_at(waiters, at) {
+        @has_offered(waiter.ticket) or @has_nobody_for(roster, waiter) or @awaits_overtaken_save()
+      }
     }
+}
+
+// Whether the same offers are open, in the same order, and the same escorts are away, have declined
+// or may have a visit.
+pub spec fn Offers.are_as(self, before: Offers) -> Bool {
+  identical(@by_escort, before.by_escort)
+    and @withdrawn == before.withdrawn
+    and @may_have_visit == before.may_have_visit
+    and @away == before.away
+    and @declines == before.declines
+}
+
+// Whether everyone who is away, or has declined somebody, is on duty.
+spec fn Offers.remember_only_on_duty(self, roster: Roster) -> Bool {
+  every name: Name {
+    if @away.has(name) or @declines.has(name) { roster.escorts.get(name)?.is_on_duty == true }
   }
 }
 
@@ -316,26 +337,30 @@ pub fn Offers.forget_possible_visits(edit self) { @may_have_visit = Set() }
 pub fn Offers.update(edit self, roster: Roster, waiters: [Waiter], now: MonotonicTime) {
   proved require are_in_order(waiters)
   claim @fit(roster, waiters)
-  claim @withdrawn.is_empty() or @awaits_overtaken_save()
+  claim if (old self).fit(roster, waiters) { @are_as(old self) }
   claim identical(@may_have_visit, old @may_have_visit)
+  claim @are_new_only_to_willing(old self)
 
-  // A new offer's escort isn't away, and hasn't declined its visitor.
-  claim every name, offer in @by_escort {
-    old @by_escort.get(name) == offer or not (@away.has(name) or @has_declined(name, offer.ticket))
-  }
+  firsts = first_of_each_queue(waiters)
+  spec did_fit = @fit(roster, waiters)
+  prove if did_fit { @are_all_among(firsts) }
+  prove if did_fit and @withdrawn.is_empty() { @have_done_all_for(roster, firsts) }
 
-  (firsts, deadline) = (first_of_each_queue(waiters), now + @accept_within)
   @remove_unfit(roster, firsts)
   @reset_those_off_duty(roster)
+  prove if did_fit { @are_as(old self) }
   if @withdrawn.any(name => @by_escort.has(name)) { return }
 
-  // A withdrawn offer passes to another escort if it can, even if its own could take it again.
-  if not @withdrawn.is_empty() {
-    @make(roster, firsts, deadline)
-    @withdrawn = Set()
-  }
+  prove if did_fit { @withdrawn.is_empty() and @have_done_all_for(roster, firsts) }
+  @make_all(roster, firsts, now + @accept_within)
+}
 
-  @make(roster, firsts, deadline)
+// Whether each offer that's new is to an escort who isn't away, and hasn't declined its visitor.
+spec fn Offers.are_new_only_to_willing(self, before: Offers) -> Bool {
+  every name, offer in @by_escort {
+    before.by_escort.get(name) == offer
+      or not (@away.has(name) or @has_declined(name, offer.ticket))
+  }
 }
 
 fn first_of_each_queue(waiters: [Waiter]) -> List<Waiter> {
@@ -365,12 +390,14 @@ fn first_of_each_queue(waiters: [Waiter]) -> List<Waiter> {
 // them.
 fn Offers.remove_unfit(edit self, roster: Roster, firsts: [Waiter]) {
   claim @have_able_escorts(roster)
-  claim every name, offer in @by_escort { old @by_escort.get(name) == offer }
-  claim every _, offer in @by_escort {
-    any first in firsts {
-      first.ticket == offer.ticket and first.visitor == offer.visitor
-    }
+  claim if (old self).have_able_escorts(roster)
+      and (old self).are_all_among(firsts)
+      and are_in_order(firsts) {
+    @are_as(old self)
   }
+
+  claim every name, offer in @by_escort { old @by_escort.get(name) == offer }
+  claim @are_all_among(firsts)
 
   for name, offer in @by_escort {
     invariant every other, each in @by_escort {
@@ -389,12 +416,53 @@ fn Offers.remove_unfit(edit self, roster: Roster, firsts: [Waiter]) {
   })
 }
 
+spec fn Offers.are_all_among(self, waiters: [Waiter]) -> Bool {
+  every _, offer in @by_escort {
+    any waiter in waiters {
+      waiter.ticket == offer.ticket and waiter.visitor == offer.visitor
+    }
+  }
+}
+
 // Going off duty ends being away. Declines go too, since the CHECKIN that brings an escort back may
 // be saved without being confirmed.
 fn Offers.reset_those_off_duty(edit self, roster: Roster) {
-  for name in @away.keys() + @declines.keys() {
+  claim @remember_only_on_duty(roster)
+  claim if (old self).remember_only_on_duty(roster) { identical(self, old self) }
+
+  names = @away.keys() + @declines.keys()
+  for at, name in names {
+    invariant every other: Name {
+      if @away.has(other) or @declines.has(other) {
+        names[at..].has(other) or roster.escorts.get(other)?.is_on_duty == true
+      }
+    }
+
     if roster.escorts.get(name)?.is_on_duty != true { @reset_away_and_declines(name) }
   }
+}
+
+// A withdrawn offer passes to another escort if it can, even if its own could take it again.
+fn Offers.make_all(edit self, roster: Roster, firsts: [Waiter], deadline: MonotonicTime) {
+  proved require are_in_order(firsts) and @are_all_among(firsts) and @have_able_escorts(roster)
+  proved require every name in @withdrawn { not @by_escort.has(name) }
+  claim @are_all_among(firsts) and @have_able_escorts(roster)
+  claim @withdrawn.is_empty() and @have_done_all_for(roster, firsts)
+  claim @are_new_only_to_willing(old self)
+  claim if (old @withdrawn).is_empty() and (old self).have_done_all_for(roster, firsts) {
+    @are_as(old self)
+  }
+
+  if not @withdrawn.is_empty() {
+    @make(roster, firsts, deadline)
+    prove every name, offer in @by_escort {
+      can_take(roster, name, offer) and not @may_have_visit.has(name)
+    }
+
+    @withdrawn = Set()
+  }
+
+  @make(roster, firsts, deadline)
 }
 
 fn Offers.make(edit self, roster: Roster, firsts: [Waiter], deadline: MonotonicTime) {
@@ -409,7 +477,8 @@ fn Offers.make(edit self, roster: Roster, firsts: [Waiter], deadline: MonotonicT
     }
   }
 
-  claim every first in firsts { @has_offered(first.ticket) or @has_nobody_for(roster, first) }
+  claim @have_done_all_for(roster, firsts)
+  claim if (old self).have_done_all_for(roster, firsts) { identical(@by_escort, old @by_escort) }
 
   var escorts = Map<Name, Zones>(), new_escorts = Map<Name, Zones>()
   for name, escort in roster.escorts {
@@ -469,6 +538,10 @@ fn Offers.make(edit self, roster: Roster, firsts: [Waiter], deadline: MonotonicT
 
   @spare_escorts = escorts
   @spare_visitors = spare_visitors
+}
+
+spec fn Offers.have_done_all_for(self, roster: Roster, firsts: [Waiter]) -> Bool {
+  every first in firsts { @has_offered(first.ticket) or @has_nobody_for(roster, first) }
 }
 
 spec fn Offers.clearances_if_available(self, roster: Roster, name: Name) -> Zones? {
