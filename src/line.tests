@@ -1,10 +1,6 @@
-import ./zones { Zones }
+import ./roster { visitor_for }
 
-fn zones_of(text: Str) -> Zones { zones.parse(text) else panic("the zones are valid") }
-
-fn Line.arrive(edit self, zones: Str) -> Ticket {
-  @join(Visitor { name: "Vi", zones: zones_of(zones), kiosk: "north" }, Clock.monotonic())
-}
+fn Line.arrive(edit self, zones: Str) -> Ticket { @join(visitor_for(zones), Clock.monotonic()) }
 
 test "a full line refuses a visitor until someone leaves" {
   var line = Line.new()

@@ -1,42 +1,16 @@
 import ./handhelds
-import ./line { Line }
-import ./names { VisitorName }
+import ./matcher { Hall }
 
-fn zones_of(text: Str) -> Zones { zones.parse(text) else panic("the zones are valid") }
+fn empty_hall() -> Hall { Hall { matcher: :by_offers(Offers.new(30s, "x")) } }
 
-// A line and its offers, which are brought up to date after each change.
-type Hall {
-  roster: Roster = Roster.new(),
-  line: Line = Line.new(),
-  offers: Offers = Offers.new(30s, "x"),
-}
-
-fn Hall.update(edit self) { @offers.update(@roster, @line.waiters, Clock.monotonic()) }
-
-fn Hall.arrive(edit self, name: VisitorName, zones: Str) -> Ticket {
-  ticket = @line.join(Visitor { name, zones: zones_of(zones), kiosk: "north" }, Clock.monotonic())
-  @update()
-  ticket
-}
-
-fn Hall.leave(edit self, ticket: Ticket) {
-  @line.leave(ticket)
-  @update()
-}
-
-fn Hall.set_escort(edit self, name: Name, clearances: Str, is_on_duty: Bool = true) {
-  @roster.set_clearances(name, zones_of(clearances))
-  @roster.set_duty(name, is_on_duty)
-  @offers.forget_possible_visits()
-  @update()
-}
+fn Hall.offers(self) -> edit Offers { @matcher.offers() else panic("this hall makes offers") }
 
 fn Hall.rows(self) -> List<Text> {
-  @offers.by_escort.map((name, offer) => "{offer.id} {name} {offer.visitor.name}")
+  @offers().by_escort.map((name, offer) => "{offer.id} {name} {offer.visitor.name}")
 }
 
 test "only the first visitor with the same zones has an offer, and only one" {
-  var hall = Hall {}
+  var hall = empty_hall()
   for name in ["ann", "bob", "cy"] { hall.set_escort(name, "labs,suite") }
   lee = hall.arrive("Lee", "labs,suite")
   _ = hall.arrive("Kim", "suite,labs")
@@ -48,7 +22,7 @@ test "only the first visitor with the same zones has an offer, and only one" {
 }
 
 test "an escort is offered the longest-waiting visitor whom they can take" {
-  var hall = Hall {}
+  var hall = empty_hall()
   for (name, zones) in [("Lee", "servers"), ("Kim", "suite"), ("Ola", "labs")] {
     _ = hall.arrive(name, zones)
   }
@@ -58,7 +32,7 @@ test "an escort is offered the longest-waiting visitor whom they can take" {
 }
 
 test "the escort with the fewest clearances gets the offer, and keeps it from a better one" {
-  var hall = Hall {}
+  var hall = empty_hall()
   for (name, zones) in [("ann", "a,b,c"), ("cy", "a,b"), ("bob", "a,c"), ("di", "b")] {
     hall.set_escort(name, zones)
   }
@@ -69,7 +43,7 @@ test "the escort with the fewest clearances gets the offer, and keeps it from a 
 }
 
 test "an offer passes on when its escort can no longer take the visitor" {
-  var hall = Hall {}
+  var hall = empty_hall()
   for name in ["ann", "bob"] { hall.set_escort(name, "labs") }
   _ = hall.arrive("Lee", "labs")
   (clearances, is_on_duty) = each(("suite", true), ("labs", false))
@@ -78,7 +52,7 @@ test "an offer passes on when its escort can no longer take the visitor" {
 }
 
 test "a spare escort and a spare visitor are compared again when the clearances change" {
-  var hall = Hall {}
+  var hall = empty_hall()
   hall.set_escort("ann", "suite")
   _ = hall.arrive("Lee", "labs")
   expect hall.rows() == []
@@ -91,21 +65,22 @@ test "a spare escort and a spare visitor are compared again when the clearances 
 
 // Returns a hall in which Ann has accepted Lee.
 fn with_acceptance() -> Hall {
-  var hall = Hall {}
+  var hall = empty_hall()
   hall.set_escort("ann", "labs")
   _ = hall.arrive("Lee", "labs")
-  _ = hall.offers.accept("ann", "x-1")
+  _ = hall.offers().accept("ann", "x-1")
   hall
 }
 
 fn Hall.end_save(edit self) {
-  @offers.end_save("ann", Clock.monotonic())
-  @update()
+  edit offers = @matcher.offers() else panic("this hall makes offers")
+  offers.end_save("ann", Clock.monotonic())
+  offers.update(@roster, @line.waiters, Clock.monotonic())
 }
 
 test "an escort whose ACCEPT may have been saved gets no offer until the roster is read" {
   var hall = with_acceptance()
-  hall.offers.note_possible_visit("ann")
+  hall.offers().note_possible_visit("ann")
   hall.end_save()
   expect hall.rows() == []
 
@@ -115,20 +90,20 @@ test "an escort whose ACCEPT may have been saved gets no offer until the roster 
 
 test "going off duty during a save that does nothing ends the offer, though no read showed it" {
   var hall = with_acceptance()
-  hall.offers.withdraw("ann")
+  hall.offers().withdraw("ann")
   hall.set_escort("ann", "labs")
   expect hall.rows() == ["x-1 ann Lee"]
-    and handhelds.status_of("ann", hall.roster, hall.offers) is :free
+    and handhelds.status_of("ann", hall.roster, hall.offers()) is :free
 
   hall.end_save()
   expect hall.rows() == ["x-2 ann Lee"]
 }
 
 test "an escort who may have been handed a visit gets no offer until the roster is read" {
-  var hall = Hall {}
+  var hall = empty_hall()
   hall.set_escort("ann", "labs")
   if each(true, false) { _ = hall.arrive("Lee", "labs") }
-  hall.offers.note_possible_visit("ann")
+  hall.offers().note_possible_visit("ann")
   _ = hall.arrive("Kim", "-")
   expect hall.rows() == []
 

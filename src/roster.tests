@@ -1,7 +1,7 @@
-fn zones_of(text: Str) -> Zones { zones.parse(text) else panic("the zones are valid") }
+import ./zones { zones_of }
 
-fn visitor_for(text: Str) -> Visitor {
-  Visitor { name: "Vi", zones: zones_of(text), kiosk: "north" }
+pub fn visitor_for(zones: Str, name: VisitorName = "Vi") -> Visitor {
+  Visitor { name, zones: zones_of(zones), kiosk: "north" }
 }
 
 fn roster_with_ann(clearances: Str) -> Roster {

@@ -1,3 +1,5 @@
+pub fn zones_of(text: Str) -> Zones { parse(text) else panic("the zones are valid") }
+
 fn key_of(text: Str) -> Text? { parse(text)?.key() }
 
 expect key_of(each("labs,servers", "servers,labs", "servers,labs,servers,labs")) == "labs,servers"
@@ -32,7 +34,6 @@ test "zones cover others exactly when they include each of them" (
   held: List<Word>,
   needed: List<Word>,
 ) {
-  clearances = parse(spell(held)) else panic("the zones are valid")
-  zones = parse(spell(needed)) else panic("the zones are valid")
+  (clearances, zones) = (zones_of(spell(held)), zones_of(spell(needed)))
   expect clearances.covers(zones) == needed.all(word => held.has(word))
 }
