@@ -1,7 +1,7 @@
 // Offers and what escorts answer, against the real main.
 import server/scenarios { close, set_disk_fault, start, wait }
 import ./clients {
-  Staff, offer_id, sign_in, waiting, waiting_for, with_offers, check_in, with_server,
+  Staff, offer_id, offering, sign_in, waiting, waiting_for, with_offers, check_in, with_server,
 }
 
 with scenarios
@@ -144,7 +144,7 @@ test "an escort who declines is free for other zones, and the visitor keeps thei
 }
 
 test "a visitor whom everyone has declined holds up their queue until they leave" {
-  with_server(flags: ["--accept-within", "30s"], () => {
+  with_server(flags: offering, () => {
     ann = check_in("ann", "labs")
     expect ann.send("WATCH") == "OK\nSTATUS free"
     lee = waiting_for("labs", "Lee")

@@ -2,11 +2,11 @@
 import sim
 import tasks
 import server/scenarios { set_disk_fault, wait }
-import ./clients { Client, check_in, offer_id, sign_in, waiting, waiting_for, with_server }
+import ./clients {
+  Client, check_in, offer_id, offering, offering_if, sign_in, waiting, waiting_for, with_server,
+}
 
 with scenarios
-
-const offering: [Str] = ["--accept-within", "30s"]
 
 // Makes a change between Sue's, and returns while hers are still being saved.
 fn confirm_on_busy_disk(client: Client, request: Str) {
@@ -66,7 +66,7 @@ test "a removed escort is off and gets no offer, whichever sync is the first to 
 
 test "an escort who is cleared for a waiting visitor goes to them, and not to a newcomer" {
   makes_offers = each(false, true)
-  with_server(flags: if makes_offers { offering } else { [] }, () => {
+  with_server(flags: offering_if(makes_offers), () => {
     ann = check_in("ann", "labs")
     expect ann.send("WATCH") == "OK\nSTATUS free"
     (kim, lee) = (waiting_for("servers", "Kim"), sign_in("kiosk/north"))

@@ -6,27 +6,24 @@ import ./clients {
 
 with scenarios
 
-// Ann is cleared for labs, and Bob for labs and suite. Both are on duty and watching. Lee has asked
-// for labs at kiosk north, and has visit 1 with Ann.
-data Cast { ann: Client, bob: Client, sam: Client, north: Client }
-
 const with_ann = "OK 1\n1 ann north labs Lee"
 const with_bob = "OK 1\n1 bob north labs Lee"
 const on_visit = "STATUS visit 1 north labs Lee"
 
-fn with_visit(scene: fn(Cast)) {
+// Lee has asked for labs, and has visit 1 with Ann. The scene gets his kiosk, which is north.
+fn with_visit(scene: fn(Staff, Client)) {
   with_server(() => {
     (ann, bob) = (check_in("ann", "labs"), check_in("bob", "labs,suite"))
     north = sign_in("kiosk/north")
     expect north.send("REQUEST labs Lee") == "OK 1 ann"
     expect ann.send("WATCH") == "OK\n{on_visit}" and bob.send("WATCH") == "OK\nSTATUS free"
-    scene(Cast { ann, bob, sam: sign_in("security/sam"), north })
+    scene(Staff { ann, bob, sam: sign_in("security/sam") }, north)
   })
 }
 
 test "the new escort has the same visit, and the old one can't see it or end it" {
-  with_visit(cast => {
-    Cast { ann, bob, sam, north } = cast
+  with_visit((staff, north) => {
+    Staff { ann, bob, sam } = staff
     expect sam.send("HANDOVER 1 bob") == "OK"
     expect bob.receive() == on_visit and ann.receive() == "STATUS free" and north.receive() == ""
     for client in [sam, bob, north] { expect client.send("VISITS") == with_bob }
@@ -39,8 +36,8 @@ test "the new escort has the same visit, and the old one can't see it or end it"
 }
 
 test "an escort who has checked out is relieved, and a handover can be sent again" {
-  with_visit(cast => {
-    Cast { ann, bob, sam, north } = cast
+  with_visit((staff, north) => {
+    Staff { ann, bob, sam } = staff
     expect ann.send("CHECKOUT") == "OK"
     expect sam.send("REMOVE ann") == "ERR on_visit"
     expect sam.send("HANDOVER 1 ann") == "OK"
@@ -57,8 +54,8 @@ test "an escort who has checked out is relieved, and a handover can be sent agai
 }
 
 test "the old escort gets the next visitor at once" {
-  with_visit(cast => {
-    sam = cast.sam
+  with_visit((staff, _) => {
+    sam = staff.sam
     expect sam.send("CLEARANCES ann labs,servers") == "OK"
     (kim, _) = (waiting_for("servers", "Kim"), waiting_for("servers", "Ola"))
     expect sam.send("HANDOVER 1 bob", 100ms) == "OK"
@@ -69,8 +66,8 @@ test "the old escort gets the next visitor at once" {
 }
 
 test "a handover that's refused gets the first reason that applies, and changes nothing" {
-  with_visit(cast => {
-    Cast { ann, bob, sam, north } = cast
+  with_visit((staff, north) => {
+    Staff { ann, bob, sam } = staff
     expect north.send("REQUEST suite Kim") == "OK 2 bob"
     expect bob.receive() == "STATUS visit 2 north suite Kim"
     for (request, reason) in [
@@ -91,8 +88,8 @@ test "a handover that's refused gets the first reason that applies, and changes 
 }
 
 test "the new escort has to be cleared for the visit, and then has to stay so" {
-  with_visit(cast => {
-    sam = cast.sam
+  with_visit((staff, _) => {
+    sam = staff.sam
     _ = check_in("cy", "suite")
     expect sam.send("HANDOVER 1 cy") == "ERR cannot_take"
     expect sam.send("HANDOVER 1 bob") == "OK"
@@ -105,8 +102,8 @@ test "the new escort has to be cleared for the visit, and then has to stay so" {
 }
 
 test "a handover does nothing on a full disk, and survives a kill once it's confirmed" {
-  with_visit(cast => {
-    sam = cast.sam
+  with_visit((staff, _) => {
+    sam = staff.sam
     set_disk_fault(:full)
     expect sam.send("HANDOVER 1 bob") == "ERR unavailable"
     expect sam.send("VISITS") == with_ann
@@ -121,8 +118,8 @@ test "a handover does nothing on a full disk, and survives a kill once it's conf
 }
 
 test "a handover whose outcome is unknown is safe to send again" {
-  with_visit(cast => {
-    Cast { ann, bob, sam, .. } = cast
+  with_visit((staff, _) => {
+    Staff { ann, bob, sam } = staff
     set_disk_fault(:error)
     expect sam.send("HANDOVER 1 bob", 20s) == "ERR outcome_unknown"
 
@@ -135,8 +132,8 @@ test "a handover whose outcome is unknown is safe to send again" {
 }
 
 test "whatever fails, the visit has one escort, and a confirmed handover is kept" {
-  with_visit(cast => {
-    reply = simulate(() => cast.sam.send("HANDOVER 1 bob"))
+  with_visit((staff, _) => {
+    reply = simulate(() => staff.sam.send("HANDOVER 1 bob"))
     power_loss()
     start([])
 

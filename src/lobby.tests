@@ -4,7 +4,7 @@ import tasks
 import server/scenarios {
   checkpoint, close, power_loss, send_sigterm, set_disk_fault, start, wait, write_bytes,
 }
-import ./clients { check_in, sign_in, waiting, waiting_for, with_server }
+import ./clients { check_in, offering_if, sign_in, waiting, waiting_for, with_server }
 
 with scenarios
 
@@ -149,8 +149,7 @@ test "--max-wait sets the timeout, and the next visitor moves up" {
 }
 
 test "a kiosk's other requests don't put off its timeout, and are answered after it" {
-  flags: List<Str> = if each(false, true) { ["--accept-within", "30s"] } else { [] }
-  with_server(flags + ["--max-wait", "2s"], () => {
+  with_server(flags: offering_if(each(false, true)) + ["--max-wait", "2s"], () => {
     _ = check_in("ann", "labs")
     north = sign_in("kiosk/north")
     expect north.send("REQUEST suite Lee", 0s) == ""

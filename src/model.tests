@@ -469,6 +469,13 @@ data Answer { offer: OfferPick, accepts: Bool }
 type Move = step(Step) | answer(Answer)
 type Moves = List<Move> where it.size <= 24
 
+fn Model.play(edit self, move: Move) {
+  match move {
+    :step(step) => @act(step)
+    :answer(answer) => @answer(answer)
+  }
+}
+
 // No wait times out here, since the model doesn't know when that would be among the lapses.
 fn check_offers_against_model(steps: [Step], moves: [Move]) {
   with_server(flags: ["--accept-within", "{accept_within}", "--max-wait", "24h"], () => {
@@ -476,11 +483,7 @@ fn check_offers_against_model(steps: [Step], moves: [Move]) {
     model.connect()
 
     for move in steps.map(step => Move.step(step)) + moves {
-      match move {
-        :step(step) => model.take_step(step)
-        :answer(answer) => model.answer(answer)
-      }
-
+      model.play(move)
       model.make_offers()
       model.learn_offer_ids()
       model.check_what_clients_see()
@@ -536,38 +539,31 @@ test "the server agrees with the model when visits are handed over among offers"
 
 // ## With no pause after a change's OK
 
-type Change =
-  | end(u8)
-  | check_in(Escort)
-  | check_out(Escort)
-  | set_clearances(Escort, Zones)
-  | take_off_duty(Escort)
-  | remove(Escort)
-  | hand_over(u8, Escort)
-  | accept(u8)
+// A move that asks for a change to the saved roster.
+type Change = Move where is_change(it)
 
-data Rush { change: Change, newcomer: Zones }
-type Rushes = List<Rush> where it.size <= 6
-
-fn Model.make(edit self, change: Change) {
-  match change {
-    :end(pick) => @act(:end(:security, pick))
-    :check_in(escort) => @act(:check_in(escort))
-    :check_out(escort) => @act(:check_out(escort))
-    :set_clearances(escort, zones) => @act(:set_clearances(escort, zones))
-    :take_off_duty(escort) => @act(:take_off_duty(escort))
-    :remove(escort) => @act(:remove(escort))
-    :hand_over(pick, escort) => @act(:hand_over(pick, escort))
-    :accept(pick) => @answer(Answer { offer: :own(pick), accepts: true })
+fn is_change(move: Move) -> Bool {
+  match move {
+    :answer(answer) => answer.accepts and answer.offer is :own(_)
+    :step(step) => step is :end(_, _)
+      | :check_in(_)
+      | :check_out(_)
+      | :set_clearances(_, _)
+      | :take_off_duty(_)
+      | :remove(_)
+      | :hand_over(_, _)
   }
 }
+
+data Rush { change: Change, newcomer: Zones }
+type Rushes = List<Rush> where it.size <= 8
 
 // Sue's requests are refused, but each takes a save. All that follows the change's reply is asked
 // before another save has ended.
 fn Model.rush(edit self, rush: Rush, sue: Client) {
   set_disk_fault(:slow(2s))
   expect sue.send(List.filled(4, "REMOVE nobody").join("\n"), 100ms) == ""
-  @make(rush.change)
+  @play(rush.change)
 
   @make_offers()
   @learn_offer_ids()

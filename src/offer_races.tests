@@ -1,38 +1,10 @@
 // Escorts who answer offers while kiosks and security act too, against the real main.
 import sim
 import tasks
-import server/scenarios { close, set_disk_fault, wait, write_bytes_until }
-import ./clients { Client, check_in, sign_in, waiting, waiting_for, with_server }
+import server/scenarios { close, set_disk_fault, wait }
+import ./clients { Client, Row, check_in, offering, sign_in, waiting, waiting_for, with_server }
 
 with scenarios
-
-// Returns whatever has come once each request has begun to be answered, or the time has run out.
-fn ask(client: Client, requests: [Str]) -> Text {
-  reply = write_bytes_until(client.connection, "{requests.join("\n")}\n", 20s, so_far => {
-    lines = so_far.bytes().utf8_lossy().lines()
-    lines.count(line => line.starts_with("OK") or line.starts_with("ERR")) == requests.size
-  })
-
-  reply.bytes().utf8_lossy().trim_end()
-}
-
-// A row of VISITS or OFFERS.
-data Row { id: Text, escort: Text, zones: Text, visitor: Text }
-
-// Returns the rows of each listing that was given.
-fn list(client: Client, requests: [Str]) -> List<List<Row>> {
-  var listings = List<List<Row>>()
-  for line in ask(client, requests).lines() {
-    match line.words().list() {
-      ["OK", _] => listings.push([])
-      [id, escort, _, zones, visitor] =>
-        listings[listings.size - 1].push(Row { id, escort, zones, visitor })
-      else => {}
-    }
-  }
-
-  listings
-}
 
 data Acceptance { offer: Row, reply: Text }
 
@@ -40,12 +12,11 @@ data Acceptance { offer: Row, reply: Text }
 fn answer_offers(handheld: Client) -> List<Acceptance> {
   var acceptances = List<Acceptance>()
   for _ in 0..3 {
-    [[offer]] = list(handheld, ["OFFERS"]) else continue
+    [[offer]] = handheld.list("OFFERS") else continue
     match sim.one_of(["ACCEPT", "ACCEPT", "DECLINE", "CHECKIN", "nothing"]) {
-      "ACCEPT" =>
-        acceptances.push(Acceptance { offer, reply: ask(handheld, ["ACCEPT {offer.id}"]) })
-      "DECLINE" => _ = ask(handheld, ["DECLINE {offer.id}"])
-      "CHECKIN" => _ = ask(handheld, ["CHECKIN"])
+      "ACCEPT" => acceptances.push(Acceptance { offer, reply: handheld.ask("ACCEPT {offer.id}") })
+      "DECLINE" => _ = handheld.ask("DECLINE {offer.id}")
+      "CHECKIN" => _ = handheld.ask("CHECKIN")
       else => wait(1s)
     }
   }
@@ -55,7 +26,7 @@ fn answer_offers(handheld: Client) -> List<Acceptance> {
 
 // A visit that's listed before and after the offers was under way while they were listed.
 fn expect_no_clash(sam: Client) {
-  [before, offers, after] = list(sam, ["VISITS", "OFFERS", "VISITS"]) else return
+  [before, offers, after] = sam.list("VISITS\nOFFERS\nVISITS") else return
   rows = before.filter(visit => after.has(visit)) + offers
   expect Set.of(rows.map(row => row.escort)).size == rows.size
   expect Set.of(rows.map(row => row.visitor)).size == rows.size
@@ -94,7 +65,7 @@ fn Crowd.act(self) -> List<Acceptance> {
       wait(1ms * Sim.below(120))
       change =
         sim.one_of(["OFFDUTY ann", "REMOVE cy", "CLEARANCES bob suite", "CLEARANCES ann suite"])
-      _ = ask(@changer, [change])
+      _ = @changer.ask(change)
     },
     () => for _ in 0..4 { expect_no_clash(@onlooker) },
   )
@@ -107,7 +78,7 @@ test "when escorts answer at once, each visit is one that was accepted, and nobo
     crowd = gather()
     acceptances = simulate(only: [], () => crowd.act())
     wait(1s)
-    [visits] = list(crowd.onlooker, ["VISITS"]) else panic("the visits are listed")
+    [visits] = crowd.onlooker.list("VISITS") else panic("the visits are listed")
 
     begun = acceptances.filter(each => each.reply != "ERR no_such_offer")
     expect begun.map(each => "{each.reply} {each.offer.escort} {each.offer.visitor}").sorted()
@@ -127,10 +98,10 @@ test "when escorts answer at once, each visit is one that was accepted, and nobo
 }
 
 test "whatever fails, a visit only begins by an ACCEPT that wasn't refused" {
-  with_server(flags: ["--accept-within", "30s"], () => {
+  with_server(flags: offering, () => {
     crowd = gather()
     acceptances = simulate(() => crowd.act())
-    [visits] = list(sign_in("security/sam"), ["VISITS"]) else panic("the visits are listed")
+    [visits] = sign_in("security/sam").list("VISITS") else panic("the visits are listed")
     for visit in visits {
       expect acceptances.any(each => {
         (each.offer.escort, each.offer.visitor) == (visit.escort, visit.visitor)
@@ -144,7 +115,7 @@ test "an ACCEPT that meets a close or a timeout keeps no escort for a visitor wh
   with_server(flags: ["--accept-within", "30s", "--max-wait", "2s"], () => {
     ann = check_in("ann", "labs")
     lee = waiting_for("labs", "Lee")
-    [[offer]] = list(ann, ["OFFERS"]) else panic("Ann has an offer")
+    [[offer]] = ann.list("OFFERS") else panic("Ann has an offer")
     closes = each(true, false)
     if not closes { wait(1_885ms) }
 
@@ -153,7 +124,7 @@ test "an ACCEPT that meets a close or a timeout keeps no escort for a visitor wh
       tasks.all(
         () => {
           wait(1ms * Sim.below(10))
-          ask(ann, ["ACCEPT {offer.id}"])
+          ann.ask("ACCEPT {offer.id}")
         },
         () => if closes { close(lee.connection) },
       )
@@ -175,7 +146,7 @@ test "an ACCEPT that meets a close or a timeout keeps no escort for a visitor wh
 
 // Only Bob could have an offer. The handover is refused if he has accepted it in time.
 fn hand_over_and_expect_no_offer(sam: Client) {
-  replies = ask(sam, ["HANDOVER 1 bob", "OFFERS"])
+  replies = sam.ask("HANDOVER 1 bob\nOFFERS")
   expect replies == "OK\nOK 0" or replies.starts_with("ERR cannot_take\n")
 }
 
@@ -183,15 +154,15 @@ test "nobody who has learned of a handover is then shown an offer to its new esc
   with_server(flags: ["--accept-within", "1m"], () => {
     (ann, bob) = (check_in("ann", "labs"), check_in("bob", "labs,suite"))
     _ = waiting_for("labs", "Lee")
-    [[of_lee]] = list(ann, ["OFFERS"]) else panic("Ann has an offer")
-    expect ask(ann, ["ACCEPT {of_lee.id}"]) == "OK 1"
+    [[of_lee]] = ann.list("OFFERS") else panic("Ann has an offer")
+    expect ann.ask("ACCEPT {of_lee.id}") == "OK 1"
     (sam, onlooker) = (sign_in("security/sam"), sign_in("security/sam"))
     (kiosk, other) = (sign_in("kiosk/north"), sign_in("security/sam"))
 
     // Only Bob could take Ola, who comes either before the handover or during it.
     is_early = each(true, false)
     if is_early { expect kiosk.send("REQUEST suite Ola") == "" }
-    offers = list(bob, ["OFFERS"])[0]
+    offers = bob.list("OFFERS")[0]
 
     simulate(
       only: [],
@@ -204,14 +175,14 @@ test "nobody who has learned of a handover is then shown an offer to its new esc
         () => {
           wait(1ms * Sim.below(20))
           if not is_early { _ = kiosk.send("REQUEST suite Ola", 1ms) }
-          if offers is [offer] and sim.one_of([true, false]) { _ = ask(bob, ["ACCEPT {offer.id}"]) }
+          if offers is [offer] and sim.one_of([true, false]) { _ = bob.ask("ACCEPT {offer.id}") }
         },
-        () => _ = ask(other, ["CLEARANCES cy -"]),  // This keeps the disk busy.
+        () => _ = other.ask("CLEARANCES cy -"),  // This keeps the disk busy.
       ),
     )
 
     // Ola has kept her place, unless Bob took her first.
-    [visits] = list(onlooker, ["VISITS"]) else panic("the visits are listed")
+    [visits] = onlooker.list("VISITS") else panic("the visits are listed")
     rows = visits.map(visit => "{visit.id} {visit.escort} {visit.visitor}")
     expect (rows == ["1 bob Lee"] and waiting() == ["north suite Ola"])
       or (rows == ["1 ann Lee", "2 bob Ola"] and waiting() == [])
@@ -222,13 +193,13 @@ test "a visit that's handed over just as it begins is never listed before its ow
   with_server(flags: ["--accept-within", "1m"], () => {
     (ann, _) = (check_in("ann", "labs"), check_in("bob", "labs,suite"))
     lee = waiting_for("labs", "Lee")
-    [[offer]] = list(ann, ["OFFERS"]) else panic("Ann has an offer")
+    [[offer]] = ann.list("OFFERS") else panic("Ann has an offer")
     (sam, onlooker) = (sign_in("security/sam"), sign_in("security/sam"))
     _ = simulate(
       only: [],
       () => tasks.all(
-        () => expect ask(ann, ["ACCEPT {offer.id}"]) == "OK 1",
-        () => while ask(sam, ["HANDOVER 1 bob"]) == "ERR no_such_visit" {},
+        () => expect ann.ask("ACCEPT {offer.id}") == "OK 1",
+        () => while sam.ask("HANDOVER 1 bob") == "ERR no_such_visit" {},
         () => for _ in 0..4 { expect_no_clash(onlooker) },
       ),
     )
@@ -242,8 +213,8 @@ test "an offer that's accepted just behind a handover isn't listed after the han
   with_server(flags: ["--accept-within", "1m"], () => {
     (ann, bob) = (check_in("ann", "labs"), check_in("bob", "labs,suite"))
     _ = (waiting_for("labs", "Lee"), waiting_for("suite", "Ola"))
-    [[of_lee, of_ola]] = list(sign_in("kiosk/north"), ["OFFERS"]) else panic("both have offers")
-    expect ask(ann, ["ACCEPT {of_lee.id}"]) == "OK 1"
+    [[of_lee, of_ola]] = sign_in("kiosk/north").list("OFFERS") else panic("both have offers")
+    expect ann.ask("ACCEPT {of_lee.id}") == "OK 1"
     sam = sign_in("security/sam")
 
     // The ACCEPT may be refused a whole save after the handover's OK.
@@ -254,7 +225,7 @@ test "an offer that's accepted just behind a handover isn't listed after the han
         () => hand_over_and_expect_no_offer(sam),
         () => {
           wait(1ms * Sim.below(10))
-          _ = ask(bob, ["ACCEPT {of_ola.id}"])
+          _ = bob.ask("ACCEPT {of_ola.id}")
         },
       ),
     )

@@ -3,17 +3,10 @@
 import concurrency_check { Call, Timing }
 import sim
 import tasks
-import server/scenarios { close, write_bytes_until }
+import server/scenarios { close }
 import ./clients { Client, check_in, sign_in, waiting_for, with_server }
 
-// Sends text, and returns the words of the reply as soon as that has come. There are none if the
-// time runs out or the connection ends first.
-fn exchange(client: Client, text: Str, timeout: Duration = 20s) -> List<Text> {
-  reply = write_bytes_until(client.connection, text, timeout, so_far => so_far.bytes().has('\n'))
-  reply.bytes().utf8_lossy().words().list().map(word => Text(word))
-}
-
-fn ask(client: Client, request: Str) -> List<Text> { exchange(client, "{request}\n") }
+fn words_of(reply: Str) -> List<Text> { reply.words().map(word => Text(word)) }
 
 // ## Some order of the calls explains every reply
 
@@ -126,7 +119,7 @@ fn Model.fits(edit self, call: Call<Step, List<Text>>) -> Bool {
 const pace = Timing { gaps: [0s, 0s, 1ms, 300ms, 1s] }
 
 fn make_call(client: Client, step: Step, request: Str) -> Call<Step, List<Text>> {
-  concurrency_check.call(step, pace, _ => ask(client, request))
+  concurrency_check.call(step, pace, _ => words_of(client.ask(request)))
 }
 
 // Arriving is a short call of its own. If it were part of the whole wait, the check could explain
@@ -134,10 +127,10 @@ fn make_call(client: Client, step: Step, request: Str) -> Call<Step, List<Text>>
 fn request_escort(kiosk: Client, visitor: Int, zones: Str) -> List<Call<Step, List<Text>>> {
   (arrive, leave_line) = (Step.arrive(visitor, zones), Step.leave_line(visitor))
   arrival =
-    concurrency_check.call(arrive, pace, _ => exchange(kiosk, "REQUEST {zones} Vi\n", 200ms))
+    concurrency_check.call(arrive, pace, _ => words_of(kiosk.ask("REQUEST {zones} Vi", 200ms)))
   if arrival.result is some([_, ..]) { return arrival.split([arrive, leave_line]) }
 
-  [arrival, concurrency_check.call(leave_line, Timing {}, _ => exchange(kiosk, ""))]
+  [arrival, concurrency_check.call(leave_line, Timing {}, _ => words_of(kiosk.await_reply()))]
 }
 
 // Takes two visitors through their visits. The kiosk and the escort both report each end.
@@ -219,11 +212,11 @@ fn wait_or_give_up(kiosk: Client, visitor: Int, zones: Str) -> List<Call<Step, L
   will_close = sim.one_of([true, false])
   patience = if will_close { sim.one_of([1ms, 100ms, 800ms]) } else { max_wait - 400ms }
   (leave_line, give_up) = (Step.leave_line(visitor), Step.give_up(visitor))
-  wait = concurrency_check.call(leave_line, Timing {}, _ => exchange(kiosk, "", patience))
+  wait = concurrency_check.call(leave_line, Timing {}, _ => words_of(kiosk.await_reply(patience)))
   if wait.result is some([_, ..]) { return [wait] }
 
   ending = concurrency_check.call(give_up, Timing {}, _ => {
-    if will_close { cancel(kiosk, visitor) } else { exchange(kiosk, "") }
+    if will_close { cancel(kiosk, visitor) } else { words_of(kiosk.await_reply()) }
   })
 
   if ending.result is some(["OK", ..]) { return ending.split([leave_line]) }
@@ -235,7 +228,7 @@ fn run_impatient_kiosk(visitor: Int) -> List<Call<Step, List<Text>>> {
   kiosk = sign_in("kiosk/north")
   zones = sim.one_of(["labs", "labs", "labs,servers"])
   arrival = concurrency_check.call(Step.arrive(visitor, zones), pace, _ => {
-    exchange(kiosk, "REQUEST {zones} V{visitor}\n", 200ms)
+    words_of(kiosk.ask("REQUEST {zones} V{visitor}", 200ms))
   })
 
   var calls = if arrival.result is some([_, ..]) {
@@ -349,7 +342,7 @@ fn Escorts.has_no_repeat(self) -> Bool { Set.of(@names).size == @names.size }
 
 // Returns the visit's id and its escort.
 fn take_escort(kiosk: Client) -> (Text, Text)? {
-  ["OK", id, escort] = ask(kiosk, "REQUEST labs Vi") else return none
+  ["OK", id, escort] = words_of(kiosk.ask("REQUEST labs Vi")) else return none
   Walking.add(escort)
   (id, escort)
 }
@@ -359,7 +352,7 @@ fn visit(kiosk: Client) -> Bool {
   (id, escort) = take_escort(kiosk) else return false
   scenarios.wait(1s)
   Walking.remove(escort)
-  _ = ask(kiosk, "END {id}")
+  _ = kiosk.ask("END {id}")
   true
 }
 
@@ -413,18 +406,13 @@ table Event         | sender: Str    | request: Str {
 type Delay = Int where 0 <= it <= 40  // in ms, of which a save takes about ten
 type Burst = List<(Event, Delay)> where it.size <= 8
 
-// Returns the words of each row.
-fn list(client: Client, request: Str) -> List<List<Text>> {
-  client.send(request).lines()[1..].map(row => row.words().list().map(word => Text(word)))
-}
-
 test "after a burst of events, nobody waits beside a free escort, and nobody gone is in line" (
   burst: Burst,
 ) with scenarios {
   with_server(() => {
     for name in ["ann", "bob"] {
       _ = check_in(name, if name == "ann" { "labs,suite" } else { "labs" })
-      expect ask(sign_in("kiosk/south"), "REQUEST labs Vi").last() == name
+      expect words_of(sign_in("kiosk/south").ask("REQUEST labs Vi")).last() == name
     }
 
     sam = sign_in("security/sam")
@@ -451,24 +439,25 @@ test "after a burst of events, nobody waits beside a free escort, and nobody gon
       })
     })
 
-    (waiting, visits) = (list(sam, "WAITING"), list(sam, "VISITS"))
-    for escort in list(sam, "ROSTER") {
-      if escort[1] == "on" and not visits.any(visit => visit[1] == escort[0]) {
-        expect not waiting.any(visitor => set_of(escort[2]).has_all(set_of(visitor[2])))
+    [waiting, visits, roster] = sam.list("WAITING\nVISITS\nROSTER") else panic("all are listed")
+    for row in roster {
+      if row.duty == "on" and not visits.any(visit => visit.escort == row.escort) {
+        expect not waiting.any(waiter => set_of(row.zones).has_all(set_of(waiter.zones)))
       }
     }
 
     for (event, name) in [(Event.first_cancels, "First"), (:second_cancels, "Second")] {
       if events.any(each => each.key == event) {
-        expect not waiting.any(visitor => visitor[3] == name)
+        expect not waiting.any(waiter => waiter.visitor == name)
       }
     }
 
     // Nobody else has been dropped: they're either still waiting, or have been told of their visit.
     for (kiosk, name) in [(kiosks[2], "Third"), (kiosks[3], "Fourth")] {
-      told = visits.filter(visit => visit[4] == name).map(visit => "OK {visit[0]} {visit[1]}")
+      told =
+        visits.filter(visit => visit.visitor == name).map(visit => "OK {visit.id} {visit.escort}")
       expect kiosk.receive() == told.join("\n")
-      expect waiting.count(visitor => visitor[3] == name) + told.size == 1
+      expect waiting.count(waiter => waiter.visitor == name) + told.size == 1
     }
   })
 }

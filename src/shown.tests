@@ -2,11 +2,11 @@
 import sim
 import tasks
 import server/scenarios { close, set_disk_fault, wait }
-import ./clients { check_in, offer_id, sign_in, waiting, waiting_for, with_server }
+import ./clients {
+  check_in, offer_id, offering, offering_if, sign_in, waiting, waiting_for, with_server,
+}
 
 with scenarios
-
-const offering: [Str] = ["--accept-within", "30s"]
 
 test "a kiosk that closed during its save isn't shown that visit, and can ask again" {
   with_server(() => {
@@ -106,7 +106,7 @@ type Looks = List<Instant> where 1 <= it.size <= 3
 data Recovery { closes_at: Instant, looks_at: Looks, makes_offers: Bool, does_disk_fill: Bool }
 
 test "a kiosk is shown its visit just if that visit stays" (recovery: Recovery) {
-  with_server(flags: if recovery.makes_offers { offering } else { [] }, () => {
+  with_server(flags: offering_if(recovery.makes_offers), () => {
     ann = check_in("ann", "labs")
     kiosk = sign_in("kiosk/north")
     lookers = recovery.looks_at.map(at => (at, sign_in("kiosk/north")))
