@@ -1,7 +1,7 @@
 // An ACCEPT whose save is slow or fails, against the real main.
 import tasks
 import server/scenarios { checkpoint, close, send_sigterm, set_disk_fault, wait }
-import ./clients { Staff, offer_id, sign_in, waiting, waiting_for, with_offers }
+import ./scenes/clients { Staff, offer_id, sign_in, waiting, waiting_for, with_offers }
 
 with scenarios
 

@@ -1,6 +1,6 @@
 // Offers and what escorts answer, against the real main.
 import server/scenarios { close, set_disk_fault, start, wait }
-import ./clients {
+import ./scenes/clients {
   Staff, offer_id, offering, sign_in, waiting, waiting_for, with_offers, check_in, with_server,
 }
 

@@ -4,7 +4,7 @@ import tasks
 import server/scenarios {
   checkpoint, close, power_loss, send_sigterm, set_disk_fault, start, wait, write_bytes,
 }
-import ./clients { check_in, offering_if, sign_in, waiting, waiting_for, with_server }
+import ./scenes/clients { check_in, offering_if, sign_in, waiting, waiting_for, with_server }
 
 with scenarios
 

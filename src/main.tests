@@ -3,7 +3,7 @@ import server/scenarios {
   checkpoint, count_writes_containing, kill, power_loss, send_sigterm, set_disk_fault, start, wait,
   write_bytes,
 }
-import ./clients { check_in, sign_in, with_server }
+import ./scenes/clients { check_in, sign_in, with_server }
 
 with scenarios
 

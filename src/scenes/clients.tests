@@ -1,6 +1,6 @@
 // Helpers for scenes, which run the real main on a simulated network, disk and clock.
 import server/scenarios { write_bytes, write_bytes_until }
-import ./main
+import /src/main
 
 const owners: List<Text> = [
   "kiosk/north",
