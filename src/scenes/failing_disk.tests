@@ -5,6 +5,27 @@ import ./clients { Client, check_in, sign_in, waiting, waiting_for, with_server 
 
 with scenarios
 
+test "a change that can't be saved isn't shown" {
+  with_server(() => {
+    sam = sign_in("security/sam")
+    set_disk_fault(:full)
+    expect sam.send("CLEARANCES ann labs") == "ERR unavailable"
+    expect sam.send("ROSTER") == "OK 0"
+  })
+}
+
+test "a visit that can't be saved yet begins once the disk has room" {
+  with_server(() => {
+    _ = check_in("ann", "labs")
+    kiosk = sign_in("kiosk/north")
+    set_disk_fault(:full)
+    expect kiosk.send("REQUEST labs Vi", 10s) == ""
+
+    set_disk_fault(:ok)
+    expect kiosk.receive(timeout: 2s) == "OK 1 ann"
+  })
+}
+
 // Lee, Kim and Ola wait for Ann. The end of her visit is saved, and the disk is then full.
 fn free_ann_as_disk_fills() -> List<Client> {
   ann = check_in("ann", "labs")
