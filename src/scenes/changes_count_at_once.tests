@@ -1,4 +1,4 @@
-// What's asked straight after a change's OK, on a busy or failing disk, against the real main.
+// What's asked straight after a change's OK, on a busy or failing disk.
 import sim
 import tasks
 import server/scenarios { set_disk_fault, wait }

@@ -1,4 +1,4 @@
-// How many connections a caller may have signed in, against the real main.
+// How many connections a caller may have signed in.
 import tasks
 import server/scenarios { close, set_disk_fault, wait, write_bytes }
 import ./clients { Client, check_in, sign_in, try_sign_in, waiting_for, with_server }

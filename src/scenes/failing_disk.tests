@@ -1,4 +1,4 @@
-// What clients are told while the disk is full or failing, against the real main.
+// What clients are told while the disk is full or failing.
 import tasks
 import server/scenarios { DiskFault, checkpoint, close, send_sigterm, set_disk_fault, wait }
 import ./clients { Client, check_in, sign_in, waiting, waiting_for, with_server }

@@ -1,4 +1,4 @@
-// A kiosk that goes on sending while its visitor waits, against the real main.
+// A kiosk that goes on sending while its visitor waits.
 import server/scenarios { close, set_disk_fault, wait, write_bytes }
 import ./clients { Client, check_in, sign_in, waiting, waiting_for, with_server }
 

@@ -1,4 +1,4 @@
-// Security hands a visit to another escort, against the real main.
+// Security hands a visit to another escort.
 import server/scenarios { kill, power_loss, set_disk_fault, start, wait }
 import ./clients {
   Client, Staff, check_in, offer_id, sign_in, waiting, waiting_for, with_offers, with_server,

@@ -1,4 +1,4 @@
-// A kiosk that checks VISITS after getting no reply, against the real main.
+// A kiosk that checks VISITS after getting no reply.
 import sim
 import tasks
 import server/scenarios { close, set_disk_fault, wait }

@@ -2,7 +2,7 @@
 import server/scenarios {
   checkpoint, close, send_sigterm, set_disk_fault, start, wait, write_bytes,
 }
-import ./clients { check_in, sign_in, waiting_for, with_server }
+import ./clients { Staff, check_in, offer_id, sign_in, waiting_for, with_offers, with_server }
 
 with scenarios
 
@@ -18,6 +18,21 @@ test "a kiosk that closes while its visit is being saved doesn't keep the escort
     close(gone.connection)
     wait(30s)
     expect next.receive() == "OK 2 ann"
+  })
+}
+
+test "a visit is ended if its kiosk closes while the ACCEPT is being saved" {
+  with_offers(scene: staff => {
+    Staff { ann, sam, .. } = staff
+    lee = waiting_for("labs", "Lee")
+    id = offer_id(ann.receive(), "labs Lee")
+    set_disk_fault(:slow(2s))
+    expect ann.send("ACCEPT {id}", 10ms) == ""
+    close(lee.connection)
+
+    expect ann.receive(timeout: 3s) == "OK 1\nSTATUS visit 1 north labs Lee"
+    expect ann.receive(timeout: 5s) == "STATUS free"
+    expect sam.send("VISITS") == "OK 0" and sam.send("OFFERS") == "OK 0"
   })
 }
 

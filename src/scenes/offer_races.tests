@@ -1,4 +1,4 @@
-// Escorts who answer offers while kiosks and security act too, against the real main.
+// Escorts who answer offers while kiosks and security act too.
 import sim
 import tasks
 import server/scenarios { close, set_disk_fault, wait }

@@ -1,5 +1,5 @@
-// Kiosks, escorts and security acting at the same time, against the real main. These tests only
-// know what clients are told, and call none of the server's code.
+// Kiosks, escorts and security acting at the same time. These tests only know what clients are
+// told, and call none of the server's code.
 import concurrency_check { Call, Timing }
 import sim
 import tasks

@@ -5,47 +5,30 @@ import ./clients { sign_in, waiting_for, with_server }
 
 with scenarios
 
-test "the server won't start with a token that has no role" {
-  scenarios.run(main.main, autostart: false, settings: ["TOKENS=ann:0123456789abcdef"], () => {
-    expect scenarios.run_command("--listen 127.0.0.1:8090").exit_code == 2
+fn exit_code_with(flags: Str, tokens: Str = "kiosk/north:0123456789abcdef") -> Int {
+  var code = 0
+  setting = "TOKENS={tokens}"
+  scenarios.run(main.main, autostart: false, settings: [setting], () => {
+    code = scenarios.run_command("--listen 127.0.0.1:8090 {flags}".trim()).exit_code
   })
+
+  code
+}
+
+test "the server won't start with a token that has no role" {
+  expect exit_code_with("", tokens: "ann:0123456789abcdef") == 2
 }
 
 test "the server won't start unless --max-per-caller is a whole number of 1 or more" {
-  scenarios.run(
-    main.main,
-    autostart: false,
-    settings: ["TOKENS=kiosk/north:0123456789abcdef"],
-    () => {
-      number = each("0", "-1", "1.5", "many")
-      expect scenarios.run_command("--listen 127.0.0.1:8090 --max-per-caller {number}").exit_code
-        == 2
-    },
-  )
+  expect exit_code_with("--max-per-caller {each("0", "-1", "1.5", "many")}") == 2
 }
 
 test "the server won't start unless --max-wait is above zero" {
-  scenarios.run(
-    main.main,
-    autostart: false,
-    settings: ["TOKENS=kiosk/north:0123456789abcdef"],
-    () => {
-      expect scenarios.run_command("--listen 127.0.0.1:8090 --max-wait 0s").exit_code == 2
-    },
-  )
+  expect exit_code_with("--max-wait 0s") == 2
 }
 
 test "the server won't start unless --accept-within is a duration above zero" {
-  scenarios.run(
-    main.main,
-    autostart: false,
-    settings: ["TOKENS=kiosk/north:0123456789abcdef"],
-    () => {
-      duration = each("0s", "-1s", "soon")
-      expect scenarios.run_command("--listen 127.0.0.1:8090 --accept-within {duration}").exit_code
-        == 2
-    },
-  )
+  expect exit_code_with("--accept-within {each("0s", "-1s", "soon")}") == 2
 }
 
 test "a shutdown doesn't wait for an idle client" {

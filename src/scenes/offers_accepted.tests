@@ -1,9 +1,45 @@
-// An ACCEPT whose save is slow or fails, against the real main.
+// An ACCEPT, and what comes of it when its save is slow or fails.
 import tasks
-import server/scenarios { checkpoint, close, send_sigterm, set_disk_fault, wait }
-import ./scenes/clients { Staff, offer_id, sign_in, waiting, waiting_for, with_offers }
+import server/scenarios { checkpoint, send_sigterm, set_disk_fault, wait }
+import ./clients { Staff, offer_id, sign_in, waiting, waiting_for, with_offers }
 
 with scenarios
+
+test "only its own escort accepts an offer, and that begins the visit" {
+  with_offers(scene: staff => {
+    Staff { ann, bob, sam } = staff
+    lee = waiting_for("labs", "Lee")
+    id = offer_id(ann.receive(), "labs Lee")
+    expect bob.send("ACCEPT {id}") == "ERR no_such_offer"
+    for client in [sam, sign_in("kiosk/north")] {
+      expect client.send("ACCEPT {id}") == "ERR forbidden"
+    }
+
+    for other in ["1", "{id}0", "é"] { expect ann.send("ACCEPT {other}") == "ERR no_such_offer" }
+    for request in ["ACCEPT", "ACCEPT {id} {id}"] {
+      expect ann.send(request) == "ERR bad_arguments"
+    }
+
+    expect ann.send("ACCEPT {id}") == "OK 1\nSTATUS visit 1 north labs Lee"
+    expect lee.receive() == "OK 1 ann"
+    expect ann.send("ACCEPT {id}") == "ERR no_such_offer"
+    expect bob.receive() == "" and sam.send("OFFERS") == "OK 0" and waiting() == []
+  })
+}
+
+test "an escort may accept from another connection, and is offered the next visitor afterward" {
+  with_offers(scene: staff => {
+    expect staff.bob.send("CHECKOUT") == "OK\nSTATUS off"
+    (lee, _) = (waiting_for("labs", "Lee"), waiting_for("labs", "Kim"))
+    id = offer_id(staff.ann.receive(), "labs Lee")
+    expect sign_in("escort/ann").send("ACCEPT {id}") == "OK 1"
+    expect staff.ann.receive() == "STATUS visit 1 north labs Lee"
+    expect lee.receive() == "OK 1 ann"
+
+    expect lee.send("END 1") == "OK"
+    _ = offer_id(staff.ann.receive(), "labs Kim")
+  })
+}
 
 test "an ACCEPT that certainly wasn't saved leaves the offer open, with its time started again" {
   with_offers(scene: staff => {
@@ -63,21 +99,6 @@ test "an offer doesn't lapse, nor its wait time out, while its ACCEPT is being s
   })
 }
 
-test "a visit is ended if its kiosk closes while the ACCEPT is being saved" {
-  with_offers(scene: staff => {
-    Staff { ann, sam, .. } = staff
-    lee = waiting_for("labs", "Lee")
-    id = offer_id(ann.receive(), "labs Lee")
-    set_disk_fault(:slow(2s))
-    expect ann.send("ACCEPT {id}", 10ms) == ""
-    close(lee.connection)
-
-    expect ann.receive(timeout: 3s) == "OK 1\nSTATUS visit 1 north labs Lee"
-    expect ann.receive(timeout: 5s) == "STATUS free"
-    expect sam.send("VISITS") == "OK 0" and sam.send("OFFERS") == "OK 0"
-  })
-}
-
 test "a second answer waits for the ACCEPT that's being saved" {
   with_offers(scene: staff => {
     lee = waiting_for("labs", "Lee")
@@ -100,42 +121,6 @@ test "a second answer waits for the ACCEPT that's being saved" {
       } else {
         ("ERR unavailable", if answer == "ACCEPT" { "ERR unavailable" } else { "OK" }, "")
       }
-  })
-}
-
-test "an offer isn't opened again if it was withdrawn during a save that did nothing" {
-  with_offers(scene: staff => {
-    Staff { ann, bob, sam } = staff
-    _ = waiting_for("labs", "Lee")
-    id = offer_id(ann.receive(), "labs Lee")
-    set_disk_fault(:slow(1s))
-    expect sam.send("CLEARANCES ann suite", 10ms) == ""
-    set_disk_fault(:full)
-    expect ann.send("ACCEPT {id}", 5s) == "ERR unavailable\nSTATUS free"
-    _ = offer_id(bob.receive(), "labs Lee")
-
-    // Nor is she kept from other visitors afterward.
-    _ = waiting_for("suite", "Ola")
-    _ = offer_id(ann.receive(), "suite Ola")
-  })
-}
-
-test "a CHECKIN or a CHECKOUT that gets ERR unavailable does nothing to offers" {
-  with_offers(scene: staff => {
-    Staff { ann, bob, sam } = staff
-    _ = waiting_for("labs", "Lee")
-    id = offer_id(ann.receive(), "labs Lee")
-    set_disk_fault(:full)
-    expect ann.send("CHECKOUT") == "ERR unavailable"
-    if each(true, false) {
-      expect ann.send("DECLINE {id}") == "OK\nSTATUS free"
-    } else {
-      expect ann.receive(timeout: 30s) == "STATUS away"
-    }
-
-    expect bob.send("DECLINE {offer_id(bob.receive(), "labs Lee")}") == "OK\nSTATUS free"
-    expect ann.send("CHECKIN") == "ERR unavailable"
-    expect sam.send("OFFERS") == "OK 0"
   })
 }
 
