@@ -1,71 +1,27 @@
 // Runs the built server at its limits, over real sockets: a full roster and a full lobby, with the
 // longest names and lists of zones, and a kill in the middle. Tests of behavior, races and failures
-// are in src/.
-//
-// It starts in an empty folder, with the program's path in PROGRAM and a free port in PORT.
+// are in src/scenes/.
 import exec
 import net
-import settings
-import server/listener { Connection }
+import ./harness { Client, free_port, sign_in, stop_server }
 
 const limit = 1_000  // of escorts, and of waiting visitors
-
-fn token_of(owner: Str) -> Text { "secret-token-of-{owner}" }
 
 fn escort_name(number: Int) -> Text { number.zero_pad(32) }
 
 fn start_server(port: net.Port, flags: [Text] = []) -> exec.Child {
   var owners = List.filled_by(limit, i => "escort/{escort_name(i)}")
   owners.extend(["security/sam", "kiosk/north"])
-  tokens = owners.map(owner => "{owner}:{token_of(owner)}").join(",")
-
-  program = Env.get("PROGRAM") else panic("PROGRAM isn't set")
 
   // One kiosk fills the lobby, twice over.
-  arguments: List<Text> = ["--listen", "127.0.0.1:{port}", "--max-per-caller", "{3 * limit}"]
-  command = exec.any_program(program, arguments + flags)
-  options = exec.Start {
-    output: :pipe,
-    error: :inherit,
-    env: [exec.Variable { name: "TOKENS", value: tokens }],
-  }
-
-  :started(server) = exec.start(command, options) else panic("the server didn't start")
-  if Exec.stream(server, :output)?.next() is none { panic("the server didn't start") }
-  server
-}
-
-type Client { socket: net.Conn, lines: Connection }
-
-fn sign_in(port: net.Port, owner: Str) -> Client {
-  socket = net.connect("127.0.0.1", port)
-  lines = listener.wrap_outgoing(socket.id(), 60s)
-  var client = Client { socket, lines }
-  client.expect_reply("AUTH {token_of(owner)}", "OK {owner.replace("/", " ")}")
-  client
-}
-
-fn Client.send(edit self, request: Str) { @lines.send("{request}\n") }
-
-fn Client.receive(edit self) -> Text { @lines.read_line(8_192).utf8_lossy() }
-
-fn Client.expect_reply(edit self, request: Str, expected: Str) {
-  @send(request)
-  reply = @receive()
-  if reply != expected { panic("expected {expected}, but got {reply}") }
+  harness.start_server(port, owners, flags + ["--max-per-caller", "{3 * limit}"])
 }
 
 // Waits for this kiosk's escort, and then ends the visit.
-fn Client.end_visit(edit self) {
-  reply = @receive()
+fn end_visit(edit kiosk: Client) {
+  reply = kiosk.receive()
   ["OK", id, _] = reply.words().list() else panic("a kiosk got {reply}")
-  @expect_reply("END {id}", "OK")
-}
-
-fn Client.list(edit self, request: Str) -> List<Text> {
-  @send(request)
-  count = Size.of(@receive().trim_prefix("OK ").to_int() else -1) else panic("no listing")
-  List.filled_by(count, _ => @receive())
+  kiosk.expect_reply("END {id}", "OK")
 }
 
 // Far more than a few requests and their saves take, and far less than comparing every waiting
@@ -105,7 +61,7 @@ fn check_speed_in_crowded_lobby(port: net.Port, zones: Str) {
 
   expect_quick("a visit that any escort can take", () => {
     kiosk.send("REQUEST {zones} Lee")
-    kiosk.end_visit()
+    end_visit(edit kiosk)
   })
 
   kiosk.send("REQUEST {zones} Lee")
@@ -141,14 +97,14 @@ fn check_speed_in_crowded_lobby(port: net.Port, zones: Str) {
   handheld.expect_reply("CHECKIN", "OK")
   expect_quick("a visit that one escort can take", () => {
     var served = crowd.remove(0)
-    served.end_visit()
+    end_visit(edit served)
   })
 }
 
 // Returns the id of this escort's offer, which may take a moment to be made.
-fn Client.offer_id(edit self) -> Text {
+fn offer_id(edit handheld: Client) -> Text {
   loop {
-    if @list("OFFERS") is [row] { return row.cut(' ').0 }
+    if handheld.list("OFFERS") is [row] { return row.cut(' ').0 }
   }
 }
 
@@ -172,24 +128,24 @@ fn check_speed_of_offers(port: net.Port, zones: Str) {
 
   var second = sign_in(port, "escort/{escort_name(1)}")
   expect_quick("a decline and a withdrawal", () => {
-    handheld.expect_reply("DECLINE {handheld.offer_id()}", "OK")
-    _ = second.offer_id()
+    handheld.expect_reply("DECLINE {offer_id(edit handheld)}", "OK")
+    _ = offer_id(edit second)
     handheld.expect_reply("CHECKIN", "OK")
     for request in ["CHECKOUT", "CHECKIN"] { second.expect_reply(request, "OK") }
   })
 
   // The first visitor has a visit, and the next one's offer goes back and forth the other way.
-  handheld.send("ACCEPT {handheld.offer_id()}")
+  handheld.send("ACCEPT {offer_id(edit handheld)}")
   visit = Text(handheld.receive().trim_prefix("OK "))
   expect_quick("a handover to an escort who has an offer, there and back", () => {
-    _ = second.offer_id()
+    _ = offer_id(edit second)
     sam.expect_reply("HANDOVER {visit} {escort_name(1)}", "OK")
-    _ = handheld.offer_id()
+    _ = offer_id(edit handheld)
     sam.expect_reply("HANDOVER {visit} {name}", "OK")
   })
 
   var relieved = early.remove(0)
-  relieved.end_visit()
+  end_visit(edit relieved)
 
   expect_quick("an accepted offer", () => {
     // The next visitor is offered to another escort during each visit.
@@ -199,7 +155,7 @@ fn check_speed_of_offers(port: net.Port, zones: Str) {
     acceptor.send("ACCEPT {id}")
     var served = early.remove(0)
     _ = acceptor.receive()
-    served.end_visit()
+    end_visit(edit served)
   })
 
   expect_quick("a cancel among offers", () => {
@@ -223,7 +179,7 @@ fn check_full_lobby_of_offers(port: net.Port, zones: Str) {
   while sam.list("OFFERS").size < limit {}
   var handhelds = List.filled_by(limit, i => sign_in(port, "escort/{escort_name(i)}"))
   for edit handheld in handhelds {
-    handheld.send("ACCEPT {handheld.offer_id()}")
+    handheld.send("ACCEPT {offer_id(edit handheld)}")
     handheld.lines.flush()
   }
 
@@ -263,7 +219,7 @@ fn check_flooding_kiosk(port: net.Port, zones: Str) {
 }
 
 fn main() {
-  port = settings.port("PORT") else panic("PORT isn't set")
+  port = free_port()
   zones = List.filled_by(100, i => i.zero_pad(32)).join(",")
   request = "REQUEST {zones} {"v".repeat(200)}"
   server = start_server(port)
@@ -308,7 +264,7 @@ fn main() {
   sam.expect_reply("VISITS", "OK 0")
 
   check_speed_in_crowded_lobby(port, zones)
-  if exec.stop(restarted, :term, 10s) is not :exited(0) { panic("the server didn't stop cleanly") }
+  stop_server(restarted)
 
   offering = start_server(port, ["--accept-within", "10m"])
   sam = sign_in(port, "security/sam")
@@ -316,5 +272,5 @@ fn main() {
   sam.expect_reply("CLEARANCES {escort_name(0)} {zones}", "OK")
   check_speed_of_offers(port, zones)
   check_full_lobby_of_offers(port, zones)
-  if exec.stop(offering, :term, 10s) is not :exited(0) { panic("the server didn't stop cleanly") }
+  stop_server(offering)
 }
