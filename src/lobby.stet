@@ -52,6 +52,8 @@ pub type Desk {
     if (old self).has_current_statuses() { @has_current_statuses() }
   }
 
+  // Only news of a save changes the roster, and nothing changes how visitors are matched.
+  claim every method except [hear] { identical(@roster, old @roster) }
   claim every method {
     @matcher.offers()?.accept_within == old @matcher.offers()?.accept_within
   }
@@ -107,9 +109,8 @@ fn Desk.leave(edit self, ticket: Ticket) {
   @wake_next()
 }
 
-// Whether the news tells of no change, and doesn't settle an earlier save either. It leaves out
-// each command that was refused or wasn't saved, but has a handover to the escort who had the
-// visit.
+// Whether the news tells of no change, and doesn't settle an earlier save either. A command that
+// was refused or wasn't saved is never in the news, but a handover to the visit's own escort is.
 spec fn Desk.learns_nothing_from(self, news: News) -> Bool {
   news.in_doubt.is_empty()
     and (every command in news.saved {
@@ -135,7 +136,7 @@ fn Desk.hear(edit self, take news: News) {
     }
   }
 
-  // A handover that did nothing leaves the offers as they were. So does any other such command.
+  // A handover that did nothing leaves the offers as they were. So does any refused command.
   claim if (old self).learns_nothing_from(old news) {
     if @matcher is :by_offers(offers) and old @matcher is :by_offers(before) {
       offers.are_as(before)
