@@ -38,10 +38,6 @@
 - A run of spaces in a visitor's name becomes one space.
 - `ERR too_many_connections` doesn't count as a bad token, and the caller's other connections and waits go on.
 - A client has 60 s in all to sign in. After that it may stay silent for as long as it likes between requests, and for 60 s partway through one.
-- A kiosk that got no clear answer checks `VISITS` before it asks again.
-- Someone else's visit gets `ERR no_such_visit`, as an ended one does.
-- A blank line, or one that isn't UTF-8, gets `ERR unknown_command`.
-- Callers sign in by token, over plain TCP, so whoever can read the network can read the tokens.
 
 ### With `--accept-within`
 - Of the visitors who need the same zones, only the first can have an offer, and only one at a time. The longest-waiting visitor who can be offered goes first, and an offer doesn't move because a better escort comes free.
