@@ -143,6 +143,13 @@ fn Desk.hear(edit self, take news: News) {
     }
   }
 
+  // An escort who has a visit has no offer left to withdraw.
+  prove if @learns_nothing_from(news) and @matcher is :by_offers(offers) {
+    every command in news.saved {
+      command is :hand_over(_, escort) and offers.shown_to(escort) is none
+    }
+  }
+
   News { roster, saved, in_doubt } = take news
   before: Roster? = if take roster is some(latest) { replace(edit @roster, latest) } else { none }
   @matcher.note_save(before, @roster, @line.waiters, saved, in_doubt)

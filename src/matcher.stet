@@ -70,11 +70,19 @@ pub fn Matcher.note_save(
   proved require are_in_order(waiters) and @fits(before else roster, waiters)
   claim @fits(roster, waiters)
 
+  // Offers that already fit stay as they are, if there's none to withdraw and no doubt to settle.
+  claim if old self is :by_offers(was) and self is :by_offers(offers) {
+    has_no_doubt = in_doubt.is_empty() and (before is none or was.may_have_visit.is_empty())
+    if was.fit(roster, waiters) and are_idle_handovers(saved, was) and has_no_doubt {
+      offers.are_as(was)
+    }
+  }
+
   match edit self {
     :by_turns(turns) => if before is some(replaced) { turns.note_roster(replaced, roster, waiters) }
     :by_offers(offers) => {
       if before is not none { offers.forget_possible_visits() }
-      for command in saved { note_change(edit offers, command) }
+      note_changes(edit offers, saved)
       for at, command in in_doubt {
         invariant every earlier in in_doubt[..at] {
           if earlier is :hand_over(_, escort) { offers.may_have_visit.has(escort) }
@@ -92,13 +100,26 @@ pub fn Matcher.note_save(
 
 // The copy of the roster wouldn't do for this. It misses a change that's undone in the same save,
 // and a CHECKIN may not show in it at all.
-fn note_change(edit offers: Offers, command: Command) {
-  match command {
-    :set_duty(escort, true) => offers.reset_away_and_declines(escort)
-    :set_clearances(escort, clearances) => offers.withdraw_unless_covered(escort, clearances)
-    :set_duty(escort, false) | :remove(escort) => offers.withdraw(escort)
-    :begin_visit(escort, _) | :hand_over(_, escort) => offers.withdraw(escort)
-    :end_visit(_, _) => {}
+fn note_changes(edit offers: Offers, saved: [Command]) {
+  claim if are_idle_handovers(saved, old offers) { identical(offers, old offers) }
+
+  for command in saved {
+    invariant if are_idle_handovers(saved, old offers) { identical(offers, old offers) }
+
+    match command {
+      :set_duty(escort, true) => offers.reset_away_and_declines(escort)
+      :set_clearances(escort, clearances) => offers.withdraw_unless_covered(escort, clearances)
+      :set_duty(escort, false) | :remove(escort) => offers.withdraw(escort)
+      :begin_visit(escort, _) | :hand_over(_, escort) => offers.withdraw(escort)
+      :end_visit(_, _) => {}
+    }
+  }
+}
+
+// Whether these are all handovers to escorts who have no offer.
+spec fn are_idle_handovers(saved: [Command], offers: Offers) -> Bool {
+  every command in saved {
+    command is :hand_over(_, escort) and offers.shown_to(escort) is none
   }
 }
 
