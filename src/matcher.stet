@@ -104,8 +104,6 @@ fn note_changes(edit offers: Offers, saved: [Command]) {
   claim if are_idle_handovers(saved, old offers) { identical(offers, old offers) }
 
   for command in saved {
-    invariant if are_idle_handovers(saved, old offers) { identical(offers, old offers) }
-
     match command {
       :set_duty(escort, true) => offers.reset_away_and_declines(escort)
       :set_clearances(escort, clearances) => offers.withdraw_unless_covered(escort, clearances)
